@@ -1,0 +1,146 @@
+// The terms of a coverage, as one clause of an export states them.
+import ./elements { Node, Position, single_spaced }
+import ./layout
+import ./money { Money, Percent, read_money, read_percent }
+
+// The kind of clause that stated something. `listed` is a policy-level clause that names its items.
+pub type Origin = policy_wide | listed | own | endorsement(form: Text)
+
+pub data Source { origin: Origin, position: Position }
+
+pub table Basis | label: Str {
+  occurrence    | "Limit per occurrence"
+  person        | "Limit per person"
+  day           | "Limit per day"
+  aggregate     | "Aggregate limit"
+}
+
+pub type Cap = up_to(Money) | unlimited
+
+// Unless `is_for_each`, there's one amount for all the items that the limit reaches.
+pub data Limit { cap: Cap, is_for_each: Bool, source: Source }
+
+// What a percentage deductible is a percentage of.
+pub type Base = value | limit | loss | stated(Money) | unstated
+
+pub type Formula = flat(Money) | percentage(percent: Percent, base: Base, minimum: Money?)
+
+pub data Deductible { formula: Formula, source: Source }
+
+pub data Valuation { method: Text, source: Source }
+
+// A term that this program doesn't understand, such as an exclusion. It's kept as it was written.
+pub data Wording { name: Text, text: Text, source: Source }
+
+pub data Terms {
+  limits: Map<Basis, Limit> = Map(),
+  deductible: Deductible? = none,
+  valuation: Valuation? = none,
+  wordings: List<Wording> = [],
+}
+
+pub fn Terms.read(clause: Node, origin: Origin) -> Terms {
+  var terms = Terms {}
+  for node in clause.children() {
+    source = Source { origin, position: node.position() }
+    match node.name() {
+      "Limit" => {
+        (basis, limit) = read_limit(node, source)
+        if terms.limits.has(basis) { fail node.invalid("is stated twice") }
+        terms.limits[basis] = limit
+      }
+      "Deductible" => {
+        if terms.deductible is not none { fail node.invalid("is stated twice") }
+        terms.deductible = Deductible { formula: read_formula(node), source }
+      }
+      "Valuation" => {
+        if terms.valuation is not none { fail node.invalid("is stated twice") }
+        terms.valuation = Valuation { method: read_method(node), source }
+      }
+      else => terms.wordings.push(read_wording(node, source))
+    }
+  }
+
+  terms
+}
+
+pub fn money_attribute(node: Node, name: Str) -> Money? {
+  if node.attribute(name) is none { none } else { required_money(node, name) }
+}
+
+fn required_money(node: Node, name: Str) -> Money {
+  text = node.required(name)
+  read_money(text)
+    else fail node.invalid("has {name}=\"{text}\", which isn't an amount like 1500.00")
+}
+
+fn check_attributes_only(node: Node, known: [Str]) {
+  layout.refuse_other_attributes(node, known)
+  layout.refuse_text(node)
+  layout.refuse_children(node)
+}
+
+fn read_limit(node: Node, source: Source) -> (Basis, Limit) {
+  check_attributes_only(node, ["amount", "per", "applies"])
+  basis = Basis.from_name(node.attribute("per") else "occurrence")
+    else fail node.invalid("must be per occurrence, person, day or aggregate")
+  cap: Cap = match node.required("amount") {
+    "unlimited" => :unlimited
+    else => :up_to(required_money(node, "amount"))
+  }
+
+  is_for_each = match node.attribute("applies") else "shared" {
+    "each" => true
+    "shared" => false
+    else => fail node.invalid("must have applies=\"each\" or applies=\"shared\"")
+  }
+
+  (basis, Limit { cap, is_for_each, source })
+}
+
+fn read_formula(node: Node) -> Formula {
+  percent_text = node.attribute("percent") else {
+    check_attributes_only(node, ["amount"])
+    return :flat(required_money(node, "amount"))
+  }
+
+  check_attributes_only(node, ["percent", "of", "minimum"])
+  percent = read_percent(percent_text) else fail node.invalid("needs a percent from 0 to 100")
+  :percentage(percent, read_base(node), money_attribute(node, "minimum"))
+}
+
+fn read_base(node: Node) -> Base {
+  text = node.attribute("of") else return :unstated
+  match text {
+    "value" => :value
+    "limit" => :limit
+    "loss" => :loss
+    else =>
+      :stated(read_money(text) else fail node.invalid("must be of value, limit, loss or an amount"))
+  }
+}
+
+fn read_method(node: Node) -> Text {
+  layout.refuse_other_attributes(node, [])
+  layout.refuse_children(node)
+  if node.text().is_empty() {
+    fail node.invalid("needs a method, such as replacement cost")
+  }
+
+  node.text().lower_ascii()
+}
+
+fn read_wording(node: Node, source: Source) -> Wording {
+  layout.refuse_misplaced(node)
+  var parts = List<Text>()
+  for index, element in node.elements {
+    if index > 0 { parts.push("<{element.name}>") }
+    for name in element.attributes.keys().sorted() {
+      parts.push("{name}={element.attributes[name]}")
+    }
+
+    parts.push(element.text)
+  }
+
+  Wording { name: node.name(), text: single_spaced(parts.join(" ")), source }
+}
