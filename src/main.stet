@@ -2,7 +2,8 @@
 import cli
 import io
 import system
-import ./elements { ElementTree }
+import ./elements { ElementTree, Node }
+import ./policy { Policy }
 
 // Compares an expiring policy with renewal quotes.
 data Options { expiring: cli.File, quotes: Quotes }
@@ -13,14 +14,18 @@ Options is cli.Cli { expiring as "EXPIRING", quotes as "QUOTE" }
 
 type BadInput { message: Text }
 
-fn read_export(file: cli.File) -> List<elements.Element> {
-  ElementTree.parse(io.read(file.path())) catch e {
-    fail BadInput {
-      message: match e {
-        io.Error(error) => error.unquoted()
-        elements.Malformed(malformed) => "{file}: can't be read as XML: {malformed.message}"
-      },
+fn read_export(file: cli.File) -> Policy {
+  {
+    document = ElementTree.parse(io.read(file.path()))
+    Policy.read(Node { elements: document })
+  } catch e {
+    message = match e {
+      io.Error(error) => error.unquoted()
+      elements.Malformed(malformed) => "{file}: can't be read as XML: {malformed.message}"
+      elements.Invalid(invalid) => "{file}, {invalid.position}: {invalid.message}"
     }
+
+    fail BadInput { message }
   }
 }
 

@@ -1,0 +1,69 @@
+import ./elements { Invalid }
+import ./samples { export, parsed }
+
+fn complaint(xml: Str) -> Text {
+  _ = parsed(xml) catch Invalid(invalid) { return "{invalid.position}: {invalid.message}" }
+  "accepted"
+}
+
+test "items are read with their labels and values" {
+  policy = parsed(
+    export(`<Building address="1 Elm St" value="900"/><Vehicle vin="V1" description="Van"/>`)
+  )
+  expect policy.insurer == "Acme" and policy.premium is none and policy.notes.is_empty()
+  expect policy.items.values().map(item => "{item.label} {item.value else 0}")
+    == ["Building 1 at 1 Elm St 900.00", "Vehicle V1, Van 0.00"]
+}
+
+test "clauses go from the general to the particular, and then endorsements by date" {
+  body = """
+    <Endorsement form="C" effective="2027-09-01"><Remove code="7"/></Endorsement>
+    <Endorsement form="A"><Add code="4"/><Change code="5" items="b"/></Endorsement>
+    <Endorsement form="B" effective="2020-01-01"><Add code="6"/></Endorsement>
+    <Coverage code="2" items="b"/>
+    <Building id="b" address="1 Elm St"><Coverage code="3"/></Building>
+    <Coverage code="1"/>
+    """
+  expect parsed(export(body)).clauses.map(clause => clause.code).join("") == "1234567"
+}
+
+test "what isn't understood is noted" {
+  body = `<Building address="x" roof="tin"><Alarm/></Building><Agent/><Endorsement form="F"/>`
+    + `<Endorsement form="G"><Text>No roofs</Text></Endorsement>`
+  expect parsed(export(body)).notes.map(note => note.message) == [
+    "The attribute roof of <Building> wasn't read.",
+    "<Alarm> wasn't read.",
+    "<Agent> wasn't read.",
+    "Endorsement F doesn't say what it changes.",
+    "<Text> wasn't read.",
+  ]
+}
+
+test "an export that could be misread is refused" {
+  (body, message) = each(
+    (`<Vehicle vin="a1"/><Vehicle vin="A-1"/>`, "<Vehicle> repeats the one at line 2"),
+    (`<Vehicle id="v" vin="1"/><Vehicle id="v" vin="2"/>`, "<Vehicle> repeats the id v"),
+    (`<Vehicle vin=" "/>`, "<Vehicle> needs the attribute vin"),
+    (`<Vehicle vin="1"><Coverage code="A" items="v"/></Vehicle>`, "can't have the attribute items"),
+    (`<Coverage code="A" items="b"/>`, "<Coverage> names b, which is no item's id"),
+    (`<Coverage code="A" items=""/>`, "<Coverage> needs the attribute items"),
+    (`<Coverage code="A" item="b"/>`, "<Coverage> can't have the attribute item"),
+    (`<Coverage code="A">Excluded</Coverage>`, "<Coverage> can't hold text"),
+    (`<Forms><Endorsement form="F"/></Forms>`, "<Endorsement> doesn't belong here"),
+    (`<Deductible amount="1"/>`, "<Deductible> doesn't belong here"),
+    (`<Endorsement form="F" effective="2028-02-01"/>`, "takes effect after the policy has ended"),
+    (`<Endorsement form="F" effective="2027-02-30"/>`, "isn't a date like 2027-02-01"),
+    (`<Endorsement form="F" expires="2027-03-01"/>`, "can't have the attribute expires"),
+    (
+      `<Endorsement form="F"><Remove code="A"><X/></Remove></Endorsement>`,
+      "can't hold other elements",
+    ),
+  )
+  expect complaint(export(body)).starts_with("line 2")
+    and complaint(export(body)).ends_with(message)
+}
+
+expect complaint("<ACORD/>") == "line 1: <ACORD> is at the top, where <Policy> should be"
+
+expect complaint(export("").replace("2028", "2027"))
+  == "line 1: <Policy> must expire after it takes effect"
