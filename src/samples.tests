@@ -12,3 +12,19 @@ pub fn parsed(xml: Str) -> Policy {
   elements = ElementTree.parse(xml)
   Policy.read(Node { elements })
 }
+
+pub const table_csv = """
+  insurer,code,coverage,applies_to
+  Acme,BLDG,Building,building
+  Acme,BPP,Contents,building
+  Acme,BLANKET,Building,building
+  Acme,BLANKET,Contents,building
+  Acme,FLOOD,Flood,building
+  Acme,COLL,Collision,vehicle
+  Acme,GL,Liability,policy
+  Best,F1,Flood,building
+  """
+
+// Three items on one line.
+pub const fleet = `<Building id="a" address="A" value="1000"/><Building id="b" address="B"/>`
+  + `<Vehicle id="v" vin="V"/>`

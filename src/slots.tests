@@ -1,0 +1,50 @@
+import ./samples { export, fleet, parsed, table_csv }
+
+// Returns the slots of the first clause that applies.
+fn first_slots(body: Str) -> Set<Slot> {
+  policy = parsed(export(body))
+  Codes(policy, CodeTable.read(table_csv)).slots_of(policy.clauses[0], policy)
+}
+
+fn reached(body: Str) -> List<Text> {
+  first_slots(body).map(slot => "{slot.item.identity} {slot.coverage}")
+}
+
+test "a policy-wide clause reaches every item of the table's kind" {
+  expect reached(fleet + `<Coverage code="flood"/>`) == ["a#1 Flood", "b#1 Flood"]
+  expect reached(fleet + `<Coverage code="COLL"/>`) == ["v Collision"]
+  expect reached(fleet + `<Coverage code="GL"/>`) == [" Liability"]
+}
+
+test "a clause that names items reaches only those, in each of its code's meanings" {
+  expect reached(fleet + `<Coverage code="BLANKET" items="b b"/>`)
+    == ["b#1 Building", "b#1 Contents"]
+}
+
+test "a coverage with no item to go to stays with the policy" {
+  expect reached(`<Building address="A"/><Coverage code="COLL"/>`) == [" Collision"]
+}
+
+test "a code on the wrong kind of item is refused" {
+  expect reached(fleet + `<Coverage code="FLOOD" items="a v"/>`) fails Invalid {
+    message: "the table doesn't say what the code FLOOD means for a vehicle",
+    ..,
+  }
+}
+
+test "a code that the table lacks is kept, and noted once" {
+  name = "Code EQ of ACME (not in the table)"
+  expect reached(fleet + `<Coverage code="eq"/>`) == [" {name}"]
+  body = fleet + `<Coverage code="eq"/><Coverage code="EQ" items="b"/>`
+  expect reached(body) == ["a#1 {name}", "b#1 {name}"]
+  expect Codes(parsed(export(body)), CodeTable.read(table_csv)).notes.map(note => note.message)
+    == ["The table has no row for Acme's code eq."]
+}
+
+test "slots are described by their items and coverages" {
+  expect describe(first_slots(fleet + `<Coverage code="FLOOD"/>`)) == "2 buildings"
+  expect describe(first_slots(fleet + `<Coverage code="BLANKET" items="a"/>`))
+    == "Building and Contents of 1 building"
+  expect describe(first_slots(fleet + `<Coverage code="X" items="v a"/>`))
+    == "1 building and 1 vehicle"
+}
