@@ -1,6 +1,10 @@
 // Helpers that several modules' tests share.
+import ./codes { CodeTable }
 import ./elements { ElementTree, Node }
+import ./items { ItemKey }
 import ./policy { Policy }
+import ./schedule { Schedule }
+import ./slots { Slot }
 
 // The body starts on line 2.
 pub fn export(body: Str, insurer: Str = "Acme") -> Text {
@@ -28,3 +32,13 @@ pub const table_csv = """
 // Three items on one line.
 pub const fleet = `<Building id="a" address="A" value="1000"/><Building id="b" address="B"/>`
   + `<Vehicle id="v" vin="V"/>`
+
+// Returns the coverage on the policy's first day.
+pub fn schedule_of(body: Str) -> Schedule {
+  policy = parsed(export(body))
+  Schedule.on(policy.effective, policy, CodeTable.read(table_csv))
+}
+
+pub fn flood_at(address: Str) -> Slot {
+  Slot { item: ItemKey.of_building(address, "1"), coverage: :named("Flood") }
+}

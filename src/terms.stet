@@ -39,6 +39,24 @@ pub data Terms {
   wordings: List<Wording> = [],
 }
 
+pub fn Terms.override_with(edit self, later: Terms) {
+  // A term that's stated replaces the earlier one, with its source, and any other is carried down.
+  claim every basis: Basis {
+    @limits.get(basis) == (later.limits.get(basis) else (old @limits).get(basis))
+  }
+
+  claim @deductible == (later.deductible else old @deductible)
+  claim @valuation == (later.valuation else old @valuation)
+
+  // Two unknown terms may both apply, as two exclusions do, so none is ever dropped.
+  claim @wordings == old @wordings + later.wordings
+
+  for basis, limit in later.limits { @limits[basis] = limit }
+  if later.deductible is not none { @deductible = later.deductible }
+  if later.valuation is not none { @valuation = later.valuation }
+  @wordings.extend(later.wordings)
+}
+
 pub fn Terms.read(clause: Node, origin: Origin) -> Terms {
   var terms = Terms {}
   for node in clause.children() {

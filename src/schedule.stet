@@ -1,0 +1,106 @@
+// Works out the terms that really apply to each item, by applying a policy's clauses in order.
+import time { Date }
+import ./codes { CodeTable }
+import ./elements { Invalid }
+import ./policy { Clause, Note, Policy }
+import ./slots { Codes, Slot, describe }
+import ./terms { Source, Terms, Wording }
+
+// `source` is the clause that first gave the coverage.
+pub data Cover { terms: Terms, source: Source }
+
+// `removals` has the endorsement that last took each coverage away.
+pub data Schedule {
+  covers: Map<Slot, Cover> = Map(),
+  removals: Map<Slot, Source> = Map(),
+  notes: List<Note> = [],
+}
+
+// Returns the coverage that's in force on `day`.
+pub fn Schedule.on(day: Date, policy: Policy, code_table: CodeTable) -> Schedule {
+  codes = Codes(policy, code_table)
+  var schedule = Schedule { notes: policy.notes + codes.notes }
+  for clause in policy.clauses {
+    reached = codes.slots_of(clause, policy)
+    if clause.effective > day {
+      schedule.announce(clause, reached)
+    } else {
+      schedule.apply(clause, reached)
+    }
+  }
+
+  schedule.notes.sort_by(note => (note.position.line, note.position.column else 0))
+  schedule
+}
+
+fn Schedule.apply(edit self, clause: Clause, reached: Set<Slot>) {
+  if clause.action is not :add { @note_if_idle(clause, reached) }
+  stated = with_reach(clause.terms, reached)
+  for slot in reached {
+    match clause.action {
+      :add => {
+        edit cover = @covers.get_or_insert(slot, Cover { terms: Terms {}, source: clause.source })
+        cover.amend(stated)
+      }
+      :change => if edit @covers.get(slot) is some(cover) { cover.amend(stated) }
+      :remove => {
+        _ = @covers.swap_remove(slot)
+        @removals[slot] = clause.source
+      }
+    }
+  }
+}
+
+fn Cover.amend(edit self, stated: Terms) {
+  for basis, limit in stated.limits { refuse_tie(@terms.limits.get(basis)?.source, limit.source) }
+  if stated.deductible is some(new) { refuse_tie(@terms.deductible?.source, new.source) }
+  if stated.valuation is some(new) { refuse_tie(@terms.valuation?.source, new.source) }
+  @terms.override_with(stated)
+}
+
+// Endorsements have an order, but nothing says which of two other clauses of one kind should win.
+fn refuse_tie(earlier: Source?, later: Source) {
+  if earlier is some(rival)
+      and rival.origin == later.origin
+      and rival.origin is not :endorsement(_) {
+    message =
+      "this term and the one at {rival.position} both apply, and neither overrides the other"
+    fail Invalid { position: later.position, message }
+  }
+}
+
+// A number in an unknown term may be a limit, so the term has to say what it's spread over.
+fn with_reach(take terms: Terms, reached: Set<Slot>) -> Terms {
+  for edit wording in terms.wordings {
+    if reached.size > 1 and wording.text.bytes.any(byte => byte.is_digit()) {
+      wording.text.add(" (stated once for {describe(reached)})")
+    }
+  }
+
+  terms
+}
+
+// An endorsement may exclude a peril that's part of some other coverage, such as wind. It then has
+// nothing here to act on, and still matters.
+fn Schedule.note_if_idle(edit self, clause: Clause, reached: Set<Slot>) {
+  absent = reached.filter(slot => not @covers.has(slot))
+  in_force = Set.of(reached.difference(absent).map(slot => copy slot.coverage))
+  idle = absent.filter(slot => clause.items is not none or not in_force.has(slot.coverage))
+  if idle.is_empty() { return }
+  message = "An endorsement {clause.action.name}s {clause.code} for {describe(idle)}, "
+    + "where no such coverage is listed."
+  @notes.push(Note { position: clause.source.position, message })
+}
+
+// An endorsement that isn't in force yet becomes an unknown term of what it will touch, so that a
+// coverage that ends in a month isn't called the same.
+fn Schedule.announce(edit self, clause: Clause, reached: Set<Slot>) {
+  text = "{clause.action.name}s {clause.code} on {clause.effective}"
+  message = "An endorsement {text}. The sheet shows the terms before that."
+  @notes.push(Note { position: clause.source.position, message })
+  for slot in reached {
+    if edit @covers.get(slot) is some(cover) {
+      cover.terms.wordings.push(Wording { name: "Later endorsement", text, source: clause.source })
+    }
+  }
+}

@@ -1,0 +1,121 @@
+import ./money { Money }
+import ./samples { export, fleet, flood_at, parsed, schedule_of, table_csv }
+
+const flood = `<Coverage code="FLOOD"><Limit amount="100"/><Deductible amount="5"/></Coverage>`
+
+fn endorsement(clauses: Str, date: Str = "2027-02-01") -> Text {
+  "<Endorsement form='E' effective='{date}'>{clauses}</Endorsement>"
+}
+
+// Returns a building's flood limit and deductible, or none if it isn't covered.
+fn Schedule.flood(self, address: Str) -> (Money?, Money?)? {
+  terms = (try @covers.get(flood_at(address))).terms
+  limit: Money? = if terms.limits.get(:occurrence)?.cap is some(:up_to(amount)) {
+    amount
+  } else {
+    none
+  }
+
+  deductible: Money? = if terms.deductible?.formula is some(:flat(amount)) { amount } else { none }
+  (limit, deductible)
+}
+
+test "an item's own term overrides the policy's, and the others are carried down" {
+  own = `<Building address="C"><Coverage code="FLOOD"><Limit amount="7"/></Coverage></Building>`
+  schedule = schedule_of(own + fleet + flood)
+  expect schedule.flood("A") == (100, 5) and schedule.flood("C") == (7, 5)
+  expect schedule.covers[flood_at("C")].terms.limits[:occurrence].source.origin == :own
+  expect schedule.covers[flood_at("C")].terms.deductible?.source.origin == :policy_wide
+}
+
+test "a coverage that's removed and added again starts afresh" {
+  clauses = `<Remove code="FLOOD"/><Add code="FLOOD" items="a"><Limit amount="9"/></Add>`
+  schedule = schedule_of(fleet + flood + endorsement(clauses))
+  expect schedule.flood("A") == (9, none) and schedule.flood("B") is none
+  expect schedule.removals[flood_at("B")].origin == :endorsement("E") and schedule.notes.is_empty()
+}
+
+test "two clauses that disagree with no order between them are refused" {
+  term = each(`<Limit amount="1"/>`, `<Deductible amount="1"/>`, `<Valuation>x</Valuation>`)
+  expect schedule_of(
+    "{fleet}<Coverage code='BLDG'>{term}</Coverage>\n<Coverage code='BLANKET'>{term}</Coverage>"
+  ) fails Invalid { .. }
+}
+
+test "an endorsement with nothing to act on gives no coverage, and is noted" {
+  clauses = `<Change code="FLOOD" items="a"><Limit amount="1"/></Change><Remove code="BPP"/>`
+  schedule = schedule_of(fleet + endorsement(clauses))
+  expect schedule.covers.is_empty()
+  expect schedule.notes.map(note => note.message) == [
+    "An endorsement changes FLOOD for 1 building, where no such coverage is listed.",
+    "An endorsement removes BPP for 2 buildings, where no such coverage is listed.",
+  ]
+}
+
+test "an endorsement that comes later is announced and not applied" {
+  schedule =
+    schedule_of(fleet + flood + endorsement(`<Remove code="FLOOD" items="a"/>`, "2027-02-02"))
+  expect schedule.flood("A") == (100, 5) and schedule.notes.size == 1
+  expect schedule.covers[flood_at("A")].terms.wordings.map(wording => wording.text)
+    == ["removes FLOOD on 2027-02-02"]
+  expect schedule.covers[flood_at("B")].terms.wordings.is_empty()
+}
+
+test "unknown terms add up, and one with a number says what it's spread over" {
+  wide = `<Coverage code="FLOOD"><Except>mud</Except><Sublimit>50</Sublimit></Coverage>`
+  schedule =
+    schedule_of(fleet + wide + `<Coverage code="FLOOD" items="a"><Except>9</Except></Coverage>`)
+  expect schedule.covers[flood_at("A")].terms.wordings.map(wording => wording.text)
+    == ["mud", "50 (stated once for 2 buildings)", "9"]
+}
+
+table Verb | tag: Str {
+  add      | "Add"
+  change   | "Change"
+  remove   | "Remove"
+}
+
+table Reach | attribute: Str {
+  both      | ""
+  a         | "items='a'"
+  b         | "items='b'"
+}
+
+type Month = Int where 2 <= it <= 5
+data Amendment { verb: Verb, reach: Reach, month: Month, limit: u8?, deductible: u8? }
+
+fn Amendment.xml(self) -> Text {
+  limit = @limit.map(amount => "<Limit amount='{amount}'/>") else ""
+  deductible = @deductible.map(amount => "<Deductible amount='{amount}'/>") else ""
+  terms = if @verb is :remove { "" } else { limit + deductible }
+  clause = "<{@verb.tag} code='FLOOD' {@reach.attribute}>{terms}</{@verb.tag}>"
+  endorsement(clause, "2027-0{@month}-01")
+}
+
+// Follows one building through the months up to April.
+fn modeled(building: Reach, amendments: [Amendment]) -> (Money?, Money?)? {
+  var is_covered = true, limit: Money? = 100, deductible: Money? = 5
+  for month in 2..=4 {
+    for amendment in amendments {
+      if amendment.month != month or not [:both, building].has(amendment.reach) { continue }
+      if amendment.verb is :remove {
+        is_covered = false
+        limit = none
+        deductible = none
+      } else if is_covered or amendment.verb is :add {
+        is_covered = true
+        if amendment.limit is some(amount) { limit = Money.units(Int(amount) * 100) }
+        if amendment.deductible is some(amount) { deductible = Money.units(Int(amount) * 100) }
+      }
+    }
+  }
+
+  if is_covered { (limit, deductible) } else { none }
+}
+
+test "endorsements in any order match a plain model" (amendments: List<Amendment>) {
+  policy = parsed(export(amendments.map(amendment => amendment.xml()).join("") + fleet + flood))
+  schedule = Schedule.on(try Date.of(2027, 4, 1), policy, CodeTable.read(table_csv))
+  expect schedule.flood("A") == modeled(:a, amendments)
+  expect schedule.flood("B") == modeled(:b, amendments)
+}
