@@ -1,0 +1,70 @@
+// Finds who shares each limit. This comes after the endorsements, since one can take an item out of
+// a shared limit or put it in.
+import ./elements { Position }
+import ./items { ItemKey }
+import ./schedule { Cover }
+import ./slots { Slot }
+import ./terms { Basis, Limit }
+
+// A fund is one amount of money. A <Limit> makes one fund, or one for each item if it says so.
+pub data FundId { position: Position, item: ItemKey? }
+
+pub fn fund_of(slot: Slot, limit: Limit) -> FundId {
+  FundId { position: limit.source.position, item: if limit.is_for_each { slot.item } else { none } }
+}
+
+// The slots that draw on each fund.
+pub type Sharers = Map<FundId, Set<Slot>>
+
+pub spec fn is_among(sharers: Sharers, fund: FundId, slot: Slot) -> Bool {
+  sharers.get(fund) is some(slots) and slots.has(slot)
+}
+
+pub fn find_sharers(covers: Map<Slot, Cover>) -> Sharers {
+  // A limit's sharers are all those that draw on it, and no others.
+  claim every slot, cover in covers {
+    every _, limit in cover.terms.limits { is_among(result, fund_of(slot, limit), slot) }
+  }
+
+  claim every fund: FundId, slot: Slot {
+    if is_among(result, fund, slot) {
+      covers.get(slot) is some(cover)
+        and any _, limit in cover.terms.limits { fund_of(slot, limit) == fund }
+    }
+  }
+
+  // If two items got one limit that isn't for each, neither is left thinking that it's alone.
+  claim every slot, cover in covers {
+    every other, other_cover in covers {
+      every basis, limit in cover.terms.limits {
+        if not limit.is_for_each and other_cover.terms.limits.get(basis) == limit {
+          is_among(result, fund_of(slot, limit), other)
+        }
+      }
+    }
+  }
+
+  var sharers = Sharers()
+  for slot, cover in covers { add_draws(edit sharers, slot, cover.terms.limits) }
+  sharers
+}
+
+fn add_draws(edit sharers: Sharers, slot: Slot, limits: Map<Basis, Limit>) {
+  claim every _, limit in limits { is_among(sharers, fund_of(slot, limit), slot) }
+  claim every fund: FundId, other: Slot {
+    is_among(sharers, fund, other)
+      == (is_among(old sharers, fund, other)
+        or (other == slot and any _, limit in limits { fund_of(slot, limit) == fund }))
+  }
+
+  for _, limit in limits {
+    invariant every fund: FundId, other: Slot {
+      is_among(sharers, fund, other)
+        == (is_among(old sharers, fund, other)
+          or (other == slot
+            and any basis, done in limits { not _rest.has(basis) and fund_of(slot, done) == fund }))
+    }
+
+    sharers.get_or_insert(fund_of(slot, limit), Set()).add(slot)
+  }
+}
