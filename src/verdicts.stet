@@ -1,0 +1,96 @@
+// How one term of a quote compares with the same term of the expiring policy.
+import ./money { Money }
+import ./slots { Slot }
+import ./terms { Cap }
+
+// These are in the order in which a broker should look at them. Only a whole coverage can be
+// `missing` or `added`.
+pub table Verdict | label: Str {
+  missing         | "MISSING"
+  narrower        | "NARROWER"
+  incomparable    | "INCOMPARABLE"
+  broader         | "broader"
+  added           | "added"
+  same            | "same"
+}
+
+pub table Judgment   | verdict: Verdict | reason: Str {
+  equal              | :same            | ""
+  lower_limit        | :narrower        | "lower limit"
+  more_shared        | :narrower        | "shared more widely"
+  lower_more_shared  | :narrower        | "lower, and shared more widely"
+  higher_limit       | :broader         | "higher limit"
+  less_shared        | :broader         | "shared less widely"
+  higher_less_shared | :broader         | "higher, and shared less widely"
+  higher_more_shared | :incomparable    | "higher, but shared more widely"
+  lower_less_shared  | :incomparable    | "lower, but shared less widely"
+  shared_differently | :incomparable    | "shared with different items"
+}
+
+// A limit's amount, and everything that draws on it.
+pub data Allowance { cap: Cap, sharers: read Set<Slot> }
+
+spec fn is_at_least(cap: Cap, other: Cap) -> Bool {
+  match cap {
+    :unlimited => true
+    :up_to(amount) => other is :up_to(other_amount) and amount >= other_amount
+  }
+}
+
+// Nobody new can use up the money, and there's no less of it.
+spec fn is_as_good(allowance: Allowance, other: Allowance) -> Bool {
+  allowance.cap is :unlimited
+    or (is_at_least(allowance.cap, other.cap)
+      and every slot in allowance.sharers { other.sharers.has(slot) })
+}
+
+pub fn judge_limits(expiring: Allowance, quote: Allowance) -> Judgment {
+  claim (result.verdict is :same | :broader) == is_as_good(quote, expiring)
+  claim (result.verdict is :same | :narrower) == is_as_good(expiring, quote)
+
+  // However large it is, an amount that has to be shared with someone new isn't called as good.
+  claim if quote.cap is :up_to(_) and any slot in quote.sharers { not expiring.sharers.has(slot) } {
+    result.verdict is :narrower | :incomparable
+  }
+
+  match (expiring.cap, quote.cap) {
+    (:unlimited, :unlimited) => :equal
+    (:unlimited, :up_to(_)) => :lower_limit
+    (:up_to(_), :unlimited) => :higher_limit
+    (:up_to(before), :up_to(after)) => weigh(
+      direction(before, after),
+      sharing(
+        has_newcomers: not expiring.sharers.has_all(quote.sharers),
+        has_leavers: not quote.sharers.has_all(expiring.sharers),
+      ),
+    )
+  }
+}
+
+type Direction = down | level | up
+
+fn direction(before: Money, after: Money) -> Direction {
+  if after < before { :down } else if after > before { :up } else { :level }
+}
+
+type Sharing = unchanged | more | less | different
+
+table sharing(has_newcomers: Bool, has_leavers: Bool) -> Sharing {
+  false | false => :unchanged
+  true  | false => :more
+  false | true  => :less
+  true  | true  => :different
+}
+
+table weigh(amount: Direction, spread: Sharing) -> Judgment {
+  _      | :different => :shared_differently
+  :level | :unchanged => :equal
+  :level | :more      => :more_shared
+  :level | :less      => :less_shared
+  :down  | :unchanged => :lower_limit
+  :down  | :more      => :lower_more_shared
+  :down  | :less      => :lower_less_shared
+  :up    | :unchanged => :higher_limit
+  :up    | :more      => :higher_more_shared
+  :up    | :less      => :higher_less_shared
+}
