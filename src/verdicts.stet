@@ -25,6 +25,9 @@ pub table Judgment   | verdict: Verdict | reason: Str {
   higher_more_shared | :incomparable    | "higher, but shared more widely"
   lower_less_shared  | :incomparable    | "lower, but shared less widely"
   shared_differently | :incomparable    | "shared with different items"
+  higher_deductible  | :narrower        | "higher deductible"
+  lower_deductible   | :broader         | "lower deductible"
+  unknown_base       | :incomparable    | "a percentage of an unknown amount"
 }
 
 // A limit's amount, and everything that draws on it.
