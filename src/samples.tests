@@ -2,6 +2,7 @@
 import ./codes { CodeTable }
 import ./elements { ElementTree, Node }
 import ./items { ItemKey }
+import ./offer { Offer, Role }
 import ./policy { Policy }
 import ./schedule { Schedule }
 import ./slots { Slot }
@@ -41,4 +42,8 @@ pub fn schedule_of(body: Str) -> Schedule {
 
 pub fn flood_at(address: Str) -> Slot {
   Slot { item: ItemKey.of_building(address, "1"), coverage: :named("Flood") }
+}
+
+pub fn offer_of(body: Str, role: Role, insurer: Str = "Acme") -> Offer {
+  Offer(parsed(export(body, insurer)), role, CodeTable.read(table_csv))
 }

@@ -28,6 +28,10 @@ pub table Judgment   | verdict: Verdict | reason: Str {
   higher_deductible  | :narrower        | "higher deductible"
   lower_deductible   | :broader         | "lower deductible"
   unknown_base       | :incomparable    | "a percentage of an unknown amount"
+  depreciated        | :narrower        | "deducts depreciation"
+  undepreciated      | :broader         | "no depreciation"
+  unstated           | :incomparable    | "not stated in both"
+  other_wording      | :incomparable    | "the wording differs"
 }
 
 // A limit's amount, and everything that draws on it.

@@ -1,0 +1,139 @@
+import ./samples { fleet, flood_at, offer_of }
+
+fn findings(expiring: Str, quote: Str, insurer: Str = "Acme") -> Map<Slot, Finding> {
+  compare(offer_of(expiring, :expiring), offer_of(quote, :quote, insurer))
+}
+
+fn flood(terms: Str) -> Text { "{fleet}<Coverage code='FLOOD'>{terms}</Coverage>" }
+
+const limit = `<Limit amount="100"/>`
+
+fn verdict(expiring_terms: Str, quote_terms: Str) -> Verdict {
+  findings(flood(expiring_terms), flood(quote_terms))[flood_at("A")].verdict
+}
+
+test "two insurers' codes meet through the table" {
+  quote = "{fleet}<Coverage code='F1'>{limit}</Coverage>"
+  expect findings(flood(limit), quote, "Best").values().map(it => it.verdict) == [:same, :same]
+}
+
+test "a coverage is missing however the quote came to lack it" {
+  quote = each(
+    fleet,
+    "<Building address='B'/><Coverage code='FLOOD'>{limit}</Coverage>",
+    "{fleet}<Coverage code='FLOOD' items='b'>{limit}</Coverage>",
+    "{fleet}<Coverage code='FLD' items='a'>{limit}</Coverage>",
+    flood(limit) + `<Endorsement form="E"><Remove code="FLOOD" items="a"/></Endorsement>`,
+    fleet + `<Endorsement form="E" effective="2027-03-01"><Add code="FLOOD"/></Endorsement>`,
+  )
+  expect findings(flood(limit), quote)[flood_at("A")].verdict == :missing
+}
+
+test "a code that isn't in the table can be missing, and is never a gain" {
+  quake = "<Coverage code='EQ'>{limit}</Coverage>"
+  expect findings(quake, quake, "Best").values().map(it => it.verdict) == [:incomparable, :missing]
+  expect findings(quake, quake).values().map(it => it.verdict) == [:same]
+  expect findings(fleet, flood(limit))[flood_at("A")].verdict == :added
+}
+
+test "a late endorsement counts in the expiring policy, and is a doubt in a quote" {
+  raised = flood(limit)
+    + `<Endorsement form="E" effective="2028-01-31">`
+    + `<Change code="FLOOD"><Limit amount="200"/></Change></Endorsement>`
+  expect findings(raised, flood(limit))[flood_at("A")].verdict == :narrower
+  expect findings(flood(limit), raised)[flood_at("A")].verdict == :incomparable
+}
+
+test "a higher limit doesn't make up for a higher deductible" {
+  expect verdict(
+    limit + `<Deductible amount="1"/>`,
+    `<Limit amount="900"/><Deductible amount="2"/>`,
+  ) == :narrower
+}
+
+test "a term that only one side states isn't compared" {
+  term = each(
+    `<Deductible amount="0"/>`,
+    `<Limit amount="100" per="aggregate"/>`,
+    `<Valuation>replacement cost</Valuation>`,
+    `<Exclusion/>`,
+  )
+  expect verdict(limit, limit + term) == :incomparable
+    and verdict(limit + term, limit) == :incomparable
+  expect verdict(limit + term, term + limit) == :same
+}
+
+expect verdict("", "") == :incomparable
+expect verdict(limit + "<Except>mud</Except>", limit + "<Except>silt</Except>") == :incomparable
+
+test "replacement cost is broader than actual cash value" {
+  new = limit + "<Valuation>Replacement Cost</Valuation>"
+  used = limit + "<Valuation>actual cash value</Valuation>"
+  expect verdict(new, used) == :narrower and verdict(used, new) == :broader
+  expect verdict(new, limit + "<Valuation>agreed value</Valuation>") == :incomparable
+}
+
+test "a percentage uses only its own export's value" {
+  policy = flood(limit + `<Deductible percent="2" of="value"/>`)
+  expect findings(policy, policy)[flood_at("A")].verdict == :same
+  expect findings(policy, policy)[flood_at("B")].verdict == :incomparable
+  unvalued = policy.replace(` value="1000"`, "")
+  expect findings(policy, unvalued)[flood_at("A")].judgments[:deductible] == :unknown_base
+}
+
+test "a percentage of the limit is known only if the limit isn't shared" {
+  percent = `<Deductible percent="2" of="limit"/>`
+  own = `<Limit amount="100" applies="each"/>`
+  expect verdict(limit + percent, limit + percent) == :incomparable
+  expect verdict(own + percent, own + `<Deductible amount="2"/>`) == :same
+}
+
+// Three buildings, each in one of two blankets or uncovered. A loss may be larger than any limit.
+type Blanket = first | second
+type Amount = Int where 0 <= it <= 3
+data Plan { blankets: [Blanket?; 3], amounts: [Amount; 2], is_for_each: [Bool; 2] }
+
+fn Plan.xml(self) -> Text {
+  var xml = [0, 1, 2].map(at => "<Building id='{at}' address='{at}'/>").join("")
+  for blanket in Blanket.all {
+    ids = [0, 1, 2].filter(at => @blankets[at] == blanket).map(at => "{at}").join(" ")
+    if ids.is_empty() { continue }
+    applies = if @is_for_each[Int(blanket)] { "each" } else { "shared" }
+    xml.add("<Coverage code='FLOOD' items='{ids}'>")
+    xml.add("<Limit amount='{@amounts[Int(blanket)]}' applies='{applies}'/></Coverage>")
+  }
+
+  xml
+}
+
+// What a building is paid for a total loss, once the others have been paid for theirs.
+fn Plan.payout(self, building: Int, losses: [Amount; 3]) -> Int {
+  blanket = @blankets[building] else return 0
+  var left: Int = @amounts[Int(blanket)]
+  for other in 0..3 {
+    if other != building and @blankets[other] == blanket and not @is_for_each[Int(blanket)] {
+      left -= losses[other]
+    }
+  }
+
+  max(left, 0)
+}
+
+test "what's called the same or broader never pays less" (
+  before: Plan,
+  after: Plan,
+  losses: [Amount; 3],
+) {
+  found = findings(before.xml(), after.xml())
+  for at in 0..3 {
+    outcome = found.get(flood_at("{at}"))?.verdict
+    expect (outcome == :missing) == (before.blankets[at] is not none and after.blankets[at] is none)
+    if outcome is some(:same | :broader) {
+      expect after.payout(at, losses) >= before.payout(at, losses)
+    }
+
+    if outcome is some(:same | :narrower) {
+      expect after.payout(at, losses) <= before.payout(at, losses)
+    }
+  }
+}
