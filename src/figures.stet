@@ -1,0 +1,114 @@
+// Puts a coverage's terms into words, each with its source.
+import ./comparison { Topic }
+import ./deductibles { amount_of, base_of }
+import ./grid { Cell }
+import ./money { money_text, percent_text }
+import ./offer { Offer }
+import ./sharing { FundId, fund_of }
+import ./slots { Slot, describe }
+import ./terms { Base, Deductible, Limit, Source, Terms }
+
+// `shared` says who shares each fund that's shared. A blanket is described once, and not again for
+// each of its buildings.
+pub type Figures { pub readonly offer: Offer, shared: Map<FundId, Text> }
+
+pub fn Figures.new(take offer: Offer) -> Figures {
+  var shared = Map<FundId, Text>()
+  for fund, sharers in offer.sharers {
+    if sharers.size > 1 { shared[fund] = describe(sharers) }
+  }
+
+  Figures { offer, shared }
+}
+
+pub fn source_text(source: Source) -> Text {
+  match source.origin {
+    :policy_wide => "[{source.position}, policy-wide]"
+    :listed | :own => "[{source.position}]"
+    :endorsement(form) => "[{source.position}, endorsement {form}]"
+  }
+}
+
+pub fn topic_label(topic: Topic) -> Text {
+  match topic {
+    :limit(basis) => basis.label
+    :deductible => "Deductible"
+    :valuation => "Valuation"
+    :wording(name) => name
+  }
+}
+
+// Returns none if the terms say nothing on the topic.
+pub fn Figures.cell(self, slot: Slot, terms: Terms, topic: Topic) -> Cell? {
+  match topic {
+    :limit(basis) => {
+      limit = try terms.limits.get(basis)
+      [@limit_text(slot, limit), source_text(limit.source)]
+    }
+    :deductible => @deductible_cell(slot, terms, try terms.deductible)
+    :valuation => {
+      valuation = try terms.valuation
+      [valuation.method, source_text(valuation.source)]
+    }
+    :wording(name) => wording_cell(terms, name)
+  }
+}
+
+fn Figures.limit_text(self, slot: Slot, limit: Limit) -> Text {
+  :up_to(amount) = limit.cap else return "unlimited"
+  if @shared.get(fund_of(slot, limit)) is some(sharers) {
+    "{money_text(amount)} SHARED by {sharers}"
+  } else if limit.is_for_each {
+    "{money_text(amount)} for each"
+  } else {
+    money_text(amount)
+  }
+}
+
+fn Figures.deductible_cell(self, slot: Slot, terms: Terms, deductible: Deductible) -> Cell {
+  source = source_text(deductible.source)
+  match deductible.formula {
+    :flat(amount) => [money_text(amount), source]
+    :percentage(percent, base, minimum) => {
+      known = @offer.known(slot, terms)
+      share = "{percent_text(percent)} of"
+      floor = minimum.map(least => ", at least {money_text(least)}") else ""
+      (some(amount), some(whole)) = (
+        amount_of(deductible.formula, known),
+        base_of(deductible.formula, known),
+      ) else return ["{share} {unknown_base_text(base)}{floor}", source]
+      ["{money_text(amount)} ({share} {money_text(whole)}{floor})", source]
+        + @base_source(slot, terms, base)
+    }
+  }
+}
+
+fn unknown_base_text(base: Base) -> Str {
+  match base {
+    :value => "a value that isn't stated"
+    :limit => "a limit that's shared or not a stated amount"
+    :loss => "the loss"
+    :unstated => "an amount that isn't stated"
+    :stated(_) => panic("a stated amount is known")
+  }
+}
+
+// This is for a base that's known. A stated one has the deductible's own source.
+fn Figures.base_source(self, slot: Slot, terms: Terms, base: Base) -> Cell {
+  match base {
+    :value => ["[value: {@offer.policy.items[slot.item].position}]"]
+    :limit => ["[limit: {terms.limits[:occurrence].source.position}]"]
+    :stated(_) | :loss | :unstated => []
+  }
+}
+
+fn wording_cell(terms: Terms, name: Str) -> Cell? {
+  var cell = Cell()
+  for wording in terms.wordings {
+    if wording.name != name { continue }
+    cell.push(if wording.text.is_empty() { "stated" } else { wording.text })
+    cell.push(source_text(wording.source))
+  }
+
+  if cell.is_empty() { none } else { cell }
+}
