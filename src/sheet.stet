@@ -1,0 +1,197 @@
+// The side-by-side sheet: a summary, a section for each item, and what's left to check by hand.
+import ./comparison { Finding, Topic, compare, topics_of }
+import ./figures { Figures, source_text, topic_label }
+import ./grid { Cell, Grid }
+import ./items { ItemKey }
+import ./money { money_text }
+import ./offer { Offer }
+import ./slots { Coverage, Slot }
+import ./verdicts { Verdict }
+
+pub data Export { file: Text, offer: Offer }
+
+// The expiring policy's column has no findings.
+type Column { title: Text, file: Text, figures: Figures, findings: Map<Slot, Finding>? }
+
+pub fn render(take expiring: Export, take quotes: List<Export>) -> Text {
+  var columns = List<Column>()
+  for quote in take quotes {
+    findings = compare(expiring.offer, quote.offer)
+    title = "Quote {columns.size + 1}"
+    columns.push(Column { title, file: quote.file, figures: Figures(quote.offer), findings })
+  }
+
+  columns.insert(0, Column {
+    title: "Expiring",
+    file: expiring.file,
+    figures: Figures(expiring.offer),
+    findings: none,
+  })
+
+  var grid = Grid()
+  add_summary(edit grid, columns)
+  for item, coverages in coverages_by_item(columns) {
+    add_item(edit grid, columns, item)
+    for coverage in coverages.keys().sorted_by(coverage => "{coverage}") {
+      add_coverage(edit grid, columns, Slot { item, coverage })
+    }
+  }
+
+  add_shared_limits(edit grid, columns)
+  add_notes(edit grid, columns)
+  grid.text
+}
+
+fn Column.offer(self) -> read Offer { @figures.offer }
+
+fn add_titles(edit grid: Grid, columns: [Column]) {
+  grid.add_row("", columns.map(column => [column.title]))
+}
+
+fn add_summary(edit grid: Grid, columns: [Column]) {
+  grid.add_line("RENEWAL COVERAGE COMPARISON")
+  grid.add_line(
+    "Amounts are in {columns[0].offer().policy.currency}. Each [source] is in its column's file."
+  )
+  grid.add_line("")
+  add_titles(edit grid, columns)
+  grid.add_row("File", columns.map(column => [column.file]))
+  grid.add_row("Insurer", columns.map(column => column.insurer_cell()))
+  grid.add_row("Premium", columns.map(column => column.premium_cell()))
+  grid.add_row("Coverages", columns.map(column => column.tally_cell()))
+  grid.add_row("To check by hand", columns.map(column => ["{column.offer().schedule.notes.size}"]))
+}
+
+fn Column.insurer_cell(self) -> Cell {
+  policy = @offer().policy
+  [if policy.number is some(number) { "{policy.insurer}, {number}" } else { policy.insurer }]
+}
+
+fn Column.premium_cell(self) -> Cell {
+  policy = @offer().policy
+  amount = policy.premium.map(premium => money_text(premium)) else "not stated"
+  [amount, "for {policy.effective} to {policy.expires}", "[{policy.position}]"]
+}
+
+fn Column.tally_cell(self) -> Cell {
+  findings = @findings else return ["{@offer().schedule.covers.size} in force"]
+  Verdict.all.filter_map(verdict => {
+    count = findings.count((_, finding) => finding.verdict == verdict)
+    if count > 0 { "{count} {verdict.label}" } else { none }
+  })
+}
+
+// Items are in the expiring policy's order, followed by any that a quote adds, and the policy
+// itself.
+fn coverages_by_item(columns: [Column]) -> Map<ItemKey, Set<Coverage>> {
+  var by_item = Map<ItemKey, Set<Coverage>>()
+  for column in columns {
+    for item, _ in column.offer().policy.items { by_item[item] = Set() }
+  }
+
+  for column in columns {
+    for slot, _ in column.offer().schedule.covers {
+      by_item.get_or_insert(slot.item, Set()).add(slot.coverage)
+    }
+  }
+
+  by_item
+}
+
+fn item_label(columns: [Column], key: ItemKey) -> Text {
+  if key.kind is :policy { return "The policy as a whole" }
+  columns.filter_map(column => column.offer().policy.items.get(key).map(item => copy item.label))[0]
+}
+
+fn add_item(edit grid: Grid, columns: [Column], key: ItemKey) {
+  grid.add_heading(item_label(columns, key))
+  add_titles(edit grid, columns)
+  if key.kind is not :policy {
+    grid.add_row("Value", columns.map(column => column.value_cell(key)))
+  }
+}
+
+fn Column.value_cell(self, key: ItemKey) -> Cell {
+  item = @offer().policy.items.get(key) else return ["{key.kind.name} NOT LISTED"]
+  [item.value.map(value => money_text(value)) else "not stated", "[{item.position}]"]
+}
+
+fn add_coverage(edit grid: Grid, columns: [Column], slot: Slot) {
+  grid.add_line("")
+  grid.add_row("{slot.coverage}", columns.map(column => column.coverage_cell(slot)))
+
+  var topics = Set<Topic>()
+  for column in columns {
+    if column.offer().schedule.covers.get(slot) is some(cover) {
+      topics.extend(topics_of(cover.terms))
+    }
+  }
+
+  for topic in topics.keys().sorted_by(topic => row_order(topic)) {
+    cells = columns.map(column => column.term_cell(slot, topic))
+    grid.add_row(topic_label(topic), cells, indent: "  ")
+  }
+}
+
+table row_order(topic: Topic) -> (Int, Int) {
+  :limit(basis) => (0, Int(basis))
+  :deductible   => (1, 0)
+  :valuation    => (2, 0)
+  :wording(_)   => (3, 0)
+}
+
+fn Column.coverage_cell(self, slot: Slot) -> Cell {
+  schedule = @offer().schedule
+  status = @status(slot)
+  if schedule.covers.get(slot) is some(cover) { return [status, source_text(cover.source)] }
+  removal = schedule.removals.get(slot) else return [status]
+  ["{status} (removed)", source_text(removal)]
+}
+
+fn Column.status(self, slot: Slot) -> Text {
+  findings = @findings else {
+    return if @offer().schedule.covers.has(slot) { "covered" } else { "not covered" }
+  }
+
+  // With no finding, it's only another quote that has the coverage.
+  findings.get(slot)?.verdict.label else "missing, as it is now"
+}
+
+fn Column.term_cell(self, slot: Slot, topic: Topic) -> Cell {
+  cover = @offer().schedule.covers.get(slot) else return ["-"]
+  var cell = @figures.cell(slot, cover.terms, topic) else ["not stated"]
+  if @findings is some(findings)
+      and findings[slot].judgments.get(topic) is some(judgment)
+      and judgment != :equal {
+    cell.push("{judgment.verdict.label}: {judgment.reason}")
+  }
+
+  cell
+}
+
+fn add_shared_limits(edit grid: Grid, columns: [Column]) {
+  var lines = List<Text>()
+  for column in columns {
+    for fund, sharers in column.offer().sharers {
+      items = Set.of(sharers.map(slot => copy slot.item))
+      if items.size < 2 { continue }
+      lines.push("{column.title}: the limit at {fund.position} is one amount for all of")
+      for item in items { lines.push("  {item_label(columns, item)}") }
+    }
+  }
+
+  add_list(edit grid, "Shared limits", lines)
+}
+
+fn add_notes(edit grid: Grid, columns: [Column]) {
+  lines = columns.flat_map(column => {
+    column.offer().schedule.notes.map(note => "{column.title}, {note.position}: {note.message}")
+  })
+
+  add_list(edit grid, "To check by hand", lines)
+}
+
+fn add_list(edit grid: Grid, heading: Str, lines: [Text]) {
+  if not lines.is_empty() { grid.add_heading(heading) }
+  for line in lines { grid.add_line(line) }
+}

@@ -1,0 +1,48 @@
+import ./elements { single_spaced }
+import ./samples { fleet, offer_of }
+
+// Returns the sheet's lines, without their padding.
+fn lines(expiring: Str, quotes: [Str]) -> List<Text> {
+  sheet = render(
+    Export { file: "old", offer: offer_of(expiring, :expiring) },
+    quotes.map(quote => Export { file: "new", offer: offer_of(quote, :quote) }),
+  )
+  sheet.lines().map(line => single_spaced(line))
+}
+
+const flood = `<Coverage code="FLOOD"><Limit amount="100"/></Coverage>`
+
+test "a quote with nothing in it shows every coverage as missing" {
+  sheet = lines(fleet + flood + `<Coverage code="GL"/>`, [""])
+  expect sheet.has("Coverages 3 in force 3 MISSING")
+  expect sheet.count(line => line == "Flood covered MISSING") == 2
+  expect sheet.has("Liability covered MISSING") and sheet.has("Value 1,000 building NOT LISTED")
+  expect sheet.has("Vehicle V")
+}
+
+test "a removal names its endorsement" {
+  removal = `<Endorsement form="X 1"><Remove code="FLOOD" items="b"/></Endorsement>`
+  sheet = lines(fleet + flood, ["{fleet}{flood}\n{removal}"])
+  at = try sheet.find("Flood covered MISSING (removed)")
+  expect sheet[at + 1].contains("[line 3, column 25, endorsement")
+}
+
+test "a coverage that one quote adds is missing from another" {
+  expect lines(fleet, [fleet + flood, fleet]).has("Flood not covered added missing, as it is now")
+}
+
+test "those who share a limit are listed, and so are the notes" {
+  sheet =
+    lines(fleet, ["{fleet}\n<Coverage code='FLOOD'>\n<Limit amount='1'/></Coverage>\n<Agent/>"])
+  expect sheet.last_items(9) == [
+    "Shared limits",
+    "=============",
+    "Quote 1: the limit at line 4 is one amount for all of",
+    "Building 1 at A",
+    "Building 1 at B",
+    "",
+    "To check by hand",
+    "================",
+    "Quote 1, line 5: <Agent> wasn't read.",
+  ]
+}
