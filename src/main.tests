@@ -1,19 +1,49 @@
 // These tests run the real main on a simulated machine.
-import server/scenarios { CommandResult, run_command }
-import ./samples { export }
+import server/scenarios { CommandResult, run_command, start_command }
+import ./samples { export, table_csv }
 
-fn refusal(message: Str) -> CommandResult {
-  CommandResult { exit_code: 2, stderr: "renewal-compare: {message}\n" }
+fn with_files(scene: fn()) {
+  good = export("")
+  euros = good.replace("USD", "eur")
+  files: List<(Str, [u8])> = [
+    ("codes", table_csv),
+    ("short", "insurer,code,coverage,applies_to\nAcme,X\n"),
+    ("blank", "insurer,code,coverage,applies_to\nAcme,X,,policy\n"),
+    ("good", good),
+    ("euros", euros),
+    ("cut", "<Policy>"),
+    ("bare", "<Policy/>"),
+  ]
+  scenarios.run(main, autostart: false, files: files, scene)
 }
 
-test "a file that can't be read is named" with scenarios {
-  good = export("")
-  files: List<(Str, [u8])> = [("good", good), ("cut", "<Policy>"), ("bare", "<Policy/>")]
-  scenarios.run(main, autostart: false, files: files, () => {
-    expect run_command("good good") == CommandResult {}
-    expect run_command("good gone") == refusal("gone: no such file or folder")
-    expect run_command("good bare") == refusal("bare, line 1: <Policy> needs the attribute insurer")
-    expect run_command("good cut")
-      == refusal("cut: can't be read as XML: no element found: line 1, column 8")
+test "a sheet has a column for each quote" with scenarios {
+  with_files(() => {
+    run = run_command("--codes codes good good good")
+    expect run.exit_code == 0 and run.stderr == "" and run.stdout.contains("Quote 2")
+  })
+}
+
+test "bad input is named, and no sheet is printed" with scenarios {
+  (arguments, message) = each(
+    ("codes good good gone", "gone: no such file or folder"),
+    ("codes good cut", "cut: can't be read as XML: no element found: line 1, column 8"),
+    ("codes bare good", "bare, line 1: <Policy> needs the attribute insurer"),
+    ("codes good good euros", "euros is in EUR, and good is in USD"),
+    ("gone good good", "gone: no such file or folder"),
+    ("short good good", "short, line 2: a row has a different number of cells than the header"),
+    ("blank good good", "blank, line 2: the coverage is blank"),
+  )
+  with_files(() => {
+    expect run_command("--codes {arguments}")
+      == CommandResult { exit_code: 2, stderr: "renewal-compare: {message}\n" }
+  })
+}
+
+test "a sheet that can't be written is a failure" with scenarios {
+  with_files(() => {
+    process = start_command("--codes codes good good")
+    process.close_output()
+    expect process.wait_for_exit(1m) == 3
   })
 }

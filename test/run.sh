@@ -1,6 +1,7 @@
 #!/bin/sh
-# Runs the built program, $PROGRAM, on real files.
+# Runs the built program, $PROGRAM, on the example, and compares the whole sheet.
 set -eu
 
-echo '<Policy insurer="A" effective="2027-02-01" expires="2028-02-01" currency="USD"/>' > policy.xml
-"$PROGRAM" policy.xml policy.xml
+cp "$(dirname "$0")"/../examples/* .
+"$PROGRAM" --codes codes.csv expiring.xml thrift.xml harbor.xml > printed.txt
+diff sheet.txt printed.txt
