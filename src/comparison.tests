@@ -98,9 +98,9 @@ fn Plan.xml(self) -> Text {
   for blanket in Blanket.all {
     ids = [0, 1, 2].filter(at => @blankets[at] == blanket).map(at => "{at}").join(" ")
     if ids.is_empty() { continue }
-    applies = if @is_for_each[Int(blanket)] { "each" } else { "shared" }
+    applies = if @is_for_each[Int(blanket)] { "applies='each'" } else { "" }
     xml.add("<Coverage code='FLOOD' items='{ids}'>")
-    xml.add("<Limit amount='{@amounts[Int(blanket)]}' applies='{applies}'/></Coverage>")
+    xml.add("<Limit amount='{@amounts[Int(blanket)]}' {applies}/></Coverage>")
   }
 
   xml

@@ -181,13 +181,25 @@ fn read_clause(
 ) -> Clause {
   layout.refuse_other_attributes(node, ["code", "items"])
   layout.refuse_text(node)
+  named = named_items(node, ids)
+  if origin is :own or named?.size == 1 { refuse_lone_sharer(node) }
   Clause {
     action,
     code: node.required("code"),
-    items: named_items(node, ids),
+    items: named,
     terms: Terms.read(node, origin),
     effective,
     source: Source { origin, position: node.position() },
+  }
+}
+
+// An export may repeat a blanket's amount under each building. That doesn't say who else shares it,
+// and each building would be shown as having all of it.
+fn refuse_lone_sharer(clause: Node) {
+  for term in clause.children() {
+    if term.name() == "Limit" and term.attribute("applies") == "shared" {
+      fail term.invalid("is shared, so it must be stated once for all the items that share it")
+    }
   }
 }
 

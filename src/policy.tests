@@ -1,5 +1,5 @@
 import ./elements { Invalid }
-import ./samples { export, parsed }
+import ./samples { export, fleet, parsed }
 
 fn complaint(xml: Str) -> Text {
   _ = parsed(xml) catch Invalid(invalid) { return "{invalid.position}: {invalid.message}" }
@@ -61,6 +61,16 @@ test "an export that could be misread is refused" {
   )
   expect complaint(export(body)).starts_with("line 2")
     and complaint(export(body)).ends_with(message)
+}
+
+test "a shared limit that's stated for one building is refused" {
+  limit = `<Limit amount="9" applies="shared"/>`
+  body = each(
+    "<Building address='A'><Coverage code='X'>{limit}</Coverage></Building>",
+    "{fleet}<Coverage code='X' items='a'>{limit}</Coverage>",
+    "{fleet}<Endorsement form='E'><Add code='X' items='a'>{limit}</Add></Endorsement>",
+  )
+  expect complaint(export(body)).ends_with("stated once for all the items that share it")
 }
 
 expect complaint("<ACORD/>") == "line 1: <ACORD> is at the top, where <Policy> should be"
