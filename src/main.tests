@@ -47,3 +47,33 @@ test "a sheet that can't be written is a failure" with scenarios {
     expect process.wait_for_exit(1m) == 3
   })
 }
+
+const example: [u8] = embed "../examples/expiring.xml"
+const example_codes: [u8] = embed "../examples/codes.csv"
+
+// Most damage to a line's bytes isn't XML at all, so whole lines are dropped and copied instead.
+data Damage { line: u8, copied_from: u8? }
+
+test "a damaged export is compared or refused, and never crashes" (damages: [Damage; 2])
+    with scenarios {
+  original = (try example.utf8()).lines()
+  var lines = copy original
+  for damage in damages {
+    lines[Int(damage.line) % lines.size] = if damage.copied_from is some(other) {
+      original[Int(other) % original.size]
+    } else {
+      ""
+    }
+  }
+
+  damaged = lines.join("\n")
+  files: List<(Str, [u8])> = [("codes", example_codes), ("whole", example), ("damaged", damaged)]
+  scenarios.run(main, autostart: false, files: files, () => {
+    run = run_command("--codes codes damaged whole damaged")
+    if run.stdout.is_empty() {
+      expect run.exit_code == 2 and run.stderr.starts_with("renewal-compare: damaged")
+    } else {
+      expect run.exit_code == 0 and run.stderr.is_empty()
+    }
+  })
+}

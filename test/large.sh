@@ -1,0 +1,35 @@
+#!/bin/sh
+# Compares two policies of 5,000 buildings and 5,000 vehicles, each on a single line of XML.
+set -eu
+
+python3 - <<'PYTHON'
+def write(file, numbers, applies):
+    items = "".join(
+        f'<Building address="{n} Mill Road" value="900000"/><Vehicle vin="V{n}"/>' for n in numbers
+    )
+    coverages = "".join(
+        f'<Coverage code="{code}"><Limit amount="500000" applies="{applies}"/>'
+        '<Limit amount="9000000" per="aggregate"/><Deductible percent="2" of="45000"/></Coverage>'
+        for code in ["A", "B", "C", "D"]
+    )
+    period = 'effective="2027-02-01" expires="2028-02-01"'
+    with open(file, "w") as out:
+        out.write(f'<Policy insurer="X" currency="USD" {period}>{items}{coverages}</Policy>')
+
+write("expiring.xml", range(5000), "each")
+write("pooled.xml", range(5000), "shared")
+write("short.xml", range(1, 5000), "each")
+PYTHON
+
+cat > codes.csv <<'CSV'
+insurer,code,coverage,applies_to
+X,A,Building,building
+X,B,Flood,building
+X,C,Windstorm,building
+X,D,Collision,vehicle
+CSV
+
+"$PROGRAM" --codes codes.csv expiring.xml pooled.xml short.xml > sheet.txt
+grep -q '^Coverages  *20000 in force  *20000 NARROWER  *4 MISSING$' sheet.txt
+test "$(grep -c ' covered  *NARROWER  *MISSING$' sheet.txt)" = 4
+test "$(grep -c ' 500,000 SHARED by 5,000' sheet.txt)" = 20000
