@@ -18,3 +18,33 @@
 5. A coverage is never called the same or broader if one of its terms is worse or can't be compared.
 6. Nothing in an export is passed over in silence. It's compared, listed for me to check, or refused.
 7. Every figure says where it came from.
+
+## Other rules
+- Vehicles match by VIN, and buildings by address and number, which is 1 if it's left out. Case,
+  periods, commas, hyphens and common abbreviations such as Rd don't count. Nothing looser matches,
+  so a misspelled address shows as one building missing and another added.
+- The expiring policy is compared as it stands at its end, and a quote as it would at its start. A
+  quote's later endorsement is listed, and what it will touch is never called the same or broader.
+- Endorsements of one date apply in the order of the file. A policy-wide one overrides an item's own
+  terms too. A coverage that's removed and added again keeps none of its earlier terms.
+- A `Change` gives no coverage. It's listed to check by hand if it has nothing to act on, and so is
+  such a `Remove`.
+- A term that only one side states is incomparable, and isn't taken as zero. So is a coverage that
+  states no limit.
+- A higher limit that's shared more widely is incomparable, and so is a lower one that's shared less.
+- If a quote leaves an item out, that item's coverage is missing, and a limit that it shared is
+  broader for those that remain.
+- A percentage is of the value in its own export. A percentage of the loss, or of a limit that's
+  shared, is of an unknown amount.
+- Unknown terms add up, and never override each other. One that has a number and covers several items
+  says how many, and is incomparable if that count differs.
+- A code that the table lacks is shown under its own name, and matches only the same code from the
+  same insurer. If only the quote has it, it's incomparable and not added.
+- A policy-wide coverage with no item of its kind is shown under the policy as a whole.
+- An unknown element outside a coverage, and an unknown attribute of a policy, building or vehicle,
+  are listed to check by hand. They change no verdict.
+- These stop the run, with no sheet: any other unknown attribute outside an unknown element; stray
+  text; a known element in the wrong place; a DOCTYPE; an item that's listed twice; two clauses of one
+  rank that state the same term; a shared limit that's stated under a single item; a code on a kind of
+  item that the table doesn't give it; an endorsement after the policy's end; and a quote in another
+  currency.

@@ -1,3 +1,91 @@
 # Renewal Coverage Comparison
 
-Compares an expiring policy's XML with renewal quotes. SPEC.md describes it.
+Compares an expiring policy's XML with renewal quotes, so that a broker can see where a cheaper
+quote covers less. It works out the terms that apply to each building and vehicle, and prints them
+side by side, with the line that every figure came from.
+
+## Running it
+
+Build it with `stet release -o out/renewal-compare`, which needs Python 3.11 or later. Keep the
+folder out/ together, since the XML is read by Python's xml.etree.ElementTree, which ships in it.
+
+    cd examples
+    ../out/renewal-compare --codes codes.csv expiring.xml thrift.xml harbor.xml
+
+The first XML file is the expiring policy, and the rest are quotes. This prints
+[examples/sheet.txt](examples/sheet.txt), which has rows such as these:
+
+    Flood                     covered                           MISSING (removed)
+                              [line 24, policy-wide]            [line 31, endorsement TC 90]
+
+      Limit per occurrence    1,200,000                         1,200,000 SHARED by 2 buildings
+                              [line 6]                          [line 8, policy-wide]
+                                                                NARROWER: shared more widely
+
+| A quote's coverage is | When |
+|-|-|
+| MISSING | The expiring policy has it for this item, and the quote doesn't. |
+| NARROWER | Some term is worse, even if another is better. |
+| INCOMPARABLE | No term is plainly worse, and some term can't be compared. |
+| broader | Some term is better, and the rest are the same. |
+| added | The quote has it, and the expiring policy doesn't. |
+| same | Every term is the same. |
+
+The sheet ends with who shares each shared limit, and with what you have to check by hand. The exit
+code is 0 if the sheet was printed, whatever it says, 2 for bad input, and 3 if output was lost.
+
+## The broker's table
+
+It's a CSV file in UTF-8, such as [examples/codes.csv](examples/codes.csv). Each row gives an
+`insurer`'s `code` your own name for the `coverage`, and says whether it `applies_to` each
+`building`, each `vehicle` or the `policy` as a whole. A code may have several rows, as a blanket on
+both buildings and contents does.
+
+## The exports
+
+[examples/expiring.xml](examples/expiring.xml) shows the layout. Attributes in brackets are optional.
+Amounts are written as `1500` or `1500.00`, and dates as `2027-02-01`.
+
+| Element | Stands in | Attributes |
+|-|-|-|
+| `Policy` | the top | `insurer`, `effective`, `expires`, `currency`, [`number`], [`premium`] |
+| `Building` | `Policy` | `address`, [`number`] at that address, [`id`], [`value`] |
+| `Vehicle` | `Policy` | `vin`, [`description`], [`id`], [`value`] |
+| `Coverage` | `Building`, `Vehicle` | `code` |
+| `Coverage` | `Policy` | `code`, [`items`]: ids with spaces between. With no `items`, it's policy-wide. |
+| `Endorsement` | `Policy` | `form`, [`effective`] |
+| `Add`, `Change`, `Remove` | `Endorsement` | `code`, [`items`] |
+
+`Coverage`, `Add` and `Change` hold the terms:
+
+| Term | Written as |
+|-|-|
+| `Limit` | `amount`, which may be `unlimited`. [`per`]: `occurrence` (the default), `person`, `day` or `aggregate`. [`applies`]: `shared` (the default) or `each`. |
+| `Deductible` | `amount`. Or `percent`, with [`of`]: `value`, `limit`, `loss` or an amount, and [`minimum`]. |
+| `Valuation` | Text. `replacement cost` is broader than `actual cash value`. |
+| Anything else | It's shown as written, and is incomparable if it differs. |
+
+Terms are overridden one at a time, in this order: policy-wide ones, those with `items`, an item's
+own, and then endorsements by date. [NOTES.md](NOTES.md) has the finer rules.
+
+## What's proved, and what's only tested
+
+Proved, for every input:
+- **Missing.** Every coverage that was found in the expiring policy gets a verdict, which is missing
+  exactly when it wasn't found in the quote.
+- **Sharing.** A limit's sharers are exactly the coverages that were given that limit. One limit is
+  judged the same as another, or broader, exactly when it's unlimited, or is at least as large and
+  has no new sharer.
+- **Percentages.** Two deductibles are incomparable exactly when one is a percentage of an unknown
+  amount. Otherwise the higher amount is narrower. Taking a percentage is right to the nearest cent.
+- **Overriding.** When one clause's terms are laid over another's, each limit, deductible or
+  valuation that it states replaces the earlier one, source and all, and nothing else is lost.
+- **The worst term decides.** A coverage is the same or broader only if each judged term is.
+
+Only tested:
+- Reading the XML and the table, and matching items.
+- Which items a clause reaches, and the order of clauses. Endorsements are tested against a plain
+  model.
+- Handing the right terms, values and sharers to the proved comparisons. A model of payouts tests
+  that a limit that's called the same or broader never pays less.
+- The printed sheet and its sources. The largest test has 10,000 items, and takes about a second.
