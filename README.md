@@ -73,8 +73,8 @@ own, and then endorsements by date. [NOTES.md](NOTES.md) has the finer rules.
 Proved, for every input:
 - **Missing.** Every coverage that was found in the expiring policy gets a verdict, which is missing
   exactly when it wasn't found in the quote.
-- **Sharing.** A limit's sharers are exactly the coverages that were given that limit. One limit is
-  judged the same as another, or broader, exactly when it's unlimited, or is at least as large and
+- **Sharing.** Every coverage that was given one shared limit is counted among its sharers. One limit
+  is judged the same as another, or broader, exactly when it's unlimited, or is at least as large and
   has no new sharer.
 - **Percentages.** Two deductibles are incomparable exactly when one is a percentage of an unknown
   amount. Otherwise the higher amount is narrower. Taking a percentage is right to the nearest cent.
@@ -84,8 +84,8 @@ Proved, for every input:
 
 Only tested:
 - Reading the XML and the table, and matching items.
-- Which items a clause reaches, and the order of clauses. Endorsements are tested against a plain
-  model.
+- Which items a clause reaches, the order of clauses, and keeping apart limits that are for each
+  item. Endorsements are tested against a plain model.
 - Handing the right terms, values and sharers to the proved comparisons. A model of payouts tests
   that a limit that's called the same or broader never pays less.
 - The printed sheet and its sources. The largest test has 10,000 items, and takes about a second.
