@@ -29,6 +29,8 @@
   terms too. A coverage that's removed and added again keeps none of its earlier terms.
 - A `Change` gives no coverage. It's listed to check by hand if it has nothing to act on, and so is
   such a `Remove`.
+- A `Change` that states no terms is listed to check by hand, and so is an `Add` that states none and
+  gives no new coverage. Like an empty endorsement, they change no verdict.
 - A term that only one side states is incomparable, and isn't taken as zero. So is a coverage that
   states no limit.
 - A higher limit that's shared more widely is incomparable, and so is a lower one that's shared less.

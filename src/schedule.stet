@@ -35,6 +35,7 @@ pub fn Schedule.on(day: Date, policy: Policy, code_table: CodeTable) -> Schedule
 
 fn Schedule.apply(edit self, clause: Clause, reached: Set<Slot>) {
   if clause.action is not :add { @note_if_idle(clause, reached) }
+  if clause.source.origin is :endorsement(_) { @note_if_blank(clause, reached) }
   stated = with_reach(clause.terms, reached)
   for slot in reached {
     match clause.action {
@@ -89,6 +90,20 @@ fn Schedule.note_if_idle(edit self, clause: Clause, reached: Set<Slot>) {
   if idle.is_empty() { return }
   message = "An endorsement {clause.action.name}s {clause.code} for {describe(idle)}, "
     + "where no such coverage is listed."
+  @notes.push(Note { position: clause.source.position, message })
+}
+
+// An endorsement that states no terms for a coverage that's in force leaves no trace in the sheet's
+// rows. What it does is on a form that the export left out.
+fn Schedule.note_if_blank(edit self, clause: Clause, reached: Set<Slot>) {
+  is_blank = clause.terms.is_empty() and match clause.action {
+    :add => reached.all(slot => @covers.has(slot))
+    :change => reached.any(slot => @covers.has(slot))
+    :remove => false
+  }
+
+  if not is_blank { return }
+  message = "An endorsement {clause.action.name}s {clause.code}, and doesn't say what that changes."
   @notes.push(Note { position: clause.source.position, message })
 }
 

@@ -52,6 +52,21 @@ test "an endorsement with nothing to act on gives no coverage, and is noted" {
   ]
 }
 
+test "an endorsement that states no terms for a coverage in force is noted" {
+  (tag, verb) = each(("Change", "changes"), ("Add", "adds"))
+  items = each("", "items='a'")
+  schedule = schedule_of(fleet + flood + "\n" + endorsement("\n<{tag} code='FLOOD' {items}/>"))
+  expect schedule.covers == schedule_of(fleet + flood).covers
+  expect schedule.notes.map(note => "{note.position}: {note.message}")
+    == ["line 4: An endorsement {verb} FLOOD, and doesn't say what that changes."]
+}
+
+test "an endorsement that gives a coverage or states any term isn't noted" {
+  term = each(`<Limit amount="1"/>`, `<Deductible amount="1"/>`, `<Valuation>x</Valuation>`, "<X/>")
+  clauses = "<Change code='FLOOD'>{term}</Change><Add code='BLDG' items='a'/><Add code='BLDG'/>"
+  expect schedule_of(fleet + flood + endorsement(clauses)).notes.is_empty()
+}
+
 test "an endorsement that comes later is announced and not applied" {
   schedule =
     schedule_of(fleet + flood + endorsement(`<Remove code="FLOOD" items="a"/>`, "2027-02-02"))

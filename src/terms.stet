@@ -39,6 +39,10 @@ pub data Terms {
   wordings: List<Wording> = [],
 }
 
+pub fn Terms.is_empty(self) -> Bool {
+  @limits.is_empty() and @deductible is none and @valuation is none and @wordings.is_empty()
+}
+
 pub fn Terms.override_with(edit self, later: Terms) {
   // A term that's stated replaces the earlier one, with its source, and any other is carried down.
   claim every basis: Basis {
