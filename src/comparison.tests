@@ -66,6 +66,15 @@ test "a term that only one side states isn't compared" {
 expect verdict("", "") == :incomparable
 expect verdict(limit + "<Except>mud</Except>", limit + "<Except>silt</Except>") == :incomparable
 
+test "an unknown term whose parts have moved isn't the same" {
+  (before, after) = each(
+    ("<Excluded><Mud/></Excluded><Wind/>", "<Excluded><Mud/><Wind/></Excluded>"),
+    ("<P>fire</P><P>wind</P> but not <P>mud</P>", "<P>fire</P> but not <P>wind</P><P>mud</P>"),
+  )
+  expect verdict("{limit}<Perils>{before}</Perils>", "{limit}<Perils>{after}</Perils>")
+    == :incomparable
+}
+
 test "replacement cost is broader than actual cash value" {
   new = limit + "<Valuation>Replacement Cost</Valuation>"
   used = limit + "<Valuation>actual cash value</Valuation>"

@@ -77,7 +77,8 @@ def parse(document: bytes) -> list[Element]:
         Element(
             element.tag.rpartition("}")[2],
             {name: value for name, value in element.items() if name not in SCHEMA_HINTS},
-            " ".join(filter(None, [element.text, *(child.tail for child in element)])),
+            element.text or "",
+            element.tail or "",
             positions[element],
             descendant_counts[element],
         )

@@ -11,11 +11,12 @@ pub Position is Shown {
   }
 }
 
-// `text` is what stands directly in the element, and not in its children.
+// `text` stands before the element's first child, and `tail` between its end and the next tag.
 pub data Element {
   name: Text,
   attributes: Map<Text, Text>,
   text: Text,
+  tail: Text,
   position: Position,
   descendant_count: Size,
 }
@@ -37,7 +38,11 @@ pub fn Node.name(self) -> Str { @elements[0].name }
 
 pub fn Node.position(self) -> Position { @elements[0].position }
 
-pub fn Node.text(self) -> Text { single_spaced(@elements[0].text) }
+// Returns what stands directly in the element, and not in its children.
+pub fn Node.text(self) -> Text {
+  tails = @children().map(child => copy child.elements[0].tail)
+  single_spaced(@elements[0].text + " " + tails.join(" "))
+}
 
 pub fn Node.attribute(self, name: Str) -> Text? {
   single_spaced(try @elements[0].attributes.get(name))

@@ -49,6 +49,7 @@ test "an export that could be misread is refused" {
     (`<Coverage code="A" items=""/>`, "<Coverage> needs the attribute items"),
     (`<Coverage code="A" item="b"/>`, "<Coverage> can't have the attribute item"),
     (`<Coverage code="A">Excluded</Coverage>`, "<Coverage> can't hold text"),
+    (`<Coverage code="A"><X/>Excluded</Coverage>`, "<Coverage> can't hold text"),
     (`<Forms><Endorsement form="F"/></Forms>`, "<Endorsement> doesn't belong here"),
     (`<Deductible amount="1"/>`, "<Deductible> doesn't belong here"),
     (`<Endorsement form="F" effective="2028-02-01"/>`, "takes effect after the policy has ended"),

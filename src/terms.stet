@@ -152,16 +152,27 @@ fn read_method(node: Node) -> Text {
   node.text().lower_ascii()
 }
 
+// Wordings are compared by their text, so it has to keep the order of the words, and show which
+// element is inside which.
 fn read_wording(node: Node, source: Source) -> Wording {
   layout.refuse_misplaced(node)
-  var parts = List<Text>()
+  var parts = List<Text>(), unclosed = List<Int>()
   for index, element in node.elements {
-    if index > 0 { parts.push("<{element.name}>") }
+    if index > 0 {
+      parts.push("<{element.name}>")
+      unclosed.push(index)
+    }
+
     for name in element.attributes.keys().sorted() {
       parts.push("{name}={element.attributes[name]}")
     }
 
     parts.push(element.text)
+    while unclosed.last() is some(start)
+        and start + node.elements[start].descendant_count == index {
+      parts.push("</{node.elements[start].name}> {node.elements[start].tail}")
+      _ = unclosed.pop()
+    }
   }
 
   Wording { name: node.name(), text: single_spaced(parts.join(" ")), source }

@@ -30,7 +30,13 @@ test "a valuation and unknown terms are kept" {
     terms_of(`<Valuation> Replacement  Cost</Valuation><Roof z="1" a="2">old<Age>15</Age></Roof>`)
   expect terms.valuation?.method == "replacement cost"
   expect terms.wordings.map(wording => "{wording.name}: {wording.text}")
-    == ["Roof: a=2 z=1 old <Age> 15"]
+    == ["Roof: a=2 z=1 old <Age> 15 </Age>"]
+}
+
+test "an unknown term keeps its words in order, and its elements nested" {
+  terms = terms_of(`<Perils>all <Not>of <Wind/>or<Hail/></Not> but <Fire/> too</Perils> `)
+  expect terms.wordings.map(wording => wording.text)
+    == ["all <Not> of <Wind> </Wind> or <Hail> </Hail> </Not> but <Fire> </Fire> too"]
 }
 
 test "a term that could be misread is refused" {
