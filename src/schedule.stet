@@ -36,8 +36,14 @@ pub fn Schedule.on(day: Date, policy: Policy, code_table: CodeTable) -> Schedule
 fn Schedule.apply(edit self, clause: Clause, reached: Set<Slot>) {
   if clause.action is not :add { @note_if_idle(clause, reached) }
   if clause.source.origin is :endorsement(_) { @note_if_blank(clause, reached) }
-  stated = with_reach(clause.terms, reached)
-  for slot in reached {
+  changed = if clause.action is :change {
+    reached.filter(slot => @covers.has(slot))
+  } else {
+    reached
+  }
+
+  stated = with_reach(clause.terms, changed)
+  for slot in changed {
     match clause.action {
       :add => {
         edit cover = @covers.get_or_insert(slot, Cover { terms: Terms {}, source: clause.source })

@@ -84,6 +84,14 @@ test "unknown terms add up, and one with a number says what it's spread over" {
     == ["mud", "50 (stated once for 2 buildings)", "9"]
 }
 
+test "a change's unknown term is spread over only the items that have the coverage" {
+  change = endorsement(`<Change code="FLOOD"><Sublimit>50</Sublimit></Change>`)
+  (items, text) = each(("a", "50"), ("a b", "50 (stated once for 2 buildings)"))
+  schedule =
+    schedule_of("{fleet}<Building address='C'/><Coverage code='FLOOD' items='{items}'/>{change}")
+  expect schedule.covers[flood_at("A")].terms.wordings.map(wording => wording.text) == [text]
+}
+
 table Verb | tag: Str {
   add      | "Add"
   change   | "Change"
