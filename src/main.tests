@@ -1,5 +1,8 @@
 // These tests run the real main on a simulated machine.
 import server/scenarios { CommandResult, run_command, start_command }
+import ./drafts { Draft, codes_csv, drawn_drafts }
+import ./model
+import ./printout { Printout }
 import ./samples { export, table_csv }
 
 fn with_files(scene: fn()) {
@@ -74,6 +77,39 @@ test "a damaged export is compared or refused, and never crashes" (damages: [Dam
       expect run.exit_code == 2 and run.stderr.starts_with("renewal-compare: damaged")
     } else {
       expect run.exit_code == 0 and run.stderr.is_empty()
+    }
+  })
+}
+
+// Runs the command on an expiring policy and two quotes, and reads back what it printed.
+fn with_printout(drafts: [Draft], check: fn(Printout)) {
+  csv = codes_csv()
+  files: List<(Str, [u8])> = [
+    ("codes", csv),
+    ("old", drafts[0].xml),
+    ("first", drafts[1].xml),
+    ("second", drafts[2].xml),
+  ]
+  scenarios.run(main, autostart: false, files: files, () => {
+    run = run_command("--codes codes old first second")
+    expect run.stderr == "" and run.exit_code == 0
+    check(Printout.read(run.stdout, drafts.size))
+  })
+}
+
+test "a coverage is printed as missing under just the quotes that lack it" (seed: u64)
+    with scenarios {
+  drafts = drawn_drafts(seed)
+  with_printout(drafts, printout => {
+    expect printout.cells("", "", "File") == ["old", "first", "second"]
+    for slot in model.all_slots() {
+      is_covered = drafts.map(draft => model.is_covered(draft, slot))
+      cells = printout.cells(slot.item.heading, slot.coverage, slot.coverage)
+      expect cells.size == if is_covered.has(true) { 3 } else { 0 }
+      for at, cell in cells {
+        expect cell.starts_with("MISSING") == (is_covered[0] and not is_covered[at])
+        expect cell.starts_with("missing") == (at > 0 and not is_covered[0] and not is_covered[at])
+      }
     }
   })
 }
