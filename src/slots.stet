@@ -109,7 +109,8 @@ pub fn describe(slots: Set<Slot>) -> Text {
     )
   }
 
-  coverages = Set.of(slots.map(slot => "{slot.coverage}")).keys()
+  // They're sorted because these words are compared, as part of an unknown term.
+  coverages = Set.of(slots.map(slot => "{slot.coverage}")).keys().sorted()
   prefix = if coverages.size > 1 { coverages.join(" and ") + " of " } else { "" }
   prefix + counts.join(" and ")
 }

@@ -48,3 +48,8 @@ test "slots are described by their items and coverages" {
   expect describe(first_slots(fleet + `<Coverage code="X" items="v a"/>`))
     == "1 building and 1 vehicle"
 }
+
+test "a description doesn't depend on the order of the slots" {
+  slots = first_slots(fleet + `<Coverage code="BLANKET"/>`).keys()
+  expect describe(Set.of(slots.reversed())) == "Building and Contents of 2 buildings"
+}
