@@ -1,8 +1,8 @@
 // These tests run the real main on a simulated machine.
 import server/scenarios { CommandResult, run_command, start_command }
-import ./drafts { Draft, codes_csv, drawn_drafts }
+import ./drafts { Draft, Item, codes_csv, drawn_drafts }
 import ./model
-import ./printout { Printout }
+import ./printout { Printout, split_verdict }
 import ./samples { export, table_csv }
 
 fn with_files(scene: fn()) {
@@ -109,6 +109,60 @@ test "a coverage is printed as missing under just the quotes that lack it" (seed
       for at, cell in cells {
         expect cell.starts_with("MISSING") == (is_covered[0] and not is_covered[at])
         expect cell.starts_with("missing") == (at > 0 and not is_covered[0] and not is_covered[at])
+      }
+    }
+  })
+}
+
+const titles: List<Text> = ["Expiring", "Quote 1", "Quote 2"]
+
+test "a shared limit says so beside its amount, and its sharers are listed" (seed: u64)
+    with scenarios {
+  drafts = drawn_drafts(seed)
+  with_printout(drafts, printout => {
+    var listed = Map<Text, List<Text>>()
+    for at, draft in drafts {
+      for slot in model.all_slots() {
+        for figure in model.figures(draft, slot) {
+          :limit(_, cap, _) = figure.stated.term else continue
+          sharers = model.sharers(draft, slot, figure)
+          cell = printout.cells(slot.item.heading, slot.coverage, figure.stated.term.row())[at]
+          if cap is some(amount) {
+            expect cell.starts_with("{amount.with_commas()} SHARED by ") == (sharers.size > 1)
+          }
+
+          items = Set.of(sharers.map(sharer => "{sharer.item.heading}")).keys().sorted()
+          opening = "{titles[at]}: the limit at {figure.stated.position} is one amount for all of"
+          if items.size > 1 { listed[opening] = items }
+        }
+      }
+    }
+
+    expect printout.shared_limits() == listed
+  })
+}
+
+test "every figure is the one that applies, with the place that states it" (seed: u64)
+    with scenarios {
+  drafts = drawn_drafts(seed)
+  with_printout(drafts, printout => {
+    for item in Item.all {
+      is_listed = drafts.any(draft => draft.listings.any(listing => listing.item == item))
+      expect printout.cells(item.heading, "", "Value")
+        == if is_listed { drafts.map(draft => model.value_text(draft, item)) } else { [] }
+    }
+
+    for slot in model.all_slots() {
+      for at, cell in printout.cells(slot.item.heading, slot.coverage, slot.coverage) {
+        expect cell.ends_with(model.coverage_source(drafts[at], slot))
+      }
+
+      labels = Set.of(drafts.flat_map(draft => model.rows(draft, slot))).keys()
+      expect printout.term_labels(slot.item.heading, slot.coverage).sorted() == labels.sorted()
+      for label in labels {
+        cells = printout.cells(slot.item.heading, slot.coverage, label)
+        expect cells.map(cell => split_verdict(cell).0)
+          == drafts.map(draft => model.term_text(draft, slot, label))
       }
     }
   })

@@ -1,6 +1,6 @@
 // A slow, plain model of what the sheet should say about a draft. It follows README.md and
 // NOTES.md, one coverage of one item at a time, and uses none of the program's code.
-import ./drafts { Clause, Code, Draft, Insurer, Item, Rank }
+import ./drafts { Clause, Code, Draft, Insurer, Item, Rank, Stated, Term }
 
 pub data Slot { item: Item, coverage: Text }
 
@@ -46,4 +46,160 @@ fn history(draft: Draft, clauses: [Clause], slot: Slot) -> List<Clause> {
 
 pub fn is_covered(draft: Draft, slot: Slot) -> Bool {
   not history(draft, in_force(draft), slot).is_empty()
+}
+
+// A term, with the clause that states it.
+pub data Figure { clause: Clause, stated: Stated }
+
+pub fn figures(draft: Draft, slot: Slot) -> List<Figure> {
+  var kept = List<Figure>()
+  for clause in history(draft, in_force(draft), slot) {
+    for stated in clause.terms {
+      kept.retain(
+        it => it.stated.term is :exception(_) or it.stated.term.row() != stated.term.row()
+      )
+      kept.push(Figure { clause, stated })
+    }
+  }
+
+  kept
+}
+
+fn figures_in(draft: Draft, slot: Slot, row: Str) -> List<Figure> {
+  figures(draft, slot).filter(figure => figure.stated.term.row() == row)
+}
+
+// Returns the coverages that are paid from the same money as this one's limit, itself included.
+pub fn sharers(draft: Draft, slot: Slot, limit: Figure) -> List<Slot> {
+  is_for_each = limit.stated.term is :limit(_, _, true)
+  all_slots().filter(other => {
+    (other.item == slot.item or not is_for_each)
+      and reaches(draft, limit.clause, other)
+      and figures(draft, other).has(limit)
+  })
+}
+
+fn source(clause: Clause, position: Str) -> Text {
+  match clause.rank {
+    :wide => "[{position}, policy-wide]"
+    :listed | :own => "[{position}]"
+    :endorsement => "[{position}, endorsement F{clause.month}]"
+  }
+}
+
+// Returns the amount that a percentage is of, if that's known, and the source that's given for it.
+fn base(draft: Draft, slot: Slot, of: Text?) -> (Int, Text)? {
+  match try of {
+    "loss" => none
+    "value" => {
+      listing = try draft.listings.first_where(listing => listing.item == slot.item)
+      (try listing.value, " [value: {listing.position}]")
+    }
+    "limit" => {
+      [limit] = figures_in(draft, slot, "Limit per occurrence") else return none
+      :limit(_, some(amount), _) = limit.stated.term else return none
+      if sharers(draft, slot, limit) != [slot] { return none }
+      (amount, " [limit: {limit.stated.position}]")
+    }
+    else => (try of?.to_int(), "")
+  }
+}
+
+fn deductible(draft: Draft, slot: Slot, term: Term) -> Int? {
+  if term is :flat(amount) { return amount }
+  :percentage(percent, of, minimum) = term else return none
+  max((try base(draft, slot, of)).0 * percent / 100, minimum else 0)
+}
+
+fn described(slots: [Slot]) -> Text {
+  items = Set.of(slots.map(slot => slot.item)).keys()
+  count = items.size.with_noun(items[0].kind.name, "{items[0].kind.name}s")
+  who = if items == [:whole] { "the policy" } else { count }
+  if slots.size > items.size { "Building and Contents of {who}" } else { who }
+}
+
+fn exception_text(draft: Draft, figure: Figure, text: Str) -> Text {
+  clauses = in_force(draft)
+  so_far = clauses[..=clauses.find(figure.clause) else panic("a figure's clause is in force")]
+  given = all_slots().filter(slot => history(draft, so_far, slot).has(figure.clause))
+  has_number = text.contains("50")
+  if has_number and given.size > 1 { "{text} (stated once for {described(given)})" } else { text }
+}
+
+table unknown_base(of: Str) -> Str {
+  "value" => "a value that isn't stated"
+  "limit" => "a limit that's shared or not a stated amount"
+  "loss"  => "the loss"
+  else    => "an amount that isn't stated"
+}
+
+fn figure_text(draft: Draft, slot: Slot, figure: Figure) -> Text {
+  cited = source(figure.clause, figure.stated.position)
+  match figure.stated.term {
+    :limit(_, none, _) => "unlimited {cited}"
+    :limit(_, some(amount), is_for_each) => {
+      all = sharers(draft, slot, figure)
+      if all.size > 1 {
+        return "{amount.with_commas()} SHARED by {described(all)} {cited}"
+      }
+
+      amount.with_commas() + if is_for_each { " for each {cited}" } else { " {cited}" }
+    }
+    :flat(amount) => "{amount} {cited}"
+    :percentage(percent, of, minimum) => {
+      floor = minimum.map(least => ", at least {least}") else ""
+      (whole, whole_cited) =
+        base(draft, slot, of) else return "{percent}% of {unknown_base(of else "")}{floor} {cited}"
+      amount = deductible(draft, slot, figure.stated.term) else panic("its base is known")
+      "{amount} ({percent}% of {whole.with_commas()}{floor}) {cited}{whole_cited}"
+    }
+    :valuation(method) => "{method} {cited}"
+    :exception(text) => "{exception_text(draft, figure, text)} {cited}"
+  }
+}
+
+const later_row = "Later endorsement"
+
+fn later_clauses(draft: Draft, slot: Slot) -> List<Clause> {
+  later = draft.clauses.filter(clause => is_later(draft, clause) and reaches(draft, clause, slot))
+  later.sorted_by(clause => clause.month)
+}
+
+// Returns the labels of the rows that a policy needs under a coverage.
+pub fn rows(draft: Draft, slot: Slot) -> List<Text> {
+  if not is_covered(draft, slot) { return [] }
+  terms = figures(draft, slot).map(figure => copy figure.stated.term)
+  var labels = terms.map(term => term.row())
+  if not terms.any(term => term is :limit(_, _, _)) { labels.push("Limit per occurrence") }
+  if not later_clauses(draft, slot).is_empty() { labels.push(later_row) }
+  labels
+}
+
+// Returns what a cell says ahead of any verdict.
+pub fn term_text(draft: Draft, slot: Slot, row: Str) -> Text {
+  if not is_covered(draft, slot) { return "-" }
+  texts = if row == later_row {
+    later_clauses(draft, slot).map(it => {
+      "{it.verb.name}s {it.code.spelling(draft.insurer)} on 2027-0{it.month}-01 "
+        + source(it, it.position)
+    })
+  } else {
+    figures_in(draft, slot, row).map(figure => figure_text(draft, slot, figure))
+  }
+
+  if texts.is_empty() { "not stated" } else { texts.join(" ") }
+}
+
+// Returns the source that's given under a coverage's verdict, if there's one.
+pub fn coverage_source(draft: Draft, slot: Slot) -> Text {
+  clauses = in_force(draft)
+  if history(draft, clauses, slot).first() is some(it) { return " " + source(it, it.position) }
+  removal = clauses.last_where(it => it.verb is :remove and reaches(draft, it, slot)) else return ""
+  " (removed) " + source(removal, removal.position)
+}
+
+pub fn value_text(draft: Draft, item: Item) -> Text {
+  listing =
+    draft.listings.first_where(it => it.item == item) else return "{item.kind.name} NOT LISTED"
+  "{listing.value.map(value => value.with_commas()) else "not stated"} [{listing.position}]"
 }

@@ -58,3 +58,35 @@ pub fn Printout.cells(self, section: Str, coverage: Str, label: Str) -> List<Tex
     .filter(row => row.section == section and row.coverage == coverage and row.label == label)
     .flat_map(row => copy row.cells)
 }
+
+pub fn Printout.term_labels(self, section: Str, coverage: Str) -> List<Text> {
+  @rows
+    .filter(row => row.section == section and row.coverage == coverage and row.label != coverage)
+    .map(row => copy row.label)
+}
+
+// Returns the items that are listed as sharing each limit, by the line that introduces them.
+pub fn Printout.shared_limits(self) -> Map<Text, List<Text>> {
+  var groups = Map<Text, List<Text>>(), opening = ""
+  for line in @lists.get("Shared limits") else [] {
+    if line.starts_with(" ") {
+      groups.get_or_insert(opening, []).push(line.trim())
+    } else {
+      opening = line
+    }
+  }
+
+  for _, edit items in groups { items.sort() }
+  groups
+}
+
+// Splits a term's cell into what it states, and the verdict that follows.
+pub fn split_verdict(cell: Str) -> (Text, Text) {
+  for verdict in ["NARROWER", "INCOMPARABLE", "broader"] {
+    if cell.cut_text(" {verdict}: ") is (stated, some(reason)) {
+      return (stated, "{verdict}: {reason}")
+    }
+  }
+
+  (cell, "")
+}
