@@ -105,7 +105,7 @@ pub fn drawn_drafts(seed: u64) -> List<Draft> {
   var rng = random.new(seed)
   var expiring = Draft { is_quote: false, insurer: :acme, listings: [] }
   for _ in 0..rng.below(12) { expiring.relist(edit rng) }
-  for _ in 0..rng.below(12) { expiring.admit(expiring.drawn_clause(edit rng)) }
+  for _ in 0..rng.below(16) { expiring.admit(expiring.drawn_clause(edit rng)) }
 
   var drafts: List<Draft> = [expiring]
   for _ in 0..2 {
@@ -136,8 +136,7 @@ fn Draft.revise(edit self, edit rng: Rng) {
     4 => rng.shuffle(edit clauses)
     else => for edit clause in clauses {
       for edit stated in clause.terms {
-        other = drawn_terms(edit rng).first_where(other => other.term.row() == stated.term.row())
-        if other is some(fresh) and rng.chance(0.5) { stated = fresh }
+        if rng.chance(0.4) { stated = drawn_for_row(edit rng, stated.term.row()) }
       }
     }
   }
@@ -189,6 +188,12 @@ fn drawn_terms(edit rng: Rng) -> List<Stated> {
 
   rng.shuffle(edit terms)
   terms.map(term => Stated { term })
+}
+
+fn drawn_for_row(edit rng: Rng, row: Str) -> Stated {
+  loop {
+    if drawn_terms(edit rng).first_where(it => it.term.row() == row) is some(found) { return found }
+  }
 }
 
 // Adds as much of a clause as an export may have, so that no draft is refused. That leaves out

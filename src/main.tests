@@ -4,6 +4,7 @@ import ./drafts { Draft, Item, codes_csv, drawn_drafts }
 import ./model
 import ./printout { Printout, split_verdict }
 import ./samples { export, table_csv }
+import ./verdicts { Judgment, Verdict }
 
 fn with_files(scene: fn()) {
   good = export("")
@@ -166,4 +167,59 @@ test "every figure is the one that applies, with the place that states it" (seed
       }
     }
   })
+}
+
+test "every verdict and the summary's counts are a plain model's" (seed: u64) with scenarios {
+  drafts = drawn_drafts(seed)
+  expiring = drafts[0]
+  with_printout(drafts, printout => {
+    expect printout.cells("", "", "Coverages") == drafts.map(draft => model.tally(expiring, draft))
+    for slot in model.all_slots() {
+      for at, cell in printout.cells(slot.item.heading, slot.coverage, slot.coverage) {
+        expect cell
+          == model.verdict(expiring, drafts[at], slot) + model.coverage_source(drafts[at], slot)
+      }
+
+      for label in printout.term_labels(slot.item.heading, slot.coverage) {
+        cells = printout.cells(slot.item.heading, slot.coverage, label)
+        expect cells.map(cell => split_verdict(cell).1)
+          == [""] + drafts[1..].map(quote => model.term_verdict(expiring, quote, slot, label))
+      }
+    }
+  })
+}
+
+test "a clause that leaves no trace in the rows is listed to check by hand" (seed: u64)
+    with scenarios {
+  drafts = drawn_drafts(seed)
+  with_printout(drafts, printout => {
+    var expected = List<Text>()
+    for at, draft in drafts {
+      expected += model.to_check(draft).map(position => "{titles[at]}, {position}")
+    }
+
+    notes = printout.lists.get("To check by hand") else []
+    expect notes.map(note => copy note.cut(':').0).sorted() == expected.sorted()
+    expect printout.cells("", "", "To check by hand")
+      == drafts.map(draft => "{model.to_check(draft).size}")
+  })
+}
+
+// The tests above would show little if the quotes that they draw seldom differed.
+test "the drawn quotes meet every verdict and every reason" {
+  var seen = Set<Text>()
+  for seed in 0..200 {
+    drafts = drawn_drafts(u64(seed))
+    for quote in drafts[1..] {
+      for slot in model.all_slots() {
+        seen.add(model.verdict(drafts[0], quote, slot))
+        for row in model.rows(quote, slot) {
+          seen.add(model.term_verdict(drafts[0], quote, slot, row))
+        }
+      }
+    }
+  }
+
+  reasons = Judgment.all.filter(it => it is not :equal).map(it => "{it.verdict.label}: {it.reason}")
+  expect (Verdict.all.map(it => "{it.label}") + reasons).filter(it => not seen.has(it)) == []
 }

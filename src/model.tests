@@ -203,3 +203,134 @@ pub fn value_text(draft: Draft, item: Item) -> Text {
     draft.listings.first_where(it => it.item == item) else return "{item.kind.name} NOT LISTED"
   "{listing.value.map(value => value.with_commas()) else "not stated"} [{listing.position}]"
 }
+
+fn limit_verdict(before: Draft, after: Draft, slot: Slot, was: Figure, now: Figure) -> Text {
+  (:limit(_, was_cap, _), :limit(_, now_cap, _)) =
+    (was.stated.term, now.stated.term) else panic("a limit's row has only limits")
+  (some(was_amount), some(now_amount)) = (was_cap, now_cap) else {
+    if was_cap == now_cap { return "" }
+    return if now_cap is none { "broader: higher limit" } else { "NARROWER: lower limit" }
+  }
+
+  (was_sharers, now_sharers) = (sharers(before, slot, was), sharers(after, slot, now))
+  weighed(
+    (now_amount - was_amount).sign(),
+    now_sharers.any(other => not was_sharers.has(other)),
+    was_sharers.any(other => not now_sharers.has(other)),
+  )
+}
+
+table weighed(change: Int, has_newcomers: Bool, has_leavers: Bool) -> Str {
+  _ | true  | true  => "INCOMPARABLE: shared with different items"
+  0 | false | false => ""
+  0 | true  | false => "NARROWER: shared more widely"
+  0 | false | true  => "broader: shared less widely"
+  1 | false | false => "broader: higher limit"
+  1 | true  | false => "INCOMPARABLE: higher, but shared more widely"
+  1 | false | true  => "broader: higher, and shared less widely"
+  _ | false | false => "NARROWER: lower limit"
+  _ | true  | false => "NARROWER: lower, and shared more widely"
+  _ | false | true  => "INCOMPARABLE: lower, but shared less widely"
+}
+
+fn deductible_verdict(was: Int?, now: Int?) -> Str {
+  (some(before), some(after)) =
+    (was, now) else return "INCOMPARABLE: a percentage of an unknown amount"
+  if before == after { return "" }
+  if after > before { "NARROWER: higher deductible" } else { "broader: lower deductible" }
+}
+
+const differs = "INCOMPARABLE: the wording differs"
+
+table valuation_verdict(was: Str, now: Str) -> Str {
+  "replacement cost"  | "actual cash value" => "NARROWER: deducts depreciation"
+  "actual cash value" | "replacement cost"  => "broader: no depreciation"
+  _                   | _                   => if was == now { "" } else { differs }
+}
+
+fn exceptions(draft: Draft, slot: Slot) -> List<Text> {
+  figures(draft, slot).filter_map(figure => {
+    if figure.stated.term is :exception(text) { exception_text(draft, figure, text) } else { none }
+  })
+}
+
+// Returns what's printed under a quote's term, which is nothing if it's the same or isn't compared.
+pub fn term_verdict(before: Draft, after: Draft, slot: Slot, row: Str) -> Text {
+  if not is_covered(before, slot) or not is_covered(after, slot) { return "" }
+  if not (rows(before, slot) + rows(after, slot)).has(row) { return "" }
+  if row == later_row { return differs }
+  if row == "Except" {
+    return if exceptions(before, slot) == exceptions(after, slot) { "" } else { differs }
+  }
+
+  ([was], [now]) = (figures_in(before, slot, row), figures_in(after, slot, row))
+    else return "INCOMPARABLE: not stated in both"
+  match (was.stated.term, now.stated.term) {
+    (:limit(_, _, _), _) => limit_verdict(before, after, slot, was, now)
+    (:valuation(was_method), :valuation(now_method)) => valuation_verdict(was_method, now_method)
+    else => deductible_verdict(
+      deductible(before, slot, was.stated.term),
+      deductible(after, slot, now.stated.term),
+    )
+  }
+}
+
+// `after` may be the expiring policy itself.
+pub fn verdict(before: Draft, after: Draft, slot: Slot) -> Text {
+  if not after.is_quote {
+    return if is_covered(after, slot) { "covered" } else { "not covered" }
+  }
+
+  match (is_covered(before, slot), is_covered(after, slot)) {
+    (false, false) => "missing, as it is now"
+    (true, false) => "MISSING"
+    (false, true) => if slot.coverage.starts_with("Code ") { "INCOMPARABLE" } else { "added" }
+    (true, true) => {
+      labels = rows(before, slot) + rows(after, slot)
+      terms = labels.map(row => term_verdict(before, after, slot, row))
+      for worst in ["NARROWER", "INCOMPARABLE", "broader"] {
+        if terms.any(term => term.starts_with(worst)) { return worst }
+      }
+
+      "same"
+    }
+  }
+}
+
+pub fn tally(before: Draft, after: Draft) -> Text {
+  verdicts = all_slots().map(slot => verdict(before, after, slot))
+  if not after.is_quote { return "{verdicts.count(it => it == "covered")} in force" }
+  ["MISSING", "NARROWER", "INCOMPARABLE", "broader", "added", "same"]
+    .filter(label => verdicts.has(label))
+    .map(label => "{verdicts.count(it => it == label)} {label}")
+    .join(" ")
+}
+
+// Returns the position of each thing that has to be checked by hand, once for each reason.
+pub fn to_check(draft: Draft) -> List<Text> {
+  clauses = in_force(draft)
+  later = draft.clauses.filter(clause => is_later(draft, clause)).sorted_by(clause => clause.month)
+  var listed = copy later
+  if (clauses + later).first_where(clause => clause.code is :odd) is some(first) {
+    listed.push(first)
+  }
+
+  for at, clause in clauses {
+    if clause.rank is not :endorsement { continue }
+    reached = all_slots().filter(slot => reaches(draft, clause, slot))
+    found = reached.filter(slot => not history(draft, clauses[..at], slot).is_empty())
+    is_idle = if clause.items.is_empty() {
+      reached.any(slot => not found.any(other => other.coverage == slot.coverage))
+    } else {
+      found != reached
+    }
+
+    if is_idle and clause.verb is not :add { listed.push(clause) }
+    is_traceless = if clause.verb is :add { found == reached } else { not found.is_empty() }
+    if is_traceless and clause.terms.is_empty() and clause.verb is not :remove {
+      listed.push(clause)
+    }
+  }
+
+  listed.map(clause => copy clause.position)
+}
