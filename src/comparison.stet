@@ -98,9 +98,9 @@ fn judge_topic(topic: Topic, before: Side, after: Side, edit cache: LimitCache) 
     }
     :deductible => judge_deductibles(
       (try before.terms.deductible).formula,
-      before.offer.known(before.slot, before.terms),
+      before.offer.known(before.slot),
       (try after.terms.deductible).formula,
-      after.offer.known(after.slot, after.terms),
+      after.offer.known(after.slot),
     )
     :valuation =>
       judge_valuations((try before.terms.valuation).method, (try after.terms.valuation).method)

@@ -32,6 +32,19 @@ pub fn amount_of(formula: Formula, known: Known) -> Money? {
     amount >= minimum
   }
 
+  // It's the percentage of the amount that the export names, to the nearest cent, or the minimum.
+  claim if formula is :percentage(percent, base, minimum) and result is some(amount) {
+    named: Money? = match base {
+      :value => known.value
+      :limit => known.own_limit
+      :stated(stated) => stated
+      :loss | :unstated => none
+    }
+
+    excess = amount.units * 1_000_000 - (named else 0).units * percent.units
+    excess > -500_000 and (excess <= 500_000 or minimum == amount)
+  }
+
   match formula {
     :flat(amount) => amount
     :percentage(percent, _, minimum) => {

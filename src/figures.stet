@@ -70,7 +70,7 @@ fn Figures.deductible_cell(self, slot: Slot, terms: Terms, deductible: Deductibl
   match deductible.formula {
     :flat(amount) => [money_text(amount), source]
     :percentage(percent, base, minimum) => {
-      known = @offer.known(slot, terms)
+      known = @offer.known(slot)
       share = "{percent_text(percent)} of"
       floor = minimum.map(least => ", at least {money_text(least)}") else ""
       (some(amount), some(whole)) = (

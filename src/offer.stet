@@ -4,9 +4,9 @@ import ./deductibles { Known }
 import ./money { Money }
 import ./policy { Policy }
 import ./schedule { Schedule }
-import ./sharing { Sharers, find_sharers, fund_of }
+import ./sharing { FundId, Sharers, draws_on, find_sharers, fund_of, is_among }
 import ./slots { Slot }
-import ./terms { Limit, Terms }
+import ./terms { Limit }
 import ./verdicts { Allowance }
 
 pub type Offer {
@@ -14,6 +14,9 @@ pub type Offer {
   pub readonly schedule: Schedule,
   pub readonly sharers: Sharers,
 }
+  claim every fund: FundId, slot: Slot {
+    is_among(@sharers, fund, slot) == draws_on(@schedule.covers, fund, slot)
+  }
 
 // The expiring policy counts as it stands at its end, and a quote as it would at its start.
 pub type Role = expiring | quote
@@ -29,17 +32,51 @@ pub fn Offer.new(take policy: Policy, role: Role, code_table: CodeTable) -> Offe
   Offer { policy, schedule, sharers }
 }
 
+// Whether a claim under `other` is paid from the same money as `slot`'s limit. This is what sharing
+// means, so it's stated on the terms in force, and not on funds or on `sharers`.
+pub spec fn Offer.shares(self, slot: Slot, limit: Limit, other: Slot) -> Bool {
+  @schedule.covers.get(other) is some(cover)
+    and (other.item == slot.item or not limit.is_for_each)
+    and any _, its in cover.terms.limits { its == limit }
+}
+
+pub spec fn Offer.is_shared(self, slot: Slot, limit: Limit) -> Bool {
+  any other: Slot { other != slot and @shares(slot, limit, other) }
+}
+
 // `limit` has to be one of the slot's.
 pub fn Offer.allowance(self, slot: Slot, limit: Limit) -> Allowance {
+  claim result.cap == limit.cap
+  claim every other: Slot { result.sharers.has(other) == @shares(slot, limit, other) }
+
   Allowance { cap: limit.cap, sharers: @sharers[fund_of(slot, limit)] }
 }
 
-pub fn Offer.known(self, slot: Slot, terms: Terms) -> Known {
-  Known { value: @policy.items.get(slot.item)?.value, own_limit: @own_limit(slot, terms) }
+// All that a percentage may be taken of: the item's value in this export, and a limit per
+// occurrence that nothing else is paid from.
+pub spec fn Offer.knowable(self, slot: Slot) -> Known {
+  value = @policy.items.get(slot.item)?.value
+  if @schedule.covers.get(slot) is some(cover)
+      and cover.terms.limits.get(:occurrence) is some(limit)
+      and limit.cap is :up_to(amount)
+      and not @is_shared(slot, limit) {
+    Known { value, own_limit: amount }
+  } else {
+    Known { value, own_limit: none }
+  }
+}
+
+pub fn Offer.known(self, slot: Slot) -> Known {
+  claim result == @knowable(slot)
+
+  Known { value: @policy.items.get(slot.item)?.value, own_limit: @own_limit(slot) }
 }
 
 // A percentage of a shared limit might be of all of it or of this item's part, so it isn't known.
-fn Offer.own_limit(self, slot: Slot, terms: Terms) -> Money? {
-  allowance = @allowance(slot, try terms.limits.get(:occurrence))
+fn Offer.own_limit(self, slot: Slot) -> Money? {
+  claim result == @knowable(slot).own_limit
+
+  cover = try @schedule.covers.get(slot)
+  allowance = @allowance(slot, try cover.terms.limits.get(:occurrence))
   if allowance.cap is :up_to(amount) and allowance.sharers.size == 1 { amount } else { none }
 }

@@ -1,16 +1,15 @@
 // Finds who shares each limit. This comes after the endorsements, since one can take an item out of
 // a shared limit or put it in.
-import ./elements { Position }
 import ./items { ItemKey }
 import ./schedule { Cover }
 import ./slots { Slot }
 import ./terms { Basis, Limit }
 
 // A fund is one amount of money. A <Limit> makes one fund, or one for each item if it says so.
-pub data FundId { position: Position, item: ItemKey? }
+pub data FundId { limit: Limit, item: ItemKey? }
 
 pub fn fund_of(slot: Slot, limit: Limit) -> FundId {
-  FundId { position: limit.source.position, item: if limit.is_for_each { slot.item } else { none } }
+  FundId { limit, item: if limit.is_for_each { slot.item } else { none } }
 }
 
 // The slots that draw on each fund.
@@ -20,6 +19,11 @@ pub spec fn is_among(sharers: Sharers, fund: FundId, slot: Slot) -> Bool {
   sharers.get(fund) is some(slots) and slots.has(slot)
 }
 
+pub spec fn draws_on(covers: Map<Slot, Cover>, fund: FundId, slot: Slot) -> Bool {
+  covers.get(slot) is some(cover)
+    and any _, limit in cover.terms.limits { fund_of(slot, limit) == fund }
+}
+
 pub fn find_sharers(covers: Map<Slot, Cover>) -> Sharers {
   // A limit's sharers are all those that draw on it, and no others.
   claim every slot, cover in covers {
@@ -27,10 +31,7 @@ pub fn find_sharers(covers: Map<Slot, Cover>) -> Sharers {
   }
 
   claim every fund: FundId, slot: Slot {
-    if is_among(result, fund, slot) {
-      covers.get(slot) is some(cover)
-        and any _, limit in cover.terms.limits { fund_of(slot, limit) == fund }
-    }
+    is_among(result, fund, slot) == draws_on(covers, fund, slot)
   }
 
   // If two items got one limit that isn't for each, neither is left thinking that it's alone.
@@ -45,7 +46,14 @@ pub fn find_sharers(covers: Map<Slot, Cover>) -> Sharers {
   }
 
   var sharers = Sharers()
-  for slot, cover in covers { add_draws(edit sharers, slot, cover.terms.limits) }
+  for slot, cover in covers {
+    invariant every fund: FundId, other: Slot {
+      is_among(sharers, fund, other) == (draws_on(covers, fund, other) and not _rest.has(other))
+    }
+
+    add_draws(edit sharers, slot, cover.terms.limits)
+  }
+
   sharers
 }
 

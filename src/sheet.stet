@@ -175,7 +175,9 @@ fn add_shared_limits(edit grid: Grid, columns: [Column]) {
     for fund, sharers in column.offer().sharers {
       items = Set.of(sharers.map(slot => copy slot.item))
       if items.size < 2 { continue }
-      lines.push("{column.title}: the limit at {fund.position} is one amount for all of")
+      lines.push(
+        "{column.title}: the limit at {fund.limit.source.position} is one amount for all of"
+      )
       for item in items { lines.push("  {item_label(columns, item)}") }
     }
   }
