@@ -1,10 +1,14 @@
 // Compares every coverage of the expiring policy with a quote's.
-import ./deductibles { judge_deductibles }
+part comparison_rules
+
+import ./deductibles { amount_of, judge_deductibles }
+import ./money { Money }
 import ./offer { Offer }
+import ./schedule { Cover }
 import ./sharing { FundId, fund_of }
 import ./slots { Slot }
 import ./terms { Basis, Limit, Terms }
-import ./verdicts { Judgment, Verdict, judge_limits }
+import ./verdicts { Judgment, Verdict, is_at_least, judge_limits }
 
 // A term that's compared. Each is a row of the sheet.
 pub type Topic = limit(Basis) | deductible | valuation | wording(name: Text)
@@ -13,6 +17,8 @@ pub type Topic = limit(Basis) | deductible | valuation | wording(name: Text)
 pub data Finding { verdict: Verdict, judgments: Map<Topic, Judgment> = Map() }
 
 pub fn topics_of(terms: Terms) -> List<Topic> {
+  claim every topic: Topic { result.has(topic) == calls_for(terms, topic) }
+
   var topics = terms.limits.keys().map(basis => Topic.limit(basis))
 
   // Every coverage has some limit, so one that states none has left it out.
@@ -33,6 +39,24 @@ pub fn compare(expiring: Offer, quote: Offer) -> Map<Slot, Finding> {
       and (finding.verdict is :missing) == not quote.schedule.covers.has(slot)
   }
 
+  // One that both have is judged on every term, and the worst judgment is its verdict.
+  claim every slot, finding in result {
+    if expiring.schedule.covers.has(slot) and quote.schedule.covers.has(slot) {
+      judges_all(finding.judgments, slot, expiring, quote)
+        and finding.verdict == worst_of(finding.judgments)
+    }
+  }
+
+  // Any other finding is for a coverage that only the quote has. It's a gain only if it's known.
+  claim every slot: Slot {
+    if not expiring.schedule.covers.has(slot) {
+      result.has(slot) == quote.schedule.covers.has(slot)
+        and if result.get(slot) is some(finding) {
+          finding.verdict == if slot.coverage is :named(_) { :added } else { :incomparable }
+        }
+    }
+  }
+
   var findings = Map<Slot, Finding>(), cache = LimitCache()
   for slot, _ in quote.schedule.covers {
     // A code that isn't in the table may be one of the missing coverages, so it's no gain yet.
@@ -42,6 +66,16 @@ pub fn compare(expiring: Offer, quote: Offer) -> Map<Slot, Finding> {
   }
 
   for slot, before in expiring.schedule.covers {
+    invariant is_sound(cache, expiring, quote)
+    invariant every done, finding in findings {
+      if expiring.schedule.covers.has(done)
+          and quote.schedule.covers.has(done)
+          and not _rest.has(done) {
+        judges_all(finding.judgments, done, expiring, quote)
+          and finding.verdict == worst_of(finding.judgments)
+      }
+    }
+
     findings[slot] = if quote.schedule.covers.get(slot) is some(after) {
       judgments = judge_terms(
         Side { offer: expiring, slot, terms: before.terms },
@@ -71,10 +105,25 @@ fn overall(judgments: [Judgment]) -> Verdict {
 }
 
 type Side { offer: read Offer, slot: read Slot, terms: read Terms }
+  claim @offer.schedule.covers.get(@slot) is some(cover) and identical(cover.terms, @terms)
 
 fn judge_terms(before: Side, after: Side, edit cache: LimitCache) -> Map<Topic, Judgment> {
+  proved require before.slot == after.slot and is_sound(cache, before.offer, after.offer)
+  claim is_sound(cache, before.offer, after.offer)
+  claim judges_all(result, before.slot, before.offer, after.offer)
+
   var judgments = Map<Topic, Judgment>()
-  for topic in Set.of(topics_of(before.terms) + topics_of(after.terms)) {
+  topics = Set.of(topics_of(before.terms) + topics_of(after.terms))
+  for topic in topics {
+    invariant is_sound(cache, before.offer, after.offer)
+    invariant every done: Topic {
+      judgments.has(done) == (topics.has(done) and not _rest.has(done))
+    }
+
+    invariant every done, judgment in judgments {
+      judgment.verdict == term_verdict(done, before.slot, before.offer, after.offer)
+    }
+
     // A term that isn't stated is never taken to be zero, or to be the other policy's.
     judgments[topic] = judge_topic(topic, before, after, edit cache) else :unstated
   }
@@ -84,6 +133,11 @@ fn judge_terms(before: Side, after: Side, edit cache: LimitCache) -> Map<Topic, 
 
 // Returns none unless both sides state the term.
 fn judge_topic(topic: Topic, before: Side, after: Side, edit cache: LimitCache) -> Judgment? {
+  proved require before.slot == after.slot and is_sound(cache, before.offer, after.offer)
+  claim is_sound(cache, before.offer, after.offer)
+  claim (result?.verdict else :incomparable)
+    == term_verdict(topic, before.slot, before.offer, after.offer)
+
   match topic {
     :limit(basis) => {
       was = try before.terms.limits.get(basis)
@@ -120,4 +174,78 @@ table judge_valuations(expiring: Str, quote: Str) -> Judgment {
   "replacement cost"  | "actual cash value" => :depreciated
   "actual cash value" | "replacement cost"  => :undepreciated
   _                   | _                   => if expiring == quote { :equal } else { :other_wording }
+}
+
+// The harm that mustn't happen: a broker reads "same" or "broader", and the client is worse off.
+// These claims are worded on the terms alone, and use none of the rules above.
+pub proof fn no_false_comfort(expiring: Offer, quote: Offer, slot: Slot, was: Cover, now: Cover) {
+  require identical(expiring.schedule.covers.get(slot), some(was))
+  require identical(quote.schedule.covers.get(slot), some(now))
+  require compare(expiring, quote).get(slot)?.verdict is some(:same | :broader)
+
+  // There's a limit, and none has been dropped, lowered or brought in.
+  claim not now.terms.limits.is_empty()
+  claim every basis: Basis { now.terms.limits.has(basis) == was.terms.limits.has(basis) }
+  claim every basis, limit in now.terms.limits {
+    if limit.cap is :up_to(amount) {
+      was.terms.limits.get(basis)?.cap is some(:up_to(earlier)) and earlier <= amount
+    }
+  }
+
+  // Whoever can use up one of its limits could use up the expiring one.
+  claim every basis, limit in now.terms.limits {
+    every other: Slot {
+      if limit.cap is :up_to(_) and quote.shares(slot, limit, other) {
+        was.terms.limits.get(basis) is some(earlier) and expiring.shares(slot, earlier, other)
+      }
+    }
+  }
+
+  // No deductible has been brought in or raised, or is a percentage of who knows what.
+  claim (now.terms.deductible is none) == (was.terms.deductible is none)
+  claim if now.terms.deductible?.formula is some(:flat(amount))
+      and was.terms.deductible?.formula is some(:flat(earlier)) {
+    amount <= earlier
+  }
+
+  claim if now.terms.deductible?.formula is some(:percentage(_, base, _)) {
+    match base {
+      :loss | :unstated => false
+      :value => quote.policy.items.get(slot.item)?.value is not none
+      :limit =>
+        now.terms.limits.get(:occurrence) is some(limit) and not quote.is_shared(slot, limit)
+      :stated(_) => true
+    }
+  }
+
+  // Replacement cost is kept, and no exclusion or other unknown term has been slipped in.
+  claim if was.terms.valuation?.method == "replacement cost" {
+    now.terms.valuation?.method == "replacement cost"
+  }
+
+  claim every wording in now.terms.wordings {
+    any earlier in was.terms.wordings {
+      earlier.name == wording.name and earlier.text == wording.text
+    }
+  }
+
+  spec finding = compare(expiring, quote)[slot]
+  prove judges_all(finding.judgments, slot, expiring, quote)
+  prove finding.verdict == worst_of(finding.judgments)
+  each_is_as_good(finding.judgments, slot, expiring, quote, was.terms, now.terms)
+  prove every basis: Basis {
+    if was.terms.limits.has(basis) or now.terms.limits.has(basis) {
+      is_as_good(:limit(basis), slot, quote, expiring)
+    }
+  }
+
+  prove if now.terms.limits.is_empty() { is_as_good(:limit(:occurrence), slot, quote, expiring) }
+  prove if was.terms.deductible is not none or now.terms.deductible is not none {
+    is_as_good(:deductible, slot, quote, expiring)
+  }
+
+  prove if was.terms.valuation is not none { is_as_good(:valuation, slot, quote, expiring) }
+  prove every wording in now.terms.wordings {
+    is_as_good(:wording(wording.name), slot, quote, expiring)
+  }
 }

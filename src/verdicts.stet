@@ -37,7 +37,7 @@ pub table Judgment   | verdict: Verdict | reason: Str {
 // A limit's amount, and everything that draws on it.
 pub data Allowance { cap: Cap, sharers: read Set<Slot> }
 
-spec fn is_at_least(cap: Cap, other: Cap) -> Bool {
+pub spec fn is_at_least(cap: Cap, other: Cap) -> Bool {
   match cap {
     :unlimited => true
     :up_to(amount) => other is :up_to(other_amount) and amount >= other_amount
