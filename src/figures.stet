@@ -11,8 +11,13 @@ import ./terms { Base, Deductible, Limit, Source, Terms }
 // `shared` says who shares each fund that's shared. A blanket is described once, and not again for
 // each of its buildings.
 pub type Figures { pub readonly offer: Offer, shared: Map<FundId, Text> }
+  claim every fund: FundId {
+    @shared.has(fund) == (@offer.sharers.get(fund) is some(sharers) and sharers.size > 1)
+  }
 
 pub fn Figures.new(take offer: Offer) -> Figures {
+  claim identical(result.offer, old offer)
+
   var shared = Map<FundId, Text>()
   for fund, sharers in offer.sharers {
     if sharers.size > 1 { shared[fund] = describe(sharers) }
@@ -40,6 +45,15 @@ pub fn topic_label(topic: Topic) -> Text {
 
 // Returns none if the terms say nothing on the topic.
 pub fn Figures.cell(self, slot: Slot, terms: Terms, topic: Topic) -> Cell? {
+  // A limit's cell has its own amount and source. The amount never stands alone if it's shared.
+  claim if topic is :limit(basis)
+      and terms.limits.get(basis) is some(limit)
+      and @offer.shares(slot, limit, slot) {
+    result is some([text, source])
+      and source == source_text(limit.source)
+      and is_shown(limit, @offer.is_shared(slot, limit), text)
+  }
+
   match topic {
     :limit(basis) => {
       limit = try terms.limits.get(basis)
@@ -54,7 +68,21 @@ pub fn Figures.cell(self, slot: Slot, terms: Terms, topic: Topic) -> Cell? {
   }
 }
 
+pub spec fn is_shown(limit: Limit, is_shared: Bool, text: Str) -> Bool {
+  :up_to(amount) = limit.cap else return text == "unlimited"
+  figure = money_text(amount)
+  if is_shared {
+    text.starts_with("{figure} SHARED by ")
+  } else {
+    text == figure or (limit.is_for_each and text == "{figure} for each")
+  }
+}
+
 fn Figures.limit_text(self, slot: Slot, limit: Limit) -> Text {
+  claim if @offer.shares(slot, limit, slot) {
+    is_shown(limit, @offer.is_shared(slot, limit), result)
+  }
+
   :up_to(amount) = limit.cap else return "unlimited"
   if @shared.get(fund_of(slot, limit)) is some(sharers) {
     "{money_text(amount)} SHARED by {sharers}"

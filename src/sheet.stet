@@ -14,20 +14,7 @@ pub data Export { file: Text, offer: Offer }
 type Column { title: Text, file: Text, figures: Figures, findings: Map<Slot, Finding>? }
 
 pub fn render(take expiring: Export, take quotes: List<Export>) -> Text {
-  var columns = List<Column>()
-  for quote in take quotes {
-    findings = compare(expiring.offer, quote.offer)
-    title = "Quote {columns.size + 1}"
-    columns.push(Column { title, file: quote.file, figures: Figures(quote.offer), findings })
-  }
-
-  columns.insert(0, Column {
-    title: "Expiring",
-    file: expiring.file,
-    figures: Figures(expiring.offer),
-    findings: none,
-  })
-
+  columns = columns_of(expiring, quotes)
   var grid = Grid()
   add_summary(edit grid, columns)
   for item, coverages in coverages_by_item(columns) {
@@ -40,6 +27,48 @@ pub fn render(take expiring: Export, take quotes: List<Export>) -> Text {
   add_shared_limits(edit grid, columns)
   add_notes(edit grid, columns)
   grid.text
+}
+
+fn columns_of(take expiring: Export, take quotes: List<Export>) -> List<Column> {
+  // Each quote has a column, in the order that they were given, with what's missing from that
+  // quote.
+  claim result.size == (old quotes).size + 1
+    and identical(result[0].figures.offer, old expiring.offer)
+  claim every at, quote in old quotes { is_column_for(result[at + 1], quote, old expiring.offer) }
+
+  var columns = List<Column>()
+  for at, quote in take quotes {
+    invariant columns.size == at
+    invariant every done in 0..at {
+      is_column_for(columns[done], (old quotes)[done], expiring.offer)
+    }
+
+    findings = compare(expiring.offer, quote.offer)
+    title = "Quote {at + 1}"
+    columns.push(Column { title, file: quote.file, figures: Figures(quote.offer), findings })
+  }
+
+  columns.insert(0, Column {
+    title: "Expiring",
+    file: expiring.file,
+    figures: Figures(expiring.offer),
+    findings: none,
+  })
+
+  columns
+}
+
+spec fn Column.finds_missing(self, slot: Slot) -> Bool {
+  @findings is some(findings)
+    and findings.get(slot) is some(finding)
+    and finding.verdict is :missing
+}
+
+spec fn is_column_for(column: Column, quote: Export, expiring: Offer) -> Bool {
+  column.file == quote.file and identical(column.figures.offer, quote.offer) and every slot: Slot {
+    column.finds_missing(slot)
+      == (expiring.schedule.covers.has(slot) and not quote.offer.schedule.covers.has(slot))
+  }
 }
 
 fn Column.offer(self) -> read Offer { @figures.offer }
@@ -84,18 +113,39 @@ fn Column.tally_cell(self) -> Cell {
 // Items are in the expiring policy's order, followed by any that a quote adds, and the policy
 // itself.
 fn coverages_by_item(columns: [Column]) -> Map<ItemKey, Set<Coverage>> {
+  // Every coverage of every policy gets a row.
+  claim every column in columns {
+    every slot, _ in column.figures.offer.schedule.covers { has_row(result, slot) }
+  }
+
   var by_item = Map<ItemKey, Set<Coverage>>()
   for column in columns {
     for item, _ in column.offer().policy.items { by_item[item] = Set() }
   }
 
-  for column in columns {
-    for slot, _ in column.offer().schedule.covers {
+  for at, column in columns {
+    invariant every done in columns[..at] {
+      every slot, _ in done.figures.offer.schedule.covers { has_row(by_item, slot) }
+    }
+
+    spec earlier = by_item
+    covers = column.figures.offer.schedule.covers
+    for slot, _ in covers {
+      invariant every other: Slot {
+        if has_row(earlier, other) or (covers.has(other) and not _rest.has(other)) {
+          has_row(by_item, other)
+        }
+      }
+
       by_item.get_or_insert(slot.item, Set()).add(slot.coverage)
     }
   }
 
   by_item
+}
+
+spec fn has_row(by_item: Map<ItemKey, Set<Coverage>>, slot: Slot) -> Bool {
+  by_item.get(slot.item) is some(coverages) and coverages.has(slot.coverage)
 }
 
 fn item_label(columns: [Column], key: ItemKey) -> Text {
@@ -141,6 +191,8 @@ table row_order(topic: Topic) -> (Int, Int) {
 }
 
 fn Column.coverage_cell(self, slot: Slot) -> Cell {
+  claim result.first() is some(first) and first.starts_with("MISSING") == @finds_missing(slot)
+
   schedule = @offer().schedule
   status = @status(slot)
   if schedule.covers.get(slot) is some(cover) { return [status, source_text(cover.source)] }
