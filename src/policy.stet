@@ -40,6 +40,15 @@ pub data Policy {
 type ItemIds = Map<Text, ItemKey>
 
 pub fn Policy.read(root: Node) -> Policy {
+  // Whatever the order of the file, no clause comes after one that should override it.
+  claim if succeeds {
+    every later in 0..result.clauses.size {
+      every earlier in 0..later {
+        not overrides(result.clauses[earlier], result.clauses[later])
+      }
+    }
+  }
+
   var policy = read_heading(root), ids = ItemIds()
 
   // Items come first, since a clause may name one that's further down.
@@ -62,6 +71,14 @@ pub fn Policy.read(root: Node) -> Policy {
   // The sort is stable, so endorsements of one date stay in the order of the file.
   policy.clauses.sort_by(clause => (precedence(clause.source.origin), clause.effective))
   policy
+}
+
+spec fn overrides(clause: Clause, other: Clause) -> Bool {
+  match (clause.source.origin, other.source.origin) {
+    (:endorsement(_), :endorsement(_)) => clause.effective > other.effective
+    (:endorsement(_), _) | (:own, :listed | :policy_wide) | (:listed, :policy_wide) => true
+    else => false
+  }
 }
 
 table precedence(origin: Origin) -> Int {

@@ -4,7 +4,7 @@ import ./codes { CodeTable }
 import ./elements { Invalid }
 import ./policy { Clause, Note, Policy }
 import ./slots { Codes, Slot, describe }
-import ./terms { Source, Terms, Wording }
+import ./terms { Basis, Source, Terms, Wording }
 
 // `source` is the clause that first gave the coverage.
 pub data Cover { terms: Terms, source: Source }
@@ -33,7 +33,42 @@ pub fn Schedule.on(day: Date, policy: Policy, code_table: CodeTable) -> Schedule
   schedule
 }
 
+spec fn Schedule.lists(self, clause: Clause) -> Bool {
+  @notes.last() is some(note) and note.position == clause.source.position
+}
+
 fn Schedule.apply(edit self, clause: Clause, reached: Set<Slot>) {
+  // Only an Add gives coverage, only a Remove takes it away, and what isn't reached is left alone.
+  claim if succeeds {
+    every slot: Slot {
+      if not reached.has(slot) {
+        identical(@covers.get(slot), (old @covers).get(slot))
+      } else if clause.action is :change {
+        @covers.has(slot) == (old @covers).has(slot)
+      } else {
+        @covers.has(slot) == (clause.action is :add)
+      }
+    }
+  }
+
+  // Its terms are laid over those of every coverage that it reaches. A new one starts with none.
+  claim if succeeds {
+    every slot in reached {
+      if @covers.get(slot) is some(cover) {
+        is_overridden(cover.terms, (old @covers).get(slot)?.terms else Terms {}, clause.terms)
+      }
+    }
+  }
+
+  // An endorsement with no terms is listed, unless it gave coverage or took it away.
+  claim if succeeds
+      and clause.source.origin is :endorsement(_)
+      and clause.terms == Terms {}
+      and not reached.is_empty()
+      and every slot in reached { @covers.has(slot) == (old @covers).has(slot) } {
+    @lists(clause)
+  }
+
   if clause.action is not :add { @note_if_idle(clause, reached) }
   if clause.source.origin is :endorsement(_) { @note_if_blank(clause, reached) }
   changed = if clause.action is :change {
@@ -43,7 +78,24 @@ fn Schedule.apply(edit self, clause: Clause, reached: Set<Slot>) {
   }
 
   stated = with_reach(clause.terms, changed)
+  spec notes = @notes
   for slot in changed {
+    invariant identical(@notes, notes)
+    invariant every other: Slot {
+      if not changed.has(other) or _rest.has(other) {
+        identical(@covers.get(other), (old @covers).get(other))
+      } else if @covers.get(other) is some(cover) {
+        clause.action is not :remove
+          and is_overridden(
+            cover.terms,
+            (old @covers).get(other)?.terms else Terms {},
+            clause.terms,
+          )
+      } else {
+        clause.action is :remove
+      }
+    }
+
     match clause.action {
       :add => {
         edit cover = @covers.get_or_insert(slot, Cover { terms: Terms {}, source: clause.source })
@@ -58,7 +110,18 @@ fn Schedule.apply(edit self, clause: Clause, reached: Set<Slot>) {
   }
 }
 
+spec fn is_overridden(terms: Terms, earlier: Terms, later: Terms) -> Bool {
+  terms.deductible == (later.deductible else earlier.deductible)
+    and terms.valuation == (later.valuation else earlier.valuation)
+    and terms.wordings.size == earlier.wordings.size + later.wordings.size
+    and every basis: Basis {
+      terms.limits.get(basis) == (later.limits.get(basis) else earlier.limits.get(basis))
+    }
+}
+
 fn Cover.amend(edit self, stated: Terms) {
+  claim if succeeds { is_overridden(@terms, old @terms, stated) }
+
   for basis, limit in stated.limits { refuse_tie(@terms.limits.get(basis)?.source, limit.source) }
   if stated.deductible is some(new) { refuse_tie(@terms.deductible?.source, new.source) }
   if stated.valuation is some(new) { refuse_tie(@terms.valuation?.source, new.source) }
@@ -90,6 +153,10 @@ fn with_reach(take terms: Terms, reached: Set<Slot>) -> Terms {
 // An endorsement may exclude a peril that's part of some other coverage, such as wind. It then has
 // nothing here to act on, and still matters.
 fn Schedule.note_if_idle(edit self, clause: Clause, reached: Set<Slot>) {
+  claim if not reached.is_empty() and every slot in reached { not @covers.has(slot) } {
+    @lists(clause)
+  }
+
   absent = reached.filter(slot => not @covers.has(slot))
   in_force = Set.of(reached.difference(absent).map(slot => copy slot.coverage))
   idle = absent.filter(slot => clause.items is not none or not in_force.has(slot.coverage))
@@ -102,6 +169,13 @@ fn Schedule.note_if_idle(edit self, clause: Clause, reached: Set<Slot>) {
 // An endorsement that states no terms for a coverage that's in force leaves no trace in the sheet's
 // rows. What it does is on a form that the export left out.
 fn Schedule.note_if_blank(edit self, clause: Clause, reached: Set<Slot>) {
+  claim if (old self).lists(clause) { @lists(clause) }
+  claim if clause.terms.is_empty()
+      and ((clause.action is :add and every slot in reached { @covers.has(slot) })
+        or (clause.action is :change and any slot in reached { @covers.has(slot) })) {
+    @lists(clause)
+  }
+
   is_blank = clause.terms.is_empty() and match clause.action {
     :add => reached.all(slot => @covers.has(slot))
     :change => reached.any(slot => @covers.has(slot))
@@ -116,6 +190,14 @@ fn Schedule.note_if_blank(edit self, clause: Clause, reached: Set<Slot>) {
 // An endorsement that isn't in force yet becomes an unknown term of what it will touch, so that a
 // coverage that ends in a month isn't called the same.
 fn Schedule.announce(edit self, clause: Clause, reached: Set<Slot>) {
+  claim @lists(clause)
+  claim every slot: Slot { @covers.has(slot) == (old @covers).has(slot) }
+  claim every slot in reached {
+    if @covers.get(slot) is some(cover) {
+      any wording in cover.terms.wordings { wording.source == clause.source }
+    }
+  }
+
   text = "{clause.action.name}s {clause.code} on {clause.effective}"
   message = "An endorsement {text}. The sheet shows the terms before that."
   @notes.push(Note { position: clause.source.position, message })
