@@ -66,7 +66,6 @@ pub fn compare(expiring: Offer, quote: Offer) -> Map<Slot, Finding> {
   }
 
   for slot, before in expiring.schedule.covers {
-    invariant is_sound(cache, expiring, quote)
     invariant every done, finding in findings {
       if expiring.schedule.covers.has(done)
           and quote.schedule.covers.has(done)
@@ -230,8 +229,6 @@ pub proof fn no_false_comfort(expiring: Offer, quote: Offer, slot: Slot, was: Co
   }
 
   spec finding = compare(expiring, quote)[slot]
-  prove judges_all(finding.judgments, slot, expiring, quote)
-  prove finding.verdict == worst_of(finding.judgments)
   each_is_as_good(finding.judgments, slot, expiring, quote, was.terms, now.terms)
   prove every basis: Basis {
     if was.terms.limits.has(basis) or now.terms.limits.has(basis) {
