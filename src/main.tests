@@ -223,3 +223,40 @@ test "the drawn quotes meet every verdict and every reason" {
   reasons = Judgment.all.filter(it => it is not :equal).map(it => "{it.verdict.label}: {it.reason}")
   expect (Verdict.all.map(it => "{it.label}") + reasons).filter(it => not seen.has(it)) == []
 }
+
+// It has every kind of element, each with its start tag on a line of its own.
+const every_element = """
+  <Policy insurer="Acme" effective="2027-02-01" expires="2028-02-01" currency="USD">
+  <Building id="a" address="A">
+  <Coverage code="BLDG">
+  <Limit amount="1">
+  </Limit></Coverage></Building><Vehicle vin="V">
+  </Vehicle><Coverage code="FLOOD">
+  <Deductible amount="1">
+  </Deductible><Valuation>
+  agreed value</Valuation><Unknown>
+  <Inner>
+  </Inner></Unknown></Coverage><Endorsement form="E">
+  <Add code="COLL">
+  <Deductible percent="1">
+  </Deductible></Add><Change code="BLDG" items="a">
+  </Change><Remove code="BPP">
+  </Remove></Endorsement></Policy>
+  """
+
+test "whatever is added to any element is printed or refused" with scenarios {
+  var lines = every_element.lines().map(line => copy line)
+  at = each(0..15)
+  ending = each(` zebra="1">`, ">zebra", "><zebra/>")
+  lines[at] = lines[at].trim_suffix(">") + ending
+  added = lines.join("\n")
+  files: List<(Str, [u8])> = [("codes", table_csv), ("plain", every_element), ("added", added)]
+  scenarios.run(main, autostart: false, files: files, () => {
+    run = run_command("--codes codes plain added")
+    if run.stdout.is_empty() {
+      expect run.exit_code == 2 and run.stderr.starts_with("renewal-compare: added, line {at + 1}:")
+    } else {
+      expect run.exit_code == 0 and run.stdout.contains("zebra")
+    }
+  })
+}

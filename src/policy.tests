@@ -39,6 +39,15 @@ test "what isn't understood is noted" {
   ]
 }
 
+test "an attribute of the other kind of item is noted" {
+  body = `<Building address="x" vin="1"/><Vehicle vin="1" address="x" number="2"/>`
+  expect parsed(export(body)).notes.map(note => note.message) == [
+    "The attribute vin of <Building> wasn't read.",
+    "The attribute address of <Vehicle> wasn't read.",
+    "The attribute number of <Vehicle> wasn't read.",
+  ]
+}
+
 test "an export that could be misread is refused" {
   (body, message) = each(
     (`<Vehicle vin="a1"/><Vehicle vin="A-1"/>`, "<Vehicle> repeats the one at line 2"),
