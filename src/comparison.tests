@@ -21,6 +21,7 @@ test "a coverage is missing however the quote came to lack it" {
   quote = each(
     fleet,
     "<Building address='B'/><Coverage code='FLOOD'>{limit}</Coverage>",
+    "<Building address='A' number='2'/><Coverage code='FLOOD'>{limit}</Coverage>",
     "{fleet}<Coverage code='FLOOD' items='b'>{limit}</Coverage>",
     "{fleet}<Coverage code='FLD' items='a'>{limit}</Coverage>",
     flood(limit) + `<Endorsement form="E"><Remove code="FLOOD" items="a"/></Endorsement>`,
@@ -34,6 +35,11 @@ test "a code that isn't in the table can be missing, and is never a gain" {
   expect findings(quake, quake, "Best").values().map(it => it.verdict) == [:incomparable, :missing]
   expect findings(quake, quake).values().map(it => it.verdict) == [:same]
   expect findings(fleet, flood(limit))[flood_at("A")].verdict == :added
+}
+
+test "an item's unknown code doesn't match another insurer's" {
+  quake = "{fleet}<Coverage code='EQ' items='a'>{limit}</Coverage>"
+  expect findings(quake, quake, "Best").values().map(it => it.verdict) == [:incomparable, :missing]
 }
 
 test "a late endorsement counts in the expiring policy, and is a doubt in a quote" {

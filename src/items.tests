@@ -12,6 +12,20 @@ test "a building that's only similar doesn't match" {
   expect ItemKey.of_building("Lot 1", "2 3") != ItemKey.of_building("Lot 1 2", "3")
 }
 
+test "a word matches its own abbreviation, and no other" {
+  words = "avenue boulevard court drive highway lane parkway place road street suite"
+    + " north south east west"
+  abbreviations = "ave blvd ct dr hwy ln pkwy pl rd st ste n s e w"
+  for at, word in words.words().list() {
+    for other, abbreviation in abbreviations.words().list() {
+      expect (ItemKey.of_building(word, "1") == ItemKey.of_building(abbreviation, "1"))
+        == (at == other)
+    }
+  }
+}
+
+expect ItemKey.of_building("Mill Road", "A") != ItemKey.of_building("Mill Road", "B")
+
 test "a vehicle matches by its whole VIN" {
   van = ItemKey.of_vehicle("1FTBW3XM5HKA12345")
   expect ItemKey.of_vehicle("1ftbw3xm5-hka 12345") == van

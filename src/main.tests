@@ -147,6 +147,7 @@ test "every figure is the one that applies, with the place that states it" (seed
     with scenarios {
   drafts = drawn_drafts(seed)
   with_printout(drafts, printout => {
+    expect printout.cells("", "", "Premium").all(cell => cell.ends_with(" [line 1]"))
     for item in Item.all {
       is_listed = drafts.any(draft => draft.listings.any(listing => listing.item == item))
       expect printout.cells(item.heading, "", "Value")

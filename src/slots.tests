@@ -21,6 +21,14 @@ test "a clause that names items reaches only those, in each of its code's meanin
     == ["b#1 Building", "b#1 Contents"]
 }
 
+test "a code with a meaning for each kind gives an item only its own kind's" {
+  policy = parsed(export(fleet + "<Coverage code='ALL' {each("", "items='a b v'")}/>"))
+  rows = "\nAcme,ALL,Flood,building\nAcme,ALL,Collision,vehicle"
+  slots = Codes(policy, CodeTable.read(table_csv + rows)).slots_of(policy.clauses[0], policy)
+  expect slots.map(slot => "{slot.item.identity} {slot.coverage}")
+    == ["a#1 Flood", "b#1 Flood", "v Collision"]
+}
+
 test "a coverage with no item to go to stays with the policy" {
   expect reached(`<Building address="A"/><Coverage code="COLL"/>`) == [" Collision"]
 }
