@@ -8,6 +8,8 @@
   of it, so that building no longer draws on the shared limit.
 - **Is a policy-wide deductible paid once, or for each building?** Deductibles are compared as for a
   loss to one item alone, where the two are the same.
+- **Should an endorsement that names a coverage, and doesn't say how it changes, make it
+  incomparable?** It's listed to check by hand, and the verdict goes by the terms that are stated.
 
 ## Rules that must always hold
 1. If I have a coverage today and a quote doesn't, the sheet says that it's missing.
@@ -25,8 +27,9 @@
   so a misspelled address shows as one building missing and another added.
 - The expiring policy is compared as it stands at its end, and a quote as it would at its start. A
   quote's later endorsement is listed, and what it will touch is never called the same or broader.
-- Endorsements of one date apply in the order of the file. A policy-wide one overrides an item's own
-  terms too. A coverage that's removed and added again keeps none of its earlier terms.
+- Endorsements of one date apply in the order of the file, and one that's dated before the policy
+  starts counts as of its first day. A policy-wide one overrides an item's own terms too. A coverage
+  that's removed and added again keeps none of its earlier terms.
 - A `Change` gives no coverage. It's listed to check by hand if it has nothing to act on, and so is
   such a `Remove`.
 - A `Change` that states no terms is listed to check by hand, and so is an `Add` that states none and
@@ -34,17 +37,20 @@
 - A term that only one side states is incomparable, and isn't taken as zero. So is a coverage that
   states no limit.
 - A higher limit that's shared more widely is incomparable, and so is a lower one that's shared less.
+- An unlimited amount can't be used up, so it isn't marked SHARED. Its sharers are still listed.
 - If a quote leaves an item out, that item's coverage is missing, and a limit that it shared is
   broader for those that remain.
 - A percentage is of the value in its own export. A percentage of the loss, or of a limit that's
   shared, is of an unknown amount.
 - Unknown terms add up, and never override each other. One that has a number and covers several items
-  says how many, and is incomparable if that count differs.
+  says how many, and is incomparable if that count differs. The order of its words and the nesting of
+  its elements count.
 - A code that the table lacks is shown under its own name, and matches only the same code from the
   same insurer. If only the quote has it, it's incomparable and not added.
 - A policy-wide coverage with no item of its kind is shown under the policy as a whole.
 - An unknown element outside a coverage, and an unknown attribute of a policy, building or vehicle,
-  are listed to check by hand. They change no verdict.
+  are listed to check by hand. They change no verdict. XML comments and processing instructions
+  aren't read or listed.
 - These stop the run, with no sheet: any other unknown attribute outside an unknown element; stray
   text; a known element in the wrong place; a DOCTYPE; an item that's listed twice; two clauses of one
   rank that state the same term; a shared limit that's stated under a single item; a code on a kind of

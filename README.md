@@ -70,22 +70,42 @@ own, and then endorsements by date. [NOTES.md](NOTES.md) has the finer rules.
 
 ## What's proved, and what's only tested
 
+The proofs cover the steps between an export's clauses and the text of the sheet's cells. Reading
+the files, and laying the cells out on the page, are only tested.
+
 Proved, for every input:
-- **Missing.** Every coverage that was found in the expiring policy gets a verdict, which is missing
-  exactly when it wasn't found in the quote.
-- **Sharing.** Every coverage that was given one shared limit is counted among its sharers. One limit
-  is judged the same as another, or broader, exactly when it's unlimited, or is at least as large and
-  has no new sharer.
-- **Percentages.** Two deductibles are incomparable exactly when one is a percentage of an unknown
-  amount. Otherwise the higher amount is narrower. Taking a percentage is right to the nearest cent.
-- **Overriding.** When one clause's terms are laid over another's, each limit, deductible or
-  valuation that it states replaces the earlier one, source and all, and nothing else is lost.
-- **The worst term decides.** A coverage is the same or broader only if each judged term is.
+- **Missing.** Every coverage that was found in any policy is among the rows to print, and each quote
+  has its own column. A quote's cell says MISSING exactly when the coverage was found in the expiring
+  policy and not in that quote.
+- **Sharing.** A limit's sharers are exactly the coverages that ended up with that same limit, or,
+  if it's for each item, those of the one item. Its cell says SHARED after the amount exactly when
+  there's another sharer, unless it's unlimited. One limit is judged the same as another, or broader,
+  exactly when it's unlimited, or is at least as large and has no new sharer.
+- **Percentages.** A percentage is taken only of an amount that it states, of the item's value in
+  the same export, or of a limit per occurrence that has no other sharer. It's right to the nearest
+  cent, or is its minimum. Two deductibles are incomparable exactly when one is a percentage of
+  anything else. Otherwise the higher amount is narrower.
+- **Verdicts.** When both policies have a coverage, every term that either states is judged, on that
+  item's own terms and sharers, and the worst judgment is the verdict. So in a coverage that's called
+  the same or broader, no limit was dropped, lowered or brought in, no deductible was brought in or
+  raised, replacement cost is kept, and no unknown term has new text.
+- **Overriding.** No clause is put after one that should override it. Applying a clause changes only
+  the coverages that it reaches. Each limit, deductible or valuation that it states replaces the
+  earlier one, source and all, and the others are carried down. Only a `Coverage` or an `Add` gives
+  coverage, and only a `Remove` takes it away.
+- **Silent endorsements.** Applying an `Add`, `Change` or `Remove` that states no terms, and neither
+  gives coverage nor takes it away, adds a note to check by hand. So does putting off a later one.
 
 Only tested:
-- Reading the XML and the table, and matching items.
-- Which items a clause reaches, the order of clauses, and keeping apart limits that are for each
-  item. Endorsements are tested against a plain model.
-- Handing the right terms, values and sharers to the proved comparisons. A model of payouts tests
-  that a limit that's called the same or broader never pays less.
-- The printed sheet and its sources. The largest test has 10,000 items, and takes about a second.
+- Reading the XML and the table, matching items, and writing an unknown term out as text. An unknown
+  attribute, element or text is added to each kind of element, and has to be printed or refused.
+- Which items a clause reaches, that every clause is applied or put off in its turn, and the order
+  of endorsements of one date.
+- How amounts, sources and reasons are worded, and the cells of terms other than limits.
+- Printing each cell in its row and column, the summary, and the two lists at the end.
+
+For the last three, drawn policies and quotes go through the command. The sheet is read back by
+column, and compared with a plain model that shares no code with the program: each coverage's verdict,
+figures and sources, who shares each limit, and where each note points. A model of payouts also tests
+that a limit that's called the same or broader never pays less. The largest test has 10,000 items, and
+takes about a second.
