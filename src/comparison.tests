@@ -42,6 +42,18 @@ test "an item's unknown code doesn't match another insurer's" {
   expect findings(quake, quake, "Best").values().map(it => it.verdict) == [:incomparable, :missing]
 }
 
+test "a limit of the policy as a whole is narrower once it's no longer for each" {
+  // These are a liability, a code that the table lacks, and vehicles that aren't listed.
+  code = each("GL", "EQ", "COLL")
+  buildings = "<Building address='A'/><Building address='B'/>"
+  separate = "{buildings}<Coverage code='{code}'><Limit amount='100' applies='each'/></Coverage>"
+  pooled = separate.replace("each", "shared")
+  expect findings(separate, pooled).values().map(it => it.verdict) == [:narrower]
+  expect findings(pooled, separate).values().map(it => it.verdict) == [:broader]
+  expect findings(separate, pooled.replace("100", "150")).values().map(it => it.verdict)
+    == [:incomparable]
+}
+
 test "a late endorsement counts in the expiring policy, and is a doubt in a quote" {
   raised = flood(limit)
     + `<Endorsement form="E" effective="2028-01-31">`
