@@ -200,6 +200,17 @@ pub proof fn no_false_comfort(expiring: Offer, quote: Offer, slot: Slot, was: Co
     }
   }
 
+  // What was for each is still for just one building or vehicle.
+  claim every basis, limit in now.terms.limits {
+    if limit.cap is :up_to(_)
+        and not limit.is_for_each
+        and was.terms.limits.get(basis)?.is_for_each == true {
+      slot.item.kind is :building | :vehicle and every other: Slot {
+        not quote.shares(slot, limit, other) or other.item == slot.item
+      }
+    }
+  }
+
   // No deductible has been brought in or raised, or is a percentage of who knows what.
   claim (now.terms.deductible is none) == (was.terms.deductible is none)
   claim if now.terms.deductible?.formula is some(:flat(amount))
