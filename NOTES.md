@@ -37,6 +37,8 @@
 - A term that only one side states is incomparable, and isn't taken as zero. So is a coverage that
   states no limit.
 - A higher limit that's shared more widely is incomparable, and so is a lower one that's shared less.
+- Under the policy as a whole, a limit that isn't for each is shared more widely than one that is,
+  since "each" may count locations or cars that have no row there.
 - An unlimited amount can't be used up, so it isn't marked SHARED. Its sharers are still listed.
 - If a quote leaves an item out, that item's coverage is missing, and a limit that it shared is
   broader for those that remain.

@@ -80,7 +80,8 @@ Proved, for every input:
 - **Sharing.** A limit's sharers are exactly the coverages that ended up with that same limit, or,
   if it's for each item, those of the one item. Its cell says SHARED after the amount exactly when
   there's another sharer, unless it's unlimited. One limit is judged the same as another, or broader,
-  exactly when it's unlimited, or is at least as large and has no new sharer.
+  exactly when it's unlimited, or is at least as large and has no new sharer. Under the policy as a
+  whole, a limit that's no longer for each counts as having new sharers.
 - **Percentages.** A percentage is taken only of an amount that it states, of the item's value in
   the same export, or of a limit per occurrence that has no other sharer. It's right to the nearest
   cent, or is its minimum. Two deductibles are incomparable exactly when one is a percentage of

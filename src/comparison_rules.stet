@@ -16,12 +16,14 @@ spec fn calls_for(terms: Terms, topic: Topic) -> Bool {
   states(terms, topic) or (topic == :limit(:occurrence) and terms.limits.is_empty())
 }
 
-// There's no less money, and nobody new can use it up.
+// There's no less money, and nobody new can use it up, even among those that have no row.
 spec fn is_limit_as_good(slot: Slot, offer: Offer, limit: Limit, other: Offer, its: Limit) -> Bool {
   limit.cap is :unlimited
-    or (is_at_least(limit.cap, its.cap) and every sharer: Slot {
-      not offer.shares(slot, limit, sharer) or other.shares(slot, its, sharer)
-    })
+    or (is_at_least(limit.cap, its.cap)
+      and not (slot.item.kind is :policy and its.is_for_each and not limit.is_for_each)
+      and every sharer: Slot {
+        not offer.shares(slot, limit, sharer) or other.shares(slot, its, sharer)
+      })
 }
 
 // It's none if there's no deductible, or if it's a percentage of an unknown amount.

@@ -205,18 +205,19 @@ pub fn value_text(draft: Draft, item: Item) -> Text {
 }
 
 fn limit_verdict(before: Draft, after: Draft, slot: Slot, was: Figure, now: Figure) -> Text {
-  (:limit(_, was_cap, _), :limit(_, now_cap, _)) =
+  (:limit(_, was_cap, was_for_each), :limit(_, now_cap, is_for_each)) =
     (was.stated.term, now.stated.term) else panic("a limit's row has only limits")
   (some(was_amount), some(now_amount)) = (was_cap, now_cap) else {
     if was_cap == now_cap { return "" }
     return if now_cap is none { "broader: higher limit" } else { "NARROWER: lower limit" }
   }
 
+  is_regrouped = slot.item is :whole and was_for_each != is_for_each
   (was_sharers, now_sharers) = (sharers(before, slot, was), sharers(after, slot, now))
   weighed(
     (now_amount - was_amount).sign(),
-    now_sharers.any(other => not was_sharers.has(other)),
-    was_sharers.any(other => not now_sharers.has(other)),
+    now_sharers.any(other => not was_sharers.has(other)) or (is_regrouped and was_for_each),
+    was_sharers.any(other => not now_sharers.has(other)) or (is_regrouped and is_for_each),
   )
 }
 

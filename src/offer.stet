@@ -47,9 +47,14 @@ pub spec fn Offer.is_shared(self, slot: Slot, limit: Limit) -> Bool {
 // `limit` has to be one of the slot's.
 pub fn Offer.allowance(self, slot: Slot, limit: Limit) -> Allowance {
   claim result.cap == limit.cap
+  claim result.is_pooled == (slot.item.kind is :policy and not limit.is_for_each)
   claim every other: Slot { result.sharers.has(other) == @shares(slot, limit, other) }
 
-  Allowance { cap: limit.cap, sharers: @sharers[fund_of(slot, limit)] }
+  Allowance {
+    cap: limit.cap,
+    sharers: @sharers[fund_of(slot, limit)],
+    is_pooled: slot.item.kind is :policy and not limit.is_for_each,
+  }
 }
 
 // All that a percentage may be taken of: the item's value in this export, and a limit per

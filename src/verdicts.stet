@@ -34,8 +34,9 @@ pub table Judgment   | verdict: Verdict | reason: Str {
   other_wording      | :incomparable    | "the wording differs"
 }
 
-// A limit's amount, and everything that draws on it.
-pub data Allowance { cap: Cap, sharers: read Set<Slot> }
+// A limit's amount, and everything that draws on it. The policy as a whole is one slot that stands
+// for many things, such as locations or hired cars. `is_pooled` says that those share the amount.
+pub data Allowance { cap: Cap, sharers: read Set<Slot>, is_pooled: Bool }
 
 pub spec fn is_at_least(cap: Cap, other: Cap) -> Bool {
   match cap {
@@ -48,6 +49,7 @@ pub spec fn is_at_least(cap: Cap, other: Cap) -> Bool {
 spec fn is_as_good(allowance: Allowance, other: Allowance) -> Bool {
   allowance.cap is :unlimited
     or (is_at_least(allowance.cap, other.cap)
+      and (other.is_pooled or not allowance.is_pooled)
       and every slot in allowance.sharers { other.sharers.has(slot) })
 }
 
@@ -67,11 +69,15 @@ pub fn judge_limits(expiring: Allowance, quote: Allowance) -> Judgment {
     (:up_to(before), :up_to(after)) => weigh(
       direction(before, after),
       sharing(
-        has_newcomers: not expiring.sharers.has_all(quote.sharers),
-        has_leavers: not quote.sharers.has_all(expiring.sharers),
+        has_newcomers: quote.has_sharers_beyond(expiring),
+        has_leavers: expiring.has_sharers_beyond(quote),
       ),
     )
   }
+}
+
+fn Allowance.has_sharers_beyond(self, other: Allowance) -> Bool {
+  (@is_pooled and not other.is_pooled) or not other.sharers.has_all(@sharers)
 }
 
 type Direction = down | level | up

@@ -5,8 +5,8 @@ fn limits(before: Cap, before_sharers: Str, after: Cap, after_sharers: Str) -> J
   expiring = Set.of(before_sharers.words().map(address => flood_at(address)))
   quote = Set.of(after_sharers.words().map(address => flood_at(address)))
   judge_limits(
-    Allowance { cap: before, sharers: expiring },
-    Allowance { cap: after, sharers: quote },
+    Allowance { cap: before, sharers: expiring, is_pooled: false },
+    Allowance { cap: after, sharers: quote, is_pooled: false },
   )
 }
 
