@@ -42,6 +42,12 @@ test "two clauses that disagree with no order between them are refused" {
   ) fails Invalid { .. }
 }
 
+test "of two endorsements dated before the policy starts, the later one wins" {
+  newer = endorsement(`<Change code="FLOOD"><Limit amount="10"/></Change>`, "2026-12-01")
+  older = endorsement(`<Change code="FLOOD"><Limit amount="500"/></Change>`, "2026-03-01")
+  expect schedule_of(fleet + flood + each(older + newer, newer + older)).flood("A") == (10, 5)
+}
+
 test "an endorsement with nothing to act on gives no coverage, and is noted" {
   clauses = `<Change code="FLOOD" items="a"><Limit amount="1"/></Change><Remove code="BPP"/>`
   schedule = schedule_of(fleet + endorsement(clauses))
