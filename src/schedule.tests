@@ -110,7 +110,16 @@ table Reach | attribute: Str {
   b         | "items='b'"
 }
 
-type Month = Int where 2 <= it <= 5
+// The policy starts in February.
+table Month | date: Str {
+  november  | "2026-11-01"
+  january   | "2027-01-01"
+  february  | "2027-02-01"
+  march     | "2027-03-01"
+  april     | "2027-04-01"
+  may       | "2027-05-01"
+}
+
 data Amendment { verb: Verb, reach: Reach, month: Month, limit: u8?, deductible: u8? }
 
 fn Amendment.xml(self) -> Text {
@@ -118,13 +127,13 @@ fn Amendment.xml(self) -> Text {
   deductible = @deductible.map(amount => "<Deductible amount='{amount}'/>") else ""
   terms = if @verb is :remove { "" } else { limit + deductible }
   clause = "<{@verb.tag} code='FLOOD' {@reach.attribute}>{terms}</{@verb.tag}>"
-  endorsement(clause, "2027-0{@month}-01")
+  endorsement(clause, @month.date)
 }
 
 // Follows one building through the months up to April.
 fn modeled(building: Reach, amendments: [Amendment]) -> (Money?, Money?)? {
   var is_covered = true, limit: Money? = 100, deductible: Money? = 5
-  for month in 2..=4 {
+  for month in Month.all.filter(month => month is not :may) {
     for amendment in amendments {
       if amendment.month != month or not [:both, building].has(amendment.reach) { continue }
       if amendment.verb is :remove {
