@@ -27,9 +27,9 @@
   so a misspelled address shows as one building missing and another added.
 - The expiring policy is compared as it stands at its end, and a quote as it would at its start. A
   quote's later endorsement is listed, and what it will touch is never called the same or broader.
-- Endorsements of one date apply in the order of the file, and one that's dated before the policy
-  starts counts as of its first day. A policy-wide one overrides an item's own terms too. A coverage
-  that's removed and added again keeps none of its earlier terms.
+- Endorsements go by their dates, even those before the policy starts, and one with no date counts as
+  of its first day. Those of one date apply in the order of the file. A policy-wide one overrides an
+  item's own terms too. A coverage that's removed and added again keeps none of its earlier terms.
 - A `Change` gives no coverage. It's listed to check by hand if it has nothing to act on, and so is
   such a `Remove`.
 - A `Change` that states no terms is listed to check by hand, and so is an `Add` that states none and

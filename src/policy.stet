@@ -155,13 +155,13 @@ fn Policy.read_endorsement(edit self, node: Node, ids: ItemIds) {
   layout.refuse_other_attributes(node, ["form", "effective"])
   layout.refuse_text(node)
   form = node.required("form")
-  stated = if node.attribute("effective") is none {
+  effective = if node.attribute("effective") is none {
     @effective
   } else {
     read_date(node, "effective")
   }
 
-  if stated >= @expires { fail node.invalid("takes effect after the policy has ended") }
+  if effective >= @expires { fail node.invalid("takes effect after the policy has ended") }
   if node.children().is_empty() {
     @notes.push(Note {
       position: node.position(),
@@ -176,9 +176,7 @@ fn Policy.read_endorsement(edit self, node: Node, ids: ItemIds) {
     }
 
     if action is :remove { layout.refuse_children(child) }
-
-    // A form that's dated before the policy starts takes effect with the policy.
-    @clauses.push(read_clause(child, action, :endorsement(form), max(stated, @effective), ids))
+    @clauses.push(read_clause(child, action, :endorsement(form), effective, ids))
   }
 }
 

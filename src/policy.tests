@@ -18,8 +18,8 @@ test "items are read with their labels and values" {
 test "clauses go from the general to the particular, and then endorsements by date" {
   body = """
     <Endorsement form="C" effective="2027-09-01"><Remove code="7"/></Endorsement>
-    <Endorsement form="A"><Add code="4"/><Change code="5" items="b"/></Endorsement>
-    <Endorsement form="B" effective="2020-01-01"><Add code="6"/></Endorsement>
+    <Endorsement form="A"><Add code="5"/><Change code="6" items="b"/></Endorsement>
+    <Endorsement form="B" effective="2020-01-01"><Add code="4"/></Endorsement>
     <Coverage code="2" items="b"/>
     <Building id="b" address="1 Elm St"><Coverage code="3"/></Building>
     <Coverage code="1"/>
