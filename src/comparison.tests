@@ -93,6 +93,15 @@ test "an unknown term whose parts have moved isn't the same" {
     == :incomparable
 }
 
+test "a sublimit that has a new sharer isn't the same, even if their count is" {
+  items = fleet + "<Building id='c' address='C'/>"
+  terms = "<Limit amount='100' applies='each'/><Sublimit>50</Sublimit>"
+  a_and_b = "{items}<Coverage code='FLOOD' items='a b'>{terms}</Coverage>"
+  sold = "<Endorsement form='E'><Remove code='FLOOD' items='b'/></Endorsement>"
+  (expiring, quote) = each((a_and_b + sold, a_and_b), (a_and_b, a_and_b.replace("a b", "a c")))
+  expect findings(expiring, quote)[flood_at("A")].verdict == :incomparable
+}
+
 test "replacement cost is broader than actual cash value" {
   new = limit + "<Valuation>Replacement Cost</Valuation>"
   used = limit + "<Valuation>actual cash value</Valuation>"
