@@ -239,6 +239,15 @@ pub proof fn no_false_comfort(expiring: Offer, quote: Offer, slot: Slot, was: Co
     }
   }
 
+  // Nobody new can use up a sublimit, or any other unknown term that may be a limit.
+  claim every wording in now.terms.wordings {
+    not wording.may_be_limit() or any earlier in was.terms.wordings {
+      earlier.name == wording.name and earlier.text == wording.text and every other: Slot {
+        not quote.has_wording(other, wording) or expiring.has_wording(other, earlier)
+      }
+    }
+  }
+
   spec finding = compare(expiring, quote)[slot]
   each_is_as_good(finding.judgments, slot, expiring, quote, was.terms, now.terms)
   prove every basis: Basis {

@@ -6,7 +6,7 @@ import ./policy { Policy }
 import ./schedule { Schedule }
 import ./sharing { FundId, Sharers, draws_on, find_sharers, fund_of, is_among }
 import ./slots { Slot }
-import ./terms { Limit }
+import ./terms { Limit, Wording }
 import ./verdicts { Allowance }
 
 pub type Offer {
@@ -42,6 +42,10 @@ pub spec fn Offer.shares(self, slot: Slot, limit: Limit, other: Slot) -> Bool {
 
 pub spec fn Offer.is_shared(self, slot: Slot, limit: Limit) -> Bool {
   any other: Slot { other != slot and @shares(slot, limit, other) }
+}
+
+pub spec fn Offer.has_wording(self, slot: Slot, wording: Wording) -> Bool {
+  @schedule.covers.get(slot) is some(cover) and cover.terms.wordings.has(wording)
 }
 
 // `limit` has to be one of the slot's.

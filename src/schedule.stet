@@ -142,7 +142,7 @@ fn refuse_tie(earlier: Source?, later: Source) {
 // A number in an unknown term may be a limit, so the term has to say what it's spread over.
 fn with_reach(take terms: Terms, reached: Set<Slot>) -> Terms {
   for edit wording in terms.wordings {
-    if reached.size > 1 and wording.text.bytes.any(byte => byte.is_digit()) {
+    if reached.size > 1 and wording.may_be_limit() {
       wording.text.add(" (stated once for {describe(reached)})")
     }
   }

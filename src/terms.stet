@@ -32,6 +32,9 @@ pub data Valuation { method: Text, source: Source }
 // A term that this program doesn't understand, such as an exclusion. It's kept as it was written.
 pub data Wording { name: Text, text: Text, source: Source }
 
+// An unknown term with a number in it may be a limit, so it matters who else it's stated for.
+pub fn Wording.may_be_limit(self) -> Bool { @text.bytes.any(byte => byte.is_digit()) }
+
 pub data Terms {
   limits: Map<Basis, Limit> = Map(),
   deductible: Deductible? = none,
