@@ -44,9 +44,9 @@
   broader for those that remain.
 - A percentage is of the value in its own export. A percentage of the loss, or of a limit that's
   shared, is of an unknown amount.
-- Unknown terms add up, and never override each other. One that has a number and covers several items
-  says how many, and is incomparable if that count differs. The order of its words and the nesting of
-  its elements count.
+- Unknown terms add up, and never override each other. One that has a digit and covers several items
+  says how many still have it after the endorsements, and is incomparable unless they're the same
+  ones. The order of its words and the nesting of its elements count.
 - A code that the table lacks is shown under its own name, and matches only the same code from the
   same insurer. If only the quote has it, it's incomparable and not added.
 - A policy-wide coverage with no item of its kind is shown under the policy as a whole.

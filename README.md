@@ -89,7 +89,8 @@ Proved, for every input:
 - **Verdicts.** When both policies have a coverage, every term that either states is judged, on that
   item's own terms and sharers, and the worst judgment is the verdict. So in a coverage that's called
   the same or broader, no limit was dropped, lowered or brought in, no deductible was brought in or
-  raised, replacement cost is kept, and no unknown term has new text.
+  raised, replacement cost is kept, no unknown term has new text, and none that has a digit in it has
+  a new sharer.
 - **Overriding.** No clause is put after one that should override it. Applying a clause changes only
   the coverages that it reaches. Each limit, deductible or valuation that it states replaces the
   earlier one, source and all, and the others are carried down. Only a `Coverage` or an `Add` gives

@@ -7,7 +7,7 @@ import ./offer { Offer }
 import ./schedule { Cover }
 import ./sharing { FundId, fund_of }
 import ./slots { Slot }
-import ./terms { Basis, Limit, Terms }
+import ./terms { Basis, Limit, Terms, Wording }
 import ./verdicts { Judgment, Verdict, is_at_least, judge_limits }
 
 // A term that's compared. Each is a row of the sheet.
@@ -29,7 +29,10 @@ pub fn topics_of(terms: Terms) -> List<Topic> {
 }
 
 // Comparing two blankets visits every building in them, so it's done once and not for each one.
-type LimitCache = Map<(FundId, FundId), Judgment>
+type Cache {
+  limits: Map<(FundId, FundId), Judgment> = Map(),
+  has_same_holders: Map<(Wording, Wording), Bool> = Map(),
+}
 
 pub fn compare(expiring: Offer, quote: Offer) -> Map<Slot, Finding> {
   // Every coverage that's in force gets a finding, which says missing exactly if the quote lacks
@@ -57,7 +60,7 @@ pub fn compare(expiring: Offer, quote: Offer) -> Map<Slot, Finding> {
     }
   }
 
-  var findings = Map<Slot, Finding>(), cache = LimitCache()
+  var findings = Map<Slot, Finding>(), cache = Cache {}
   for slot, _ in quote.schedule.covers {
     // A code that isn't in the table may be one of the missing coverages, so it's no gain yet.
     findings[slot] = Finding {
@@ -106,7 +109,7 @@ fn overall(judgments: [Judgment]) -> Verdict {
 type Side { offer: read Offer, slot: read Slot, terms: read Terms }
   claim @offer.schedule.covers.get(@slot) is some(cover) and identical(cover.terms, @terms)
 
-fn judge_terms(before: Side, after: Side, edit cache: LimitCache) -> Map<Topic, Judgment> {
+fn judge_terms(before: Side, after: Side, edit cache: Cache) -> Map<Topic, Judgment> {
   proved require before.slot == after.slot and is_sound(cache, before.offer, after.offer)
   claim is_sound(cache, before.offer, after.offer)
   claim judges_all(result, before.slot, before.offer, after.offer)
@@ -131,7 +134,7 @@ fn judge_terms(before: Side, after: Side, edit cache: LimitCache) -> Map<Topic, 
 }
 
 // Returns none unless both sides state the term.
-fn judge_topic(topic: Topic, before: Side, after: Side, edit cache: LimitCache) -> Judgment? {
+fn judge_topic(topic: Topic, before: Side, after: Side, edit cache: Cache) -> Judgment? {
   proved require before.slot == after.slot and is_sound(cache, before.offer, after.offer)
   claim is_sound(cache, before.offer, after.offer)
   claim (result?.verdict else :incomparable)
@@ -141,7 +144,7 @@ fn judge_topic(topic: Topic, before: Side, after: Side, edit cache: LimitCache) 
     :limit(basis) => {
       was = try before.terms.limits.get(basis)
       now = try after.terms.limits.get(basis)
-      cache.get_or_insert_by(
+      cache.limits.get_or_insert_by(
         (fund_of(before.slot, was), fund_of(after.slot, now)),
         () => judge_limits(
           before.offer.allowance(before.slot, was),
@@ -157,16 +160,45 @@ fn judge_topic(topic: Topic, before: Side, after: Side, edit cache: LimitCache) 
     )
     :valuation =>
       judge_valuations((try before.terms.valuation).method, (try after.terms.valuation).method)
-    :wording(name) => if wording_of(before.terms, name) == wording_of(after.terms, name) {
-      :equal
-    } else {
-      :other_wording
-    }
+    :wording(name) => judge_wordings(
+      before.offer,
+      before.terms.wordings_named(name),
+      after.offer,
+      after.terms.wordings_named(name),
+      edit cache.has_same_holders,
+    )
   }
 }
 
-fn wording_of(terms: Terms, name: Str) -> List<Text> {
-  terms.wordings.filter(wording => wording.name == name).map(wording => copy wording.text)
+fn judge_wordings(
+  expiring: Offer,
+  was: [Wording],
+  quote: Offer,
+  now: [Wording],
+  edit cache: Map<(Wording, Wording), Bool>,
+) -> Judgment {
+  proved require are_holders_sound(cache, expiring, quote)
+  claim are_holders_sound(cache, expiring, quote)
+  claim result.verdict == if are_alike(expiring, was, quote, now) { :same } else { :incomparable }
+
+  if was.size != now.size { return :other_wording }
+  for at in 0..was.size {
+    if was[at].text != now[at].text { return :other_wording }
+  }
+
+  for at in 0..was.size {
+    invariant are_holders_sound(cache, expiring, quote)
+    invariant every done in 0..at { is_alike(expiring, was[done], quote, now[done]) }
+
+    if not was[at].may_be_limit() and not now[at].may_be_limit() { continue }
+    is_same = cache.get_or_insert_by(
+      (was[at], now[at]),
+      () => expiring.holders[was[at]] == quote.holders[now[at]],
+    )
+    if not is_same { return :shared_differently }
+  }
+
+  :equal
 }
 
 table judge_valuations(expiring: Str, quote: Str) -> Judgment {

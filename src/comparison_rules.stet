@@ -47,12 +47,30 @@ spec fn is_as_good(topic: Topic, slot: Slot, offer: Offer, other: Offer) -> Bool
       and others.valuation is some(its)
       and (valuation.method == its.method
         or (valuation.method == "replacement cost" and its.method == "actual cash value"))
-    :wording(name) => texts_of(terms, name) == texts_of(others, name)
+    :wording(name) => are_alike(offer, named(terms, name), other, named(others, name))
   }
 }
 
-spec fn texts_of(terms: Terms, name: Str) -> [Text] {
-  terms.wordings.filter(wording => wording.name == name).map(wording => wording.text)
+spec fn named(terms: Terms, name: Str) -> [Wording] {
+  terms.wordings.filter(wording => wording.name == name)
+}
+
+spec fn are_alike(offer: Offer, wordings: [Wording], other: Offer, its: [Wording]) -> Bool {
+  wordings.size == its.size
+    and every at in 0..its.size { is_alike(offer, wordings[at], other, its[at]) }
+}
+
+// Two unknown terms have the same text, and if that may be a limit, the same coverages have it.
+spec fn is_alike(offer: Offer, wording: Wording, other: Offer, its: Wording) -> Bool {
+  wording.text == its.text
+    and (not (wording.may_be_limit() or its.may_be_limit())
+      or has_same_holders(offer, wording, other, its))
+}
+
+spec fn has_same_holders(offer: Offer, wording: Wording, other: Offer, its: Wording) -> Bool {
+  every slot: Slot {
+    offer.has_wording(slot, wording) == other.has_wording(slot, its)
+  }
 }
 
 spec fn verdict_for(is_quote_as_good: Bool, is_expiring_as_good: Bool) -> Verdict {
@@ -82,12 +100,21 @@ spec fn limit_verdict(
 }
 
 // Whichever slot asks the cache gets the verdict that's right for it.
-spec fn is_sound(cache: LimitCache, expiring: Offer, quote: Offer) -> Bool {
-  every slot: Slot, was: Limit, now: Limit {
-    if cache.get((fund_of(slot, was), fund_of(slot, now))) is some(judgment) {
-      judgment.verdict == limit_verdict(slot, expiring, was, quote, now)
+spec fn is_sound(cache: Cache, expiring: Offer, quote: Offer) -> Bool {
+  are_holders_sound(cache.has_same_holders, expiring, quote)
+    and every slot: Slot, was: Limit, now: Limit {
+      if cache.limits.get((fund_of(slot, was), fund_of(slot, now))) is some(judgment) {
+        judgment.verdict == limit_verdict(slot, expiring, was, quote, now)
+      }
     }
-  }
+}
+
+spec fn are_holders_sound(
+  cache: Map<(Wording, Wording), Bool>,
+  expiring: Offer,
+  quote: Offer,
+) -> Bool {
+  every pair, is_same in cache { is_same == has_same_holders(expiring, pair.0, quote, pair.1) }
 }
 
 // Every term that either side states is judged, and judged rightly, and nothing else is.

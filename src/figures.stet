@@ -6,11 +6,15 @@ import ./money { money_text, percent_text }
 import ./offer { Offer }
 import ./sharing { FundId, fund_of }
 import ./slots { Slot, describe }
-import ./terms { Base, Deductible, Limit, Source, Terms }
+import ./terms { Base, Deductible, Limit, Source, Terms, Wording }
 
-// `shared` says who shares each fund that's shared. A blanket is described once, and not again for
-// each of its buildings.
-pub type Figures { pub readonly offer: Offer, shared: Map<FundId, Text> }
+// `shared` says who shares each fund that's shared, and `spread` each unknown term that may be. A
+// blanket is described once, and not again for each of its buildings.
+pub type Figures {
+  pub readonly offer: Offer,
+  shared: Map<FundId, Text>,
+  spread: Map<Wording, Text>,
+}
   claim every fund: FundId {
     @shared.has(fund) == (@offer.sharers.get(fund) is some(sharers) and sharers.size > 1)
   }
@@ -23,7 +27,12 @@ pub fn Figures.new(take offer: Offer) -> Figures {
     if sharers.size > 1 { shared[fund] = describe(sharers) }
   }
 
-  Figures { offer, shared }
+  var spread = Map<Wording, Text>()
+  for wording, holders in offer.holders {
+    if wording.may_be_limit() and holders.size > 1 { spread[wording] = describe(holders) }
+  }
+
+  Figures { offer, shared, spread }
 }
 
 pub fn source_text(source: Source) -> Text {
@@ -64,7 +73,7 @@ pub fn Figures.cell(self, slot: Slot, terms: Terms, topic: Topic) -> Cell? {
       valuation = try terms.valuation
       [valuation.method, source_text(valuation.source)]
     }
-    :wording(name) => wording_cell(terms, name)
+    :wording(name) => @wording_cell(terms, name)
   }
 }
 
@@ -130,11 +139,11 @@ fn Figures.base_source(self, slot: Slot, terms: Terms, base: Base) -> Cell {
   }
 }
 
-fn wording_cell(terms: Terms, name: Str) -> Cell? {
+fn Figures.wording_cell(self, terms: Terms, name: Str) -> Cell? {
   var cell = Cell()
-  for wording in terms.wordings {
-    if wording.name != name { continue }
-    cell.push(if wording.text.is_empty() { "stated" } else { wording.text })
+  for wording in terms.wordings_named(name) {
+    reach = @spread.get(wording).map(holders => " (stated once for {holders})") else ""
+    cell.push(if wording.text.is_empty() { "stated" } else { wording.text + reach })
     cell.push(source_text(wording.source))
   }
 

@@ -32,3 +32,18 @@ test "each unknown term has its own source" {
   expect shown("<Except>mud</Except>\n<Except/>\n<Other/>", :wording("Except"))
     == "mud [line 4, policy-wide] stated [line 5, policy-wide]"
 }
+
+test "an unknown term with a number says which of the items that it names still have it" {
+  sublimit = "<Sublimit>50</Sublimit>"
+  change = "<Endorsement form='E'><Change code='FLOOD'>{sublimit}</Change></Endorsement>"
+  removal = "<Endorsement form='E'><Remove code='FLOOD' items='b'/></Endorsement>"
+  (clauses, text) = each(
+    ("<Coverage code='FLOOD'>{sublimit}</Coverage>", "50 (stated once for 3 buildings)"),
+    ("<Coverage code='FLOOD' items='a'/>{change}", "50"),
+    ("<Coverage code='FLOOD' items='a b'/>{change}", "50 (stated once for 2 buildings)"),
+    ("<Coverage code='FLOOD' items='a b'>{sublimit}</Coverage>{removal}", "50"),
+  )
+  figures = Figures(offer_of("{fleet}<Building address='C'/>{clauses}", :quote))
+  terms = figures.offer.schedule.covers[flood_at("A")].terms
+  expect (try figures.cell(flood_at("A"), terms, :wording("Sublimit")))[0] == text
+}

@@ -118,12 +118,15 @@ fn described(slots: [Slot]) -> Text {
   if slots.size > items.size { "Building and Contents of {who}" } else { who }
 }
 
+// Returns the coverages that may share an exception, which is none unless it has a number.
+fn spread(draft: Draft, figure: Figure) -> List<Slot> {
+  if figure.stated.term != :exception("over 50") { return [] }
+  all_slots().filter(slot => figures(draft, slot).has(figure))
+}
+
 fn exception_text(draft: Draft, figure: Figure, text: Str) -> Text {
-  clauses = in_force(draft)
-  so_far = clauses[..=clauses.find(figure.clause) else panic("a figure's clause is in force")]
-  given = all_slots().filter(slot => history(draft, so_far, slot).has(figure.clause))
-  has_number = text.contains("50")
-  if has_number and given.size > 1 { "{text} (stated once for {described(given)})" } else { text }
+  given = spread(draft, figure)
+  if given.size > 1 { "{text} (stated once for {described(given)})" } else { text }
 }
 
 table unknown_base(of: Str) -> Str {
@@ -249,10 +252,11 @@ table valuation_verdict(was: Str, now: Str) -> Str {
   _                   | _                   => if was == now { "" } else { differs }
 }
 
-fn exceptions(draft: Draft, slot: Slot) -> List<Text> {
-  figures(draft, slot).filter_map(figure => {
-    if figure.stated.term is :exception(text) { exception_text(draft, figure, text) } else { none }
-  })
+fn exceptions_verdict(before: Draft, after: Draft, slot: Slot) -> Str {
+  (was, now) = (figures_in(before, slot, "Except"), figures_in(after, slot, "Except"))
+  if was.map(it => it.stated.term) != now.map(it => it.stated.term) { return differs }
+  is_alike = was.map(it => spread(before, it)) == now.map(it => spread(after, it))
+  if is_alike { "" } else { "INCOMPARABLE: shared with different items" }
 }
 
 // Returns what's printed under a quote's term, which is nothing if it's the same or isn't compared.
@@ -260,10 +264,7 @@ pub fn term_verdict(before: Draft, after: Draft, slot: Slot, row: Str) -> Text {
   if not is_covered(before, slot) or not is_covered(after, slot) { return "" }
   if not (rows(before, slot) + rows(after, slot)).has(row) { return "" }
   if row == later_row { return differs }
-  if row == "Except" {
-    return if exceptions(before, slot) == exceptions(after, slot) { "" } else { differs }
-  }
-
+  if row == "Except" { return exceptions_verdict(before, after, slot) }
   ([was], [now]) = (figures_in(before, slot, row), figures_in(after, slot, row))
     else return "INCOMPARABLE: not stated in both"
   match (was.stated.term, now.stated.term) {

@@ -4,7 +4,10 @@ import ./deductibles { Known }
 import ./money { Money }
 import ./policy { Policy }
 import ./schedule { Schedule }
-import ./sharing { FundId, Sharers, draws_on, find_sharers, fund_of, is_among }
+import ./sharing {
+  FundId, Holders, Sharers, draws_on, find_holders, find_sharers, fund_of, holds, is_among,
+  is_holder,
+}
 import ./slots { Slot }
 import ./terms { Limit, Wording }
 import ./verdicts { Allowance }
@@ -13,9 +16,13 @@ pub type Offer {
   pub readonly policy: Policy,
   pub readonly schedule: Schedule,
   pub readonly sharers: Sharers,
+  pub readonly holders: Holders,
 }
   claim every fund: FundId, slot: Slot {
     is_among(@sharers, fund, slot) == draws_on(@schedule.covers, fund, slot)
+  }
+  claim every wording: Wording, slot: Slot {
+    is_holder(@holders, wording, slot) == holds(@schedule.covers, wording, slot)
   }
 
 // The expiring policy counts as it stands at its end, and a quote as it would at its start.
@@ -29,7 +36,8 @@ pub fn Offer.new(take policy: Policy, role: Role, code_table: CodeTable) -> Offe
 
   schedule = Schedule.on(day, policy, code_table)
   sharers = find_sharers(schedule.covers)
-  Offer { policy, schedule, sharers }
+  holders = find_holders(schedule.covers)
+  Offer { policy, schedule, sharers, holders }
 }
 
 // Whether a claim under `other` is paid from the same money as `slot`'s limit. This is what sharing

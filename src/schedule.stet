@@ -4,7 +4,7 @@ import ./codes { CodeTable }
 import ./elements { Invalid }
 import ./policy { Clause, Note, Policy }
 import ./slots { Codes, Slot, describe }
-import ./terms { Basis, Source, Terms, Wording }
+import ./terms { Basis, Source, Terms, Wording, later_endorsement }
 
 // `source` is the clause that first gave the coverage.
 pub data Cover { terms: Terms, source: Source }
@@ -71,37 +71,30 @@ fn Schedule.apply(edit self, clause: Clause, reached: Set<Slot>) {
 
   if clause.action is not :add { @note_if_idle(clause, reached) }
   if clause.source.origin is :endorsement(_) { @note_if_blank(clause, reached) }
-  changed = if clause.action is :change {
-    reached.filter(slot => @covers.has(slot))
-  } else {
-    reached
-  }
-
-  stated = with_reach(clause.terms, changed)
   spec notes = @notes
-  for slot in changed {
+  for slot in reached {
     invariant identical(@notes, notes)
     invariant every other: Slot {
-      if not changed.has(other) or _rest.has(other) {
+      if not reached.has(other) or _rest.has(other) {
         identical(@covers.get(other), (old @covers).get(other))
       } else if @covers.get(other) is some(cover) {
-        clause.action is not :remove
+        (clause.action is :add or (clause.action is :change and (old @covers).has(other)))
           and is_overridden(
             cover.terms,
             (old @covers).get(other)?.terms else Terms {},
             clause.terms,
           )
       } else {
-        clause.action is :remove
+        clause.action is :remove or (clause.action is :change and not (old @covers).has(other))
       }
     }
 
     match clause.action {
       :add => {
         edit cover = @covers.get_or_insert(slot, Cover { terms: Terms {}, source: clause.source })
-        cover.amend(stated)
+        cover.amend(clause.terms)
       }
-      :change => if edit @covers.get(slot) is some(cover) { cover.amend(stated) }
+      :change => if edit @covers.get(slot) is some(cover) { cover.amend(clause.terms) }
       :remove => {
         _ = @covers.swap_remove(slot)
         @removals[slot] = clause.source
@@ -113,7 +106,7 @@ fn Schedule.apply(edit self, clause: Clause, reached: Set<Slot>) {
 spec fn is_overridden(terms: Terms, earlier: Terms, later: Terms) -> Bool {
   terms.deductible == (later.deductible else earlier.deductible)
     and terms.valuation == (later.valuation else earlier.valuation)
-    and terms.wordings.size == earlier.wordings.size + later.wordings.size
+    and terms.wordings == earlier.wordings + later.wordings
     and every basis: Basis {
       terms.limits.get(basis) == (later.limits.get(basis) else earlier.limits.get(basis))
     }
@@ -137,17 +130,6 @@ fn refuse_tie(earlier: Source?, later: Source) {
       "this term and the one at {rival.position} both apply, and neither overrides the other"
     fail Invalid { position: later.position, message }
   }
-}
-
-// A number in an unknown term may be a limit, so the term has to say what it's spread over.
-fn with_reach(take terms: Terms, reached: Set<Slot>) -> Terms {
-  for edit wording in terms.wordings {
-    if reached.size > 1 and wording.may_be_limit() {
-      wording.text.add(" (stated once for {describe(reached)})")
-    }
-  }
-
-  terms
 }
 
 // An endorsement may exclude a peril that's part of some other coverage, such as wind. It then has
@@ -203,7 +185,7 @@ fn Schedule.announce(edit self, clause: Clause, reached: Set<Slot>) {
   @notes.push(Note { position: clause.source.position, message })
   for slot in reached {
     if edit @covers.get(slot) is some(cover) {
-      cover.terms.wordings.push(Wording { name: "Later endorsement", text, source: clause.source })
+      cover.terms.wordings.push(Wording { name: later_endorsement, text, source: clause.source })
     }
   }
 }

@@ -82,20 +82,12 @@ test "an endorsement that comes later is announced and not applied" {
   expect schedule.covers[flood_at("B")].terms.wordings.is_empty()
 }
 
-test "unknown terms add up, and one with a number says what it's spread over" {
+test "unknown terms add up" {
   wide = `<Coverage code="FLOOD"><Except>mud</Except><Sublimit>50</Sublimit></Coverage>`
   schedule =
     schedule_of(fleet + wide + `<Coverage code="FLOOD" items="a"><Except>9</Except></Coverage>`)
   expect schedule.covers[flood_at("A")].terms.wordings.map(wording => wording.text)
-    == ["mud", "50 (stated once for 2 buildings)", "9"]
-}
-
-test "a change's unknown term is spread over only the items that have the coverage" {
-  change = endorsement(`<Change code="FLOOD"><Sublimit>50</Sublimit></Change>`)
-  (items, text) = each(("a", "50"), ("a b", "50 (stated once for 2 buildings)"))
-  schedule =
-    schedule_of("{fleet}<Building address='C'/><Coverage code='FLOOD' items='{items}'/>{change}")
-  expect schedule.covers[flood_at("A")].terms.wordings.map(wording => wording.text) == [text]
+    == ["mud", "50", "9"]
 }
 
 table Verb | tag: Str {

@@ -3,7 +3,7 @@
 import ./items { ItemKey }
 import ./schedule { Cover }
 import ./slots { Slot }
-import ./terms { Basis, Limit }
+import ./terms { Basis, Limit, Wording }
 
 // A fund is one amount of money. A <Limit> makes one fund, or one for each item if it says so.
 pub data FundId { limit: Limit, item: ItemKey? }
@@ -75,4 +75,41 @@ fn add_draws(edit sharers: Sharers, slot: Slot, limits: Map<Basis, Limit>) {
 
     sharers.get_or_insert(fund_of(slot, limit), Set()).add(slot)
   }
+}
+
+// The slots that have each unknown term. If it's a limit, they may share it.
+pub type Holders = Map<Wording, Set<Slot>>
+
+pub spec fn is_holder(holders: Holders, wording: Wording, slot: Slot) -> Bool {
+  holders.get(wording) is some(slots) and slots.has(slot)
+}
+
+pub spec fn holds(covers: Map<Slot, Cover>, wording: Wording, slot: Slot) -> Bool {
+  covers.get(slot) is some(cover) and cover.terms.wordings.has(wording)
+}
+
+pub fn find_holders(covers: Map<Slot, Cover>) -> Holders {
+  claim every wording: Wording, slot: Slot {
+    is_holder(result, wording, slot) == holds(covers, wording, slot)
+  }
+
+  var holders = Holders()
+  for slot, cover in covers {
+    invariant every wording: Wording, other: Slot {
+      is_holder(holders, wording, other) == (holds(covers, wording, other) and not _rest.has(other))
+    }
+
+    spec earlier = holders
+    for at, held in cover.terms.wordings {
+      invariant every wording: Wording, other: Slot {
+        is_holder(holders, wording, other)
+          == (is_holder(earlier, wording, other)
+            or (other == slot and cover.terms.wordings[..at].has(wording)))
+      }
+
+      holders.get_or_insert(held, Set()).add(slot)
+    }
+  }
+
+  holders
 }

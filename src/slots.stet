@@ -109,7 +109,7 @@ pub fn describe(slots: Set<Slot>) -> Text {
     )
   }
 
-  // They're sorted because these words are compared, as part of an unknown term.
+  // They're sorted so that the same sharers read the same in every column.
   coverages = Set.of(slots.map(slot => "{slot.coverage}")).keys().sorted()
   prefix = if coverages.size > 1 { coverages.join(" and ") + " of " } else { "" }
   prefix + counts.join(" and ")

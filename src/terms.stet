@@ -32,8 +32,13 @@ pub data Valuation { method: Text, source: Source }
 // A term that this program doesn't understand, such as an exclusion. It's kept as it was written.
 pub data Wording { name: Text, text: Text, source: Source }
 
+// The name under which an endorsement that isn't in force yet is shown. No element can have it.
+pub const later_endorsement = "Later endorsement"
+
 // An unknown term with a number in it may be a limit, so it matters who else it's stated for.
-pub fn Wording.may_be_limit(self) -> Bool { @text.bytes.any(byte => byte.is_digit()) }
+pub fn Wording.may_be_limit(self) -> Bool {
+  @name != later_endorsement and @text.bytes.any(byte => byte.is_digit())
+}
 
 pub data Terms {
   limits: Map<Basis, Limit> = Map(),
@@ -44,6 +49,10 @@ pub data Terms {
 
 pub fn Terms.is_empty(self) -> Bool {
   @limits.is_empty() and @deductible is none and @valuation is none and @wordings.is_empty()
+}
+
+pub fn Terms.wordings_named(self, name: Str) -> List<Wording> {
+  @wordings.filter(wording => wording.name == name)
 }
 
 pub fn Terms.override_with(edit self, later: Terms) {

@@ -9,7 +9,8 @@ def write(file, numbers, applies):
     )
     coverages = "".join(
         f'<Coverage code="{code}"><Limit amount="500000" applies="{applies}"/>'
-        '<Limit amount="9000000" per="aggregate"/><Deductible percent="2" of="45000"/></Coverage>'
+        '<Limit amount="9000000" per="aggregate"/><Deductible percent="2" of="45000"/>'
+        "<Sublimit>900</Sublimit></Coverage>"
         for code in ["A", "B", "C", "D"]
     )
     period = 'effective="2027-02-01" expires="2028-02-01"'
