@@ -46,3 +46,12 @@ test "those who share a limit are listed, and so are the notes" {
     "Quote 1, line 5: <Agent> wasn't read.",
   ]
 }
+
+test "a shared limit doesn't vanish when its buildings state their own" {
+  own = ["A", "B"].map(address => "<Building address='{address}'>{flood}</Building>").join("")
+  sheet = lines(own, ["{own}\n<Coverage code='FLOOD'>\n<Limit amount='60'/></Coverage>"])
+  expect sheet.last_items(1) == [
+    "Quote 1, line 4: This shared limit isn't shown for 2 buildings, where another is stated. "
+      + "It may apply there too.",
+  ]
+}
