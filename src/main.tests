@@ -143,6 +143,31 @@ test "a shared limit says so beside its amount, and its sharers are listed" (see
   })
 }
 
+test "a limit stated for several items is cited for each, or listed, unless it's endorsed" (
+  seed: u64,
+) with scenarios {
+  drafts = drawn_drafts(seed)
+  with_printout(drafts, printout => {
+    notes = printout.lists.get("To check by hand") else []
+    for at, draft in drafts {
+      for clause in draft.clauses {
+        reached = model.all_slots().filter(slot => model.reaches(draft, clause, slot))
+        if Set.of(reached.map(slot => slot.item)).size < 2 { continue }
+        for stated in clause.terms.filter(it => it.term is :limit(_, some(_), false)) {
+          is_listed = notes.any(note => note.starts_with("{titles[at]}, {stated.position}:"))
+          for slot in reached {
+            is_endorsed =
+              draft.clauses.any(it => it.rank is :endorsement and model.reaches(draft, it, slot))
+            if is_listed or is_endorsed { continue }
+            cell = printout.cells(slot.item.heading, slot.coverage, stated.term.row())[at]
+            expect cell.contains(model.source(clause, stated.position))
+          }
+        }
+      }
+    }
+  })
+}
+
 test "every figure is the one that applies, with the place that states it" (seed: u64)
     with scenarios {
   drafts = drawn_drafts(seed)

@@ -9,7 +9,7 @@ pub fn all_slots() -> List<Slot> {
   Item.all.flat_map(item => Set.of(names).map(coverage => Slot { item, coverage }))
 }
 
-fn reaches(draft: Draft, clause: Clause, slot: Slot) -> Bool {
+pub fn reaches(draft: Draft, clause: Clause, slot: Slot) -> Bool {
   if not clause.code.coverages(draft.insurer).has(slot.coverage) { return false }
   if not clause.items.is_empty() { return clause.items.has(slot.item) }
   of_kind = draft.listings.map(it => it.item).filter(item => item.kind == clause.code.kind)
@@ -79,7 +79,7 @@ pub fn sharers(draft: Draft, slot: Slot, limit: Figure) -> List<Slot> {
   })
 }
 
-fn source(clause: Clause, position: Str) -> Text {
+pub fn source(clause: Clause, position: Str) -> Text {
   match clause.rank {
     :wide => "[{position}, policy-wide]"
     :listed | :own => "[{position}]"
