@@ -5,7 +5,9 @@
   reads the one layout that README.md describes. An export in another layout, such as ACORD's, has
   to be converted first. src/policy.stet and src/terms.stet are the modules that know the layout.
 - **Is a building's own limit inside the shared one, or in place of it?** It's taken to be in place
-  of it, so that building no longer draws on the shared limit.
+  of it, so that building no longer draws on the shared limit, and may read "same". The shared limit
+  is listed to check by hand, unless it's an endorsement that gave the building its own. The other
+  choice is to call those buildings, and the ones that still share it, incomparable.
 - **Is a policy-wide deductible paid once, or for each building?** Deductibles are compared as for a
   loss to one item alone, where the two are the same.
 - **Should an endorsement that names a coverage, and doesn't say how it changes, make it

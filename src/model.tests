@@ -334,5 +334,25 @@ pub fn to_check(draft: Draft) -> List<Text> {
     }
   }
 
-  listed.map(clause => copy clause.position)
+  listed.map(clause => copy clause.position) + displaced_limits(draft)
+}
+
+// Returns the position of each limit for several items that a clause of a later rank replaces for
+// one of them, other than an endorsement.
+fn displaced_limits(draft: Draft) -> List<Text> {
+  clauses = in_force(draft).filter(clause => clause.rank is not :endorsement)
+  var positions = List<Text>()
+  for at, clause in clauses {
+    reached = all_slots().filter(slot => reaches(draft, clause, slot))
+    if reached.all(slot => slot.item == reached[0].item) { continue }
+    rivals = clauses[at + 1..].filter(it => reached.any(slot => reaches(draft, it, slot)))
+    rows = rivals.flat_map(rival => rival.terms.map(stated => stated.term.row()))
+    for stated in clause.terms {
+      if stated.term is :limit(_, some(_), false) and rows.has(stated.term.row()) {
+        positions.push(stated.position)
+      }
+    }
+  }
+
+  positions
 }

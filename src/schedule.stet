@@ -20,7 +20,13 @@ pub data Schedule {
 pub fn Schedule.on(day: Date, policy: Policy, code_table: CodeTable) -> Schedule {
   codes = Codes(policy, code_table)
   var schedule = Schedule { notes: policy.notes + codes.notes }
-  for clause in policy.clauses {
+  coverages = policy.clauses.filter(clause => clause.source.origin is not :endorsement(_))
+  for clause in coverages { schedule.apply(clause, codes.slots_of(clause, policy)) }
+  for clause in coverages {
+    schedule.note_if_displaced(clause, codes.slots_of(clause, policy))
+  }
+
+  for clause in policy.clauses.filter(clause => clause.source.origin is :endorsement(_)) {
     reached = codes.slots_of(clause, policy)
     if clause.effective > day {
       schedule.announce(clause, reached)
@@ -129,6 +135,20 @@ fn refuse_tie(earlier: Source?, later: Source) {
     message =
       "this term and the one at {rival.position} both apply, and neither overrides the other"
     fail Invalid { position: later.position, message }
+  }
+}
+
+// An item's own limit is shown in place of a shared one, but the insurer may mean it to be inside
+// it. This comes before the endorsements, which do override.
+fn Schedule.note_if_displaced(edit self, clause: Clause, reached: Set<Slot>) {
+  if Set.of(reached.map(slot => copy slot.item)).size < 2 { return }
+  for basis, limit in clause.terms.limits {
+    if limit.is_for_each or limit.cap is :unlimited { continue }
+    displaced = reached.filter(slot => @covers[slot].terms.limits[basis] != limit)
+    if displaced.is_empty() { continue }
+    message = "This shared limit isn't shown for {describe(displaced)}, where another is stated. "
+      + "It may apply there too."
+    @notes.push(Note { position: limit.source.position, message })
   }
 }
 
