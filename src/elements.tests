@@ -32,6 +32,10 @@ test "a document may be in another encoding" {
   expect positions([0xff, 0xfe, '\n', 0, '<', 0, 'a', 0, '/', 0, '>', 0]) == ["a line 2"]
 }
 
+test "UTF-16 with no byte-order mark has its lines counted rightly" {
+  expect positions("<a>\r\n<b/></a>".bytes.flat_map(byte => [byte, 0])) == ["a line 1", "b line 2"]
+}
+
 test "what isn't XML is refused" {
   document = each("", "<a>", "<a/><b/>", "<a>&x;</a>", "<?xml version='1.0' encoding='x'?><a/>")
   expect ElementTree.parse(document) fails Malformed { .. }
