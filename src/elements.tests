@@ -36,6 +36,23 @@ test "UTF-16 with no byte-order mark has its lines counted rightly" {
   expect positions("<a>\r\n<b/></a>".bytes.flat_map(byte => [byte, 0])) == ["a line 1", "b line 2"]
 }
 
+// Writes each character in `width` bytes, as UTF-16 and UTF-32 do for these ones.
+fn encoded(text: Str, width: Int, is_big_endian: Bool) -> List<u8> {
+  text.char_list().flat_map(char => {
+    bytes = u32(Int(char)).le_bytes()
+    if is_big_endian { bytes[..width].reversed() } else { copy bytes[..width] }
+  })
+}
+
+test "an element's position doesn't depend on the encoding, and UTF-32 is refused" {
+  start = each("", "\u{feff}") + each("", " ", "\n", "<?xml version='1.0' encoding='NAME'?>")
+  text = "{start}<a>\n<b/>{each("e", "é")}<c/></a>".replace("\n", each("\n", "\r\n"))
+  is_big_endian = each(true, false)
+  expect positions(encoded(text.replace("NAME", "UTF-16"), 2, is_big_endian))
+    == positions(text.replace("NAME", "UTF-8"))
+  expect positions(encoded(text.replace("NAME", "UTF-32"), 4, is_big_endian)) fails Malformed { .. }
+}
+
 test "what isn't XML is refused" {
   document = each("", "<a>", "<a/><b/>", "<a>&x;</a>", "<?xml version='1.0' encoding='x'?><a/>")
   expect ElementTree.parse(document) fails Malformed { .. }
