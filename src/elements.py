@@ -44,6 +44,9 @@ class Builder(ElementTree.TreeBuilder):
 def encoding_of(document):
     if document.startswith((codecs.BOM_UTF16_LE, codecs.BOM_UTF16_BE)):
         return "utf-16"
+    # XML starts with an ASCII character, which has a zero byte on one side of it in UTF-16.
+    if 0 in document[:2]:
+        return "utf-16-be" if document[0] == 0 else "utf-16-le"
     declared = DECLARED_ENCODING.match(document)
     return declared[1].decode() if declared else "utf-8-sig"
 
@@ -51,6 +54,9 @@ def encoding_of(document):
 def build_tree(document):
     """ElementTree keeps no positions, so it's fed one tag at a time."""
     text = document.decode(encoding_of(document)).replace("\r\n", "\n").replace("\r", "\n")
+    # Given zero bytes, expat would decode the text a second time, and no position would be right.
+    if "\0" in text:
+        raise Malformed("it has a null character, or is in UTF-32")
     builder = Builder()
     parser = ElementTree.XMLParser(target=builder)
     for piece in PIECE.findall(text):
