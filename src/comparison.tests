@@ -93,6 +93,13 @@ test "an unknown term whose parts have moved isn't the same" {
     == :incomparable
 }
 
+test "an unknown term's text isn't taken for part of an attribute" {
+  expect verdict(
+    limit + `<Covered perils="fire wind"/>`,
+    limit + `<Covered perils="fire">wind</Covered>`,
+  ) == :incomparable
+}
+
 test "a sublimit that has a new sharer isn't the same, even if their count is" {
   items = fleet + "<Building id='c' address='C'/>"
   terms = "<Limit amount='100' applies='each'/><Sublimit>50</Sublimit>"
