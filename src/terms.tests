@@ -39,6 +39,22 @@ test "an unknown term keeps its words in order, and its elements nested" {
     == ["all <Not> of <Wind> </Wind> or <Hail> </Hail> </Not> but <Fire> </Fire> too"]
 }
 
+test "unknown terms that differ in where their words stand have different texts" {
+  values: List<Text> = ["", "x", "x y", "x b=y", `x" b="y`, "x&amp;quot; b=&amp;quot;y"]
+  var terms = List<Text>()
+  for a in values.map(value => " a='{value}'") + [""] {
+    for b in ["", " b='y'"] {
+      for text in ["", "y", "b=y"] {
+        terms += ["<T{a}{b}>{text}</T>", "<T><U{a}{b}>{text}</U></T>", "<T><U{a}{b}/>{text} z</T>"]
+      }
+    }
+  }
+
+  texts = terms_of(terms.join("")).wordings.map(wording => wording.text)
+  expect texts.size == terms.size
+  expect Set.of(texts).size == terms.size
+}
+
 test "a term that could be misread is refused" {
   xml = each(
     `<Limit/>`,
