@@ -165,7 +165,7 @@ fn read_method(node: Node) -> Text {
 }
 
 // Wordings are compared by their text, so it has to keep the order of the words, and show which
-// element is inside which.
+// element is inside which, and where each attribute ends.
 fn read_wording(node: Node, source: Source) -> Wording {
   layout.refuse_misplaced(node)
   var parts = List<Text>(), unclosed = List<Int>()
@@ -176,7 +176,8 @@ fn read_wording(node: Node, source: Source) -> Wording {
     }
 
     for name in element.attributes.keys().sorted() {
-      parts.push("{name}={element.attributes[name]}")
+      value = single_spaced(element.attributes[name]).replace(`"`, `""`)
+      parts.push("{name}=\"{value}\"")
     }
 
     parts.push(element.text)

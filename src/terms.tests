@@ -30,7 +30,7 @@ test "a valuation and unknown terms are kept" {
     terms_of(`<Valuation> Replacement  Cost</Valuation><Roof z="1" a="2">old<Age>15</Age></Roof>`)
   expect terms.valuation?.method == "replacement cost"
   expect terms.wordings.map(wording => "{wording.name}: {wording.text}")
-    == ["Roof: a=2 z=1 old <Age> 15 </Age>"]
+    == [`Roof: a="2" z="1" old <Age> 15 </Age>`]
 }
 
 test "an unknown term keeps its words in order, and its elements nested" {
