@@ -170,6 +170,7 @@ fn judge_topic(topic: Topic, before: Side, after: Side, edit cache: Cache) -> Ju
   }
 }
 
+// Unknown terms of one name are paired off in the order in which they apply.
 fn judge_wordings(
   expiring: Offer,
   was: [Wording],

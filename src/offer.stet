@@ -53,7 +53,7 @@ pub spec fn Offer.is_shared(self, slot: Slot, limit: Limit) -> Bool {
 }
 
 pub spec fn Offer.has_wording(self, slot: Slot, wording: Wording) -> Bool {
-  @schedule.covers.get(slot) is some(cover) and cover.terms.wordings.has(wording)
+  holds(@schedule.covers, wording, slot)
 }
 
 // `limit` has to be one of the slot's.
