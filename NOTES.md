@@ -4,14 +4,33 @@
 - **Which XML do the insurers send?** The spec names no schema, and came with no sample. The command
   reads the one layout that README.md describes. An export in another layout, such as ACORD's, has
   to be converted first. src/policy.stet and src/terms.stet are the modules that know the layout.
+- **Does a policy-wide `Coverage` with no limit give coverage, or only terms?** It's taken to give
+  coverage. So if examples/harbor.xml drops the dock's own Building coverage, that reads INCOMPARABLE,
+  with its limit "not stated", and not MISSING. If it gave only terms, a coverage that really has no
+  limit, as collision may, would drop out of the expiring policy.
 - **Is a building's own limit inside the shared one, or in place of it?** It's taken to be in place
   of it, so that building no longer draws on the shared limit, and may read "same". The shared limit
   is listed to check by hand, unless it's an endorsement that gave the building its own. The other
   choice is to call those buildings, and the ones that still share it, incomparable.
 - **Is a policy-wide deductible paid once, or for each building?** Deductibles are compared as for a
-  loss to one item alone, where the two are the same.
+  loss to one item alone, where the two are the same. So a quote that moves it under each building
+  reads "same".
 - **Should an endorsement that names a coverage, and doesn't say how it changes, make it
   incomparable?** It's listed to check by hand, and the verdict goes by the terms that are stated.
+- **Should a code that the table lacks always be incomparable?** It's listed to check by hand. If
+  it's only stated policy-wide, it's judged as the policy's own, so it can read "same" when the
+  buildings differ, and a percentage of its limit counts as known.
+- **Can an unknown term with no digit be a limit?** It's taken not to be, so a sublimit of "fifty
+  thousand" isn't marked as shared, and reads "same" however it's spread. The other choice makes
+  every exclusion incomparable whenever a building is added.
+- **Do exports use placeholders?** A `value` of 0 is taken as known, so 5% of it is a lower
+  deductible. Two vehicles with the VIN "TBD" match, and only the first one's description is shown.
+- **Should a quote's period be checked?** Its dates are printed under its premium. One that's shorter,
+  or starts after a gap, isn't flagged.
+- **Which of two endorsements of one date wins?** The later one in the file, with no note, even if it's
+  policy-wide and the other names an item. The other choice is to list both to check by hand.
+- **Can an XML comment hold terms?** Comments and processing instructions aren't read or listed,
+  which is an exception to rule 6.
 
 ## Rules that must always hold
 1. If I have a coverage today and a quote doesn't, the sheet says that it's missing.
@@ -37,7 +56,7 @@
 - A `Change` that states no terms is listed to check by hand, and so is an `Add` that states none and
   gives no new coverage. Like an empty endorsement, they change no verdict.
 - A term that only one side states is incomparable, and isn't taken as zero. So is a coverage that
-  states no limit.
+  both have, if either states no limit.
 - A higher limit that's shared more widely is incomparable, and so is a lower one that's shared less.
 - Under the policy as a whole, a limit that isn't for each is shared more widely than one that is,
   since "each" may count locations or cars that have no row there.
@@ -48,15 +67,14 @@
   shared, is of an unknown amount.
 - Unknown terms add up, and never override each other. One that has a digit and covers several items
   says how many still have it after the endorsements, and is incomparable unless they're the same
-  ones. The order of its words and the nesting of its elements count.
+  ones. The order of its words, the nesting of its elements and where each attribute ends all count.
 - A code that the table lacks is shown under its own name, and matches only the same code from the
   same insurer. If only the quote has it, it's incomparable and not added.
 - A policy-wide coverage with no item of its kind is shown under the policy as a whole.
 - An unknown element outside a coverage, and an unknown attribute of a policy, building or vehicle,
-  are listed to check by hand. They change no verdict. XML comments and processing instructions
-  aren't read or listed.
+  are listed to check by hand. They change no verdict.
 - These stop the run, with no sheet: any other unknown attribute outside an unknown element; stray
-  text; a known element in the wrong place; a DOCTYPE; an item that's listed twice; two clauses of one
+  text; a known element in the wrong place; a DOCTYPE; UTF-32; an item that's listed twice; two clauses of one
   rank that state the same term; a shared limit that's stated under a single item; a code on a kind of
   item that the table doesn't give it; an endorsement after the policy's end; and a quote in another
   currency.

@@ -52,7 +52,7 @@ Amounts are written as `1500` or `1500.00`, and dates as `2027-02-01`.
 | `Building` | `Policy` | `address`, [`number`] at that address, [`id`], [`value`] |
 | `Vehicle` | `Policy` | `vin`, [`description`], [`id`], [`value`] |
 | `Coverage` | `Building`, `Vehicle` | `code` |
-| `Coverage` | `Policy` | `code`, [`items`]: ids with spaces between. With no `items`, it's policy-wide. |
+| `Coverage` | `Policy` | `code`, [`items`]: ids with spaces between. With no `items`, it's policy-wide, and covers every item of its kind, even if it states no limit. |
 | `Endorsement` | `Policy` | `form`, [`effective`] |
 | `Add`, `Change`, `Remove` | `Endorsement` | `code`, [`items`] |
 
@@ -76,7 +76,7 @@ the files, and laying the cells out on the page, are only tested.
 Proved, for every input:
 - **Missing.** Every coverage that was found in any policy is among the rows to print, and each quote
   has its own column. A quote's cell says MISSING exactly when the coverage was found in the expiring
-  policy and not in that quote.
+  policy and not in that quote. A policy-wide `Coverage` counts as found for every item of its kind.
 - **Sharing.** A limit's sharers are exactly the coverages that ended up with that same limit, or,
   if it's for each item, those of the one item. Its cell says SHARED after the amount exactly when
   there's another sharer, unless it's unlimited. One limit is judged the same as another, or broader,
@@ -99,10 +99,11 @@ Proved, for every input:
   gives coverage nor takes it away, adds a note to check by hand. So does putting off a later one.
 
 Only tested:
-- Reading the XML and the table, matching items, and writing an unknown term out as text. An unknown
-  attribute, element or text is added to each kind of element, and has to be printed or refused.
+- Reading the XML and the table, matching items, writing an unknown term out as text, and finding a
+  digit in it. An unknown attribute, element or text is added to each kind of element, and has to be
+  printed or refused.
 - Which items a clause reaches, that every clause is applied or put off in its turn, and the order
-  of endorsements of one date.
+  of endorsements of one date. So is listing a shared limit that an item's own one replaces.
 - How amounts, sources and reasons are worded, and the cells of terms other than limits.
 - Printing each cell in its row and column, the summary, and the two lists at the end.
 
