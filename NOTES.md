@@ -74,7 +74,7 @@
 - An unknown element outside a coverage, and an unknown attribute of a policy, building or vehicle,
   are listed to check by hand. They change no verdict.
 - These stop the run, with no sheet: any other unknown attribute outside an unknown element; stray
-  text; a known element in the wrong place; a DOCTYPE; UTF-32; an item that's listed twice; two clauses of one
-  rank that state the same term; a shared limit that's stated under a single item; a code on a kind of
-  item that the table doesn't give it; an endorsement after the policy's end; and a quote in another
-  currency.
+  text; a known element in the wrong place; a DOCTYPE; UTF-32; an item that's listed twice; two
+  clauses of one rank that state the same term; a shared limit that's stated under a single item; a
+  code on a kind of item that the table doesn't give it; an endorsement after the policy's end; and
+  a quote in another currency.
