@@ -55,3 +55,34 @@ test "a shared limit doesn't vanish when its buildings state their own" {
       + "It may apply there too.",
   ]
 }
+
+// Building A has a flood limit, and B has whatever the other clauses give it.
+const only_a = fleet + `<Coverage code="FLOOD" items="a"><Limit amount="100"/></Coverage>`
+const deductible = `<Coverage code="FLOOD"><Deductible amount="5"/></Coverage>`
+const both = only_a + deductible + `<Coverage code="FLOOD" items="b"><Limit amount="9"/></Coverage>`
+
+fn endorsed(clauses: Str) -> Text { "\n<Endorsement form='E'>\n{clauses}</Endorsement>" }
+
+test "a building that's left with policy-wide terms and no limit is missing" {
+  sheet = lines(both, ["{only_a}\n{deductible}"])
+  at = try sheet.find("Flood covered MISSING (no limit)")
+  expect sheet[at + 1].ends_with("[line 3, policy-wide]")
+  expect sheet.has("Limit per occurrence 9 -") and sheet.has("Deductible 5 -")
+  expect sheet.has("Coverages 2 in force 1 MISSING")
+}
+
+test "a building with no limit is missing unless a clause that's in force names it" {
+  change = `<Change code="FLOOD" items="b"><Deductible amount="5"/></Change>`
+  (clauses, verdict) = each(
+    (`<Coverage code="FLOOD" items="b"/>`, "INCOMPARABLE"),
+    (endorsed(change), "INCOMPARABLE"),
+    (endorsed(change.replace(` items="b"`, "")), "MISSING (no limit)"),
+    (endorsed(change).replace("'E'", "'E' effective='2027-03-01'"), "MISSING (no limit)"),
+    (
+      endorsed(change + `<Remove code="FLOOD" items="b"/><Add code="FLOOD"/>`),
+      "MISSING (no limit)",
+    ),
+  )
+  sheet = lines(both, [only_a + deductible + clauses])
+  expect sheet.last_where(line => line.starts_with("Flood ")) == "Flood covered {verdict}"
+}
