@@ -128,12 +128,13 @@ fn Draft.relist(edit self, edit rng: Rng) {
 
 fn Draft.revise(edit self, edit rng: Rng) {
   var clauses = replace(edit @clauses, [])
-  match rng.below(8) {
+  match rng.below(9) {
     0 => @relist(edit rng)
     1 => if not @listings.is_empty() { _ = @listings.remove(rng.below(@listings.size)) }
     2 => if not clauses.is_empty() { _ = clauses.remove(rng.below(clauses.size)) }
     3 => clauses.push(@drawn_clause(edit rng))
     4 => rng.shuffle(edit clauses)
+    5 => clauses = @with_building_dropped(edit rng, clauses)
     else => for edit clause in clauses {
       for edit stated in clause.terms {
         if rng.chance(0.4) { stated = drawn_for_row(edit rng, stated.term.row()) }
@@ -142,6 +143,22 @@ fn Draft.revise(edit self, edit rng: Rng) {
   }
 
   for clause in clauses { @admit(clause) }
+}
+
+// Takes away the policy-wide limits, and gives them to all the buildings but one.
+fn Draft.with_building_dropped(self, edit rng: Rng, take clauses: List<Clause>) -> List<Clause> {
+  buildings = @listings.map(listing => listing.item).filter(item => item.kind is :building)
+  if buildings.size < 2 { return clauses }
+  items = rng.sample(buildings, buildings.size - 1)
+  var moved = List<Clause>()
+  for edit clause in clauses {
+    if clause.rank is :wide and clause.code.kind is :building {
+      moved.push(Clause { ..clause, rank: :listed, items })
+      clause.terms.retain(stated => stated.term is not :limit(_, _, _))
+    }
+  }
+
+  clauses + moved
 }
 
 fn Draft.drawn_clause(self, edit rng: Rng) -> Clause {

@@ -104,7 +104,7 @@ test "a coverage is printed as missing under just the quotes that lack it" (seed
   with_printout(drafts, printout => {
     expect printout.cells("", "", "File") == ["old", "first", "second"]
     for slot in model.all_slots() {
-      is_covered = drafts.map(draft => model.is_covered(draft, slot))
+      is_covered = drafts.map(draft => model.has_coverage(drafts[0], draft, slot))
       cells = printout.cells(slot.item.heading, slot.coverage, slot.coverage)
       expect cells.size == if is_covered.has(true) { 3 } else { 0 }
       for at, cell in cells {
@@ -181,7 +181,7 @@ test "every figure is the one that applies, with the place that states it" (seed
 
     for slot in model.all_slots() {
       for at, cell in printout.cells(slot.item.heading, slot.coverage, slot.coverage) {
-        expect cell.ends_with(model.coverage_source(drafts[at], slot))
+        expect cell.ends_with(model.coverage_source(drafts[0], drafts[at], slot))
       }
 
       labels = Set.of(drafts.flat_map(draft => model.rows(draft, slot))).keys()
@@ -189,7 +189,7 @@ test "every figure is the one that applies, with the place that states it" (seed
       for label in labels {
         cells = printout.cells(slot.item.heading, slot.coverage, label)
         expect cells.map(cell => split_verdict(cell).0)
-          == drafts.map(draft => model.term_text(draft, slot, label))
+          == drafts.map(draft => model.term_text(drafts[0], draft, slot, label))
       }
     }
   })
@@ -203,7 +203,8 @@ test "every verdict and the summary's counts are a plain model's" (seed: u64) wi
     for slot in model.all_slots() {
       for at, cell in printout.cells(slot.item.heading, slot.coverage, slot.coverage) {
         expect cell
-          == model.verdict(expiring, drafts[at], slot) + model.coverage_source(drafts[at], slot)
+          == model.verdict(expiring, drafts[at], slot)
+            + model.coverage_source(expiring, drafts[at], slot)
       }
 
       for label in printout.term_labels(slot.item.heading, slot.coverage) {
@@ -248,6 +249,20 @@ test "the drawn quotes meet every verdict and every reason" {
 
   reasons = Judgment.all.filter(it => it is not :equal).map(it => "{it.verdict.label}: {it.reason}")
   expect (Verdict.all.map(it => "{it.label}") + reasons).filter(it => not seen.has(it)) == []
+}
+
+test "the drawn quotes often drop a building and keep its policy-wide terms" {
+  var count = 0
+  for seed in 0..200 {
+    drafts = drawn_drafts(u64(seed))
+    sources = drafts.flat_map(draft => {
+      model.all_slots().map(slot => model.coverage_source(drafts[0], draft, slot))
+    })
+
+    if sources.any(source => source.contains("(no limit)")) { count += 1 }
+  }
+
+  expect count >= 10
 }
 
 // It has every kind of element, each with its start tag on a line of its own.

@@ -48,6 +48,26 @@ pub fn is_covered(draft: Draft, slot: Slot) -> Bool {
   not history(draft, in_force(draft), slot).is_empty()
 }
 
+fn has_limit(draft: Draft, slot: Slot) -> Bool {
+  figures(draft, slot).any(figure => figure.stated.term is :limit(_, _, _))
+}
+
+// Whether a quote gives a building nothing but policy-wide terms, where it should have a limit.
+fn is_dropped(before: Draft, after: Draft, slot: Slot) -> Bool {
+  buildings = Item.all.filter(item => item.kind is :building)
+  buildings.has(slot.item)
+    and is_covered(after, slot)
+    and has_limit(before, slot)
+    and not has_limit(after, slot)
+    and history(after, in_force(after), slot).all(clause => clause.items.is_empty())
+    and buildings.any(item => has_limit(after, Slot { ..slot, item }))
+}
+
+// `after` may be the expiring policy itself, here and below.
+pub fn has_coverage(before: Draft, after: Draft, slot: Slot) -> Bool {
+  is_covered(after, slot) and not is_dropped(before, after, slot)
+}
+
 // A term, with the clause that states it.
 pub data Figure { clause: Clause, stated: Stated }
 
@@ -179,8 +199,8 @@ pub fn rows(draft: Draft, slot: Slot) -> List<Text> {
 }
 
 // Returns what a cell says ahead of any verdict.
-pub fn term_text(draft: Draft, slot: Slot, row: Str) -> Text {
-  if not is_covered(draft, slot) { return "-" }
+pub fn term_text(before: Draft, draft: Draft, slot: Slot, row: Str) -> Text {
+  if not has_coverage(before, draft, slot) { return "-" }
   texts = if row == later_row {
     later_clauses(draft, slot).map(it => {
       "{it.verb.name}s {it.code.spelling(draft.insurer)} on 2027-0{it.month}-01 "
@@ -194,9 +214,13 @@ pub fn term_text(draft: Draft, slot: Slot, row: Str) -> Text {
 }
 
 // Returns the source that's given under a coverage's verdict, if there's one.
-pub fn coverage_source(draft: Draft, slot: Slot) -> Text {
+pub fn coverage_source(before: Draft, draft: Draft, slot: Slot) -> Text {
   clauses = in_force(draft)
-  if history(draft, clauses, slot).first() is some(it) { return " " + source(it, it.position) }
+  if history(draft, clauses, slot).first() is some(it) {
+    reason = if is_dropped(before, draft, slot) { " (no limit) " } else { " " }
+    return reason + source(it, it.position)
+  }
+
   removal = clauses.last_where(it => it.verb is :remove and reaches(draft, it, slot)) else return ""
   " (removed) " + source(removal, removal.position)
 }
@@ -261,7 +285,7 @@ fn exceptions_verdict(before: Draft, after: Draft, slot: Slot) -> Str {
 
 // Returns what's printed under a quote's term, which is nothing if it's the same or isn't compared.
 pub fn term_verdict(before: Draft, after: Draft, slot: Slot, row: Str) -> Text {
-  if not is_covered(before, slot) or not is_covered(after, slot) { return "" }
+  if not is_covered(before, slot) or not has_coverage(before, after, slot) { return "" }
   if not (rows(before, slot) + rows(after, slot)).has(row) { return "" }
   if row == later_row { return differs }
   if row == "Except" { return exceptions_verdict(before, after, slot) }
@@ -277,13 +301,12 @@ pub fn term_verdict(before: Draft, after: Draft, slot: Slot, row: Str) -> Text {
   }
 }
 
-// `after` may be the expiring policy itself.
 pub fn verdict(before: Draft, after: Draft, slot: Slot) -> Text {
   if not after.is_quote {
     return if is_covered(after, slot) { "covered" } else { "not covered" }
   }
 
-  match (is_covered(before, slot), is_covered(after, slot)) {
+  match (is_covered(before, slot), has_coverage(before, after, slot)) {
     (false, false) => "missing, as it is now"
     (true, false) => "MISSING"
     (false, true) => if slot.coverage.starts_with("Code ") { "INCOMPARABLE" } else { "added" }
