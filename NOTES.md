@@ -4,10 +4,6 @@
 - **Which XML do the insurers send?** The spec names no schema, and came with no sample. The command
   reads the one layout that README.md describes. An export in another layout, such as ACORD's, has
   to be converted first. src/policy.stet and src/terms.stet are the modules that know the layout.
-- **Does a policy-wide `Coverage` with no limit give coverage, or only terms?** It's taken to give
-  coverage. So if examples/harbor.xml drops the dock's own Building coverage, that reads INCOMPARABLE,
-  with its limit "not stated", and not MISSING. If it gave only terms, a coverage that really has no
-  limit, as collision may, would drop out of the expiring policy.
 - **Is a building's own limit inside the shared one, or in place of it?** It's taken to be in place
   of it, so that building no longer draws on the shared limit, and may read "same". The shared limit
   is listed to check by hand, unless it's an endorsement that gave the building its own. The other
@@ -51,6 +47,9 @@
 - Endorsements go by their dates, even those before the policy starts, and one with no date counts as
   of its first day. Those of one date apply in the order of the file. A policy-wide one overrides an
   item's own terms too. A coverage that's removed and added again keeps none of its earlier terms.
+- For `MISSING (no limit)`, a limit on any basis is a limit, and a policy-wide endorsement is a
+  policy-wide clause. Clauses from before a removal, and a quote's later endorsements, don't count.
+  The quote's terms keep their rows, with `-` in its cells.
 - A `Change` gives no coverage. It's listed to check by hand if it has nothing to act on, and so is
   such a `Remove`.
 - A `Change` that states no terms is listed to check by hand, and so is an `Add` that states none and

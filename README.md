@@ -31,6 +31,12 @@ The first XML file is the expiring policy, and the rest are quotes. This prints
 | added | The quote has it, and the expiring policy doesn't. |
 | same | Every term is the same. |
 
+A building's coverage reads `MISSING (no limit)` when the expiring policy has a limit for it, the
+quote has none and only policy-wide clauses have given or changed it, and the quote has a limit for
+that coverage on another building. **This rule is a guess.** An export doesn't say whether a
+policy-wide clause with no limit gives coverage, or only terms. Anywhere else, it's taken to give
+coverage.
+
 The sheet ends with who shares each shared limit, and with what you have to check by hand. The exit
 code is 0 if the sheet was printed, whatever it says, 2 for bad input, and 3 if output was lost.
 
@@ -52,7 +58,7 @@ Amounts are written as `1500` or `1500.00`, and dates as `2027-02-01`.
 | `Building` | `Policy` | `address`, [`number`] at that address, [`id`], [`value`] |
 | `Vehicle` | `Policy` | `vin`, [`description`], [`id`], [`value`] |
 | `Coverage` | `Building`, `Vehicle` | `code` |
-| `Coverage` | `Policy` | `code`, [`items`]: ids with spaces between. With no `items`, it's policy-wide, and covers every item of its kind, even if it states no limit. |
+| `Coverage` | `Policy` | `code`, [`items`]: ids with spaces between. With no `items`, it's policy-wide, and covers every item of its kind, even if it states no limit, except as above. |
 | `Endorsement` | `Policy` | `form`, [`effective`] |
 | `Add`, `Change`, `Remove` | `Endorsement` | `code`, [`items`] |
 

@@ -6,7 +6,7 @@ import ./money { Money }
 import ./offer { Offer }
 import ./schedule { Cover }
 import ./sharing { FundId, fund_of }
-import ./slots { Slot }
+import ./slots { Coverage, Slot }
 import ./terms { Basis, Limit, Terms, Wording }
 import ./verdicts { Judgment, Verdict, is_at_least, judge_limits }
 
@@ -39,12 +39,12 @@ pub fn compare(expiring: Offer, quote: Offer) -> Map<Slot, Finding> {
   // it.
   claim every slot, _ in expiring.schedule.covers {
     result.get(slot) is some(finding)
-      and (finding.verdict is :missing) == not quote.schedule.covers.has(slot)
+      and (finding.verdict is :missing) == is_missing(slot, expiring, quote)
   }
 
   // One that both have is judged on every term, and the worst judgment is its verdict.
   claim every slot, finding in result {
-    if expiring.schedule.covers.has(slot) and quote.schedule.covers.has(slot) {
+    if expiring.schedule.covers.has(slot) and not is_missing(slot, expiring, quote) {
       judges_all(finding.judgments, slot, expiring, quote)
         and finding.verdict == worst_of(finding.judgments)
     }
@@ -68,17 +68,19 @@ pub fn compare(expiring: Offer, quote: Offer) -> Map<Slot, Finding> {
     }
   }
 
+  limited = limited_on_buildings(quote)
   for slot, before in expiring.schedule.covers {
     invariant every done, finding in findings {
       if expiring.schedule.covers.has(done)
-          and quote.schedule.covers.has(done)
+          and not is_missing(done, expiring, quote)
           and not _rest.has(done) {
         judges_all(finding.judgments, done, expiring, quote)
           and finding.verdict == worst_of(finding.judgments)
       }
     }
 
-    findings[slot] = if quote.schedule.covers.get(slot) is some(after) {
+    findings[slot] = if quote.schedule.covers.get(slot) is some(after)
+        and not is_dropped(slot, before, after, limited) {
       judgments = judge_terms(
         Side { offer: expiring, slot, terms: before.terms },
         Side { offer: quote, slot, terms: after.terms },
@@ -91,6 +93,30 @@ pub fn compare(expiring: Offer, quote: Offer) -> Map<Slot, Finding> {
   }
 
   findings
+}
+
+// Returns the coverages for which some building has a limit.
+fn limited_on_buildings(offer: Offer) -> Set<Coverage> {
+  claim every coverage: Coverage { result.has(coverage) == limits_a_building(offer, coverage) }
+
+  var limited = Set<Coverage>()
+  for slot, cover in offer.schedule.covers {
+    if slot.item.kind is :building and not cover.terms.limits.is_empty() {
+      limited.add(slot.coverage)
+    }
+  }
+
+  limited
+}
+
+// A policy-wide clause with no limit may give only terms, for the buildings that have a limit. This
+// is a guess, since an export doesn't say.
+fn is_dropped(slot: Slot, before: Cover, after: Cover, limited: Set<Coverage>) -> Bool {
+  slot.item.kind is :building
+    and not before.terms.limits.is_empty()
+    and after.terms.limits.is_empty()
+    and not after.is_item_named
+    and limited.has(slot.coverage)
 }
 
 // A gain in one term doesn't make up for a loss in another, so the worst one decides.

@@ -2,6 +2,24 @@
 // leaves out the cache and the list of sharers, so that a slip in either breaks a proof.
 part of comparison
 
+// The expiring policy has the coverage, and the quote doesn't. Or the quote leaves a building that
+// had a limit with policy-wide terms alone, while another building has one.
+pub spec fn is_missing(slot: Slot, expiring: Offer, quote: Offer) -> Bool {
+  some(was) = expiring.schedule.covers.get(slot) else return false
+  some(now) = quote.schedule.covers.get(slot) else return true
+  slot.item.kind is :building
+    and not was.terms.limits.is_empty()
+    and now.terms.limits.is_empty()
+    and not now.is_item_named
+    and limits_a_building(quote, slot.coverage)
+}
+
+spec fn limits_a_building(offer: Offer, coverage: Coverage) -> Bool {
+  any slot, cover in offer.schedule.covers {
+    slot.item.kind is :building and slot.coverage == coverage and not cover.terms.limits.is_empty()
+  }
+}
+
 spec fn states(terms: Terms, topic: Topic) -> Bool {
   match topic {
     :limit(basis) => terms.limits.has(basis)

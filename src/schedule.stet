@@ -6,8 +6,9 @@ import ./policy { Clause, Note, Policy }
 import ./slots { Codes, Slot, describe }
 import ./terms { Basis, Source, Terms, Wording, later_endorsement }
 
-// `source` is the clause that first gave the coverage.
-pub data Cover { terms: Terms, source: Source }
+// `source` is the clause that first gave the coverage. `is_item_named` is false while only
+// policy-wide clauses have given or changed it.
+pub data Cover { terms: Terms, source: Source, is_item_named: Bool = false }
 
 // `removals` has the endorsement that last took each coverage away.
 pub data Schedule {
@@ -98,9 +99,9 @@ fn Schedule.apply(edit self, clause: Clause, reached: Set<Slot>) {
     match clause.action {
       :add => {
         edit cover = @covers.get_or_insert(slot, Cover { terms: Terms {}, source: clause.source })
-        cover.amend(clause.terms)
+        cover.amend(clause)
       }
-      :change => if edit @covers.get(slot) is some(cover) { cover.amend(clause.terms) }
+      :change => if edit @covers.get(slot) is some(cover) { cover.amend(clause) }
       :remove => {
         _ = @covers.swap_remove(slot)
         @removals[slot] = clause.source
@@ -118,13 +119,18 @@ spec fn is_overridden(terms: Terms, earlier: Terms, later: Terms) -> Bool {
     }
 }
 
-fn Cover.amend(edit self, stated: Terms) {
-  claim if succeeds { is_overridden(@terms, old @terms, stated) }
+fn Cover.amend(edit self, clause: Clause) {
+  claim if succeeds { is_overridden(@terms, old @terms, clause.terms) }
+  claim if succeeds {
+    @is_item_named == (old @is_item_named or clause.items is not none)
+  }
 
+  stated = clause.terms
   for basis, limit in stated.limits { refuse_tie(@terms.limits.get(basis)?.source, limit.source) }
   if stated.deductible is some(new) { refuse_tie(@terms.deductible?.source, new.source) }
   if stated.valuation is some(new) { refuse_tie(@terms.valuation?.source, new.source) }
   @terms.override_with(stated)
+  if clause.items is not none { @is_item_named = true }
 }
 
 // Endorsements have an order, but nothing says which of two other clauses of one kind should win.

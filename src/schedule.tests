@@ -20,6 +20,10 @@ fn Schedule.flood(self, address: Str) -> (Money?, Money?)? {
   (limit, deductible)
 }
 
+fn Schedule.stated(self) -> List<(Slot, Terms, Source)> {
+  @covers.map((slot, cover) => (copy slot, copy cover.terms, copy cover.source))
+}
+
 test "an item's own term overrides the policy's, and the others are carried down" {
   own = `<Building address="C"><Coverage code="FLOOD"><Limit amount="7"/></Coverage></Building>`
   schedule = schedule_of(own + fleet + flood)
@@ -62,7 +66,7 @@ test "an endorsement that states no terms for a coverage in force is noted" {
   (tag, verb) = each(("Change", "changes"), ("Add", "adds"))
   items = each("", "items='a'")
   schedule = schedule_of(fleet + flood + "\n" + endorsement("\n<{tag} code='FLOOD' {items}/>"))
-  expect schedule.covers == schedule_of(fleet + flood).covers
+  expect schedule.stated() == schedule_of(fleet + flood).stated()
   expect schedule.notes.map(note => "{note.position}: {note.message}")
     == ["line 4: An endorsement {verb} FLOOD, and doesn't say what that changes."]
 }

@@ -1,10 +1,11 @@
 // The side-by-side sheet: a summary, a section for each item, and what's left to check by hand.
-import ./comparison { Finding, Topic, compare, topics_of }
+import ./comparison { Finding, Topic, compare, is_missing, topics_of }
 import ./figures { Figures, source_text, topic_label }
 import ./grid { Cell, Grid }
 import ./items { ItemKey }
 import ./money { money_text }
 import ./offer { Offer }
+import ./schedule { Cover }
 import ./slots { Coverage, Slot }
 import ./verdicts { Verdict }
 
@@ -58,7 +59,7 @@ fn columns_of(take expiring: Export, take quotes: List<Export>) -> List<Column> 
   columns
 }
 
-spec fn Column.finds_missing(self, slot: Slot) -> Bool {
+fn Column.finds_missing(self, slot: Slot) -> Bool {
   @findings is some(findings)
     and findings.get(slot) is some(finding)
     and finding.verdict is :missing
@@ -66,12 +67,16 @@ spec fn Column.finds_missing(self, slot: Slot) -> Bool {
 
 spec fn is_column_for(column: Column, quote: Export, expiring: Offer) -> Bool {
   column.file == quote.file and identical(column.figures.offer, quote.offer) and every slot: Slot {
-    column.finds_missing(slot)
-      == (expiring.schedule.covers.has(slot) and not quote.offer.schedule.covers.has(slot))
+    column.finds_missing(slot) == is_missing(slot, expiring, quote.offer)
   }
 }
 
 fn Column.offer(self) -> read Offer { @figures.offer }
+
+// Returns none if the policy lacks the coverage, even if it has policy-wide terms for it.
+fn Column.cover(self, slot: Slot) -> read Cover? {
+  if @finds_missing(slot) { none } else { @offer().schedule.covers.get(slot) }
+}
 
 fn add_titles(edit grid: Grid, columns: [Column]) {
   grid.add_row("", columns.map(column => [column.title]))
@@ -195,7 +200,11 @@ fn Column.coverage_cell(self, slot: Slot) -> Cell {
 
   schedule = @offer().schedule
   status = @status(slot)
-  if schedule.covers.get(slot) is some(cover) { return [status, source_text(cover.source)] }
+  if schedule.covers.get(slot) is some(cover) {
+    reason = if @finds_missing(slot) { " (no limit)" } else { "" }
+    return ["{status}{reason}", source_text(cover.source)]
+  }
+
   removal = schedule.removals.get(slot) else return [status]
   ["{status} (removed)", source_text(removal)]
 }
@@ -210,7 +219,7 @@ fn Column.status(self, slot: Slot) -> Text {
 }
 
 fn Column.term_cell(self, slot: Slot, topic: Topic) -> Cell {
-  cover = @offer().schedule.covers.get(slot) else return ["-"]
+  cover = @cover(slot) else return ["-"]
   var cell = @figures.cell(slot, cover.terms, topic) else ["not stated"]
   if @findings is some(findings)
       and findings[slot].judgments.get(topic) is some(judgment)
