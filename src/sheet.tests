@@ -86,3 +86,26 @@ test "a building with no limit is missing unless a clause that's in force names 
   sheet = lines(both, [only_a + deductible + clauses])
   expect sheet.last_where(line => line.starts_with("Flood ")) == "Flood covered {verdict}"
 }
+
+const for_each = `<Coverage code="FLOOD"><Limit amount="100" applies="each"/></Coverage>`
+const cut_b = `<Change code="FLOOD" items="b"><Limit amount="1"/></Change>`
+const reset = `<Change code="FLOOD"><Limit amount="100" applies="each"/></Change>`
+const blank = `<Change code="FLOOD"/>`
+
+// Returns the verdicts on the flood coverage of A and B.
+fn flood_verdicts(expiring: Str, quote: Str) -> List<Text> {
+  lines(expiring, [quote])
+    .filter_map(line => line.strip_prefix("Flood covered ").map(it => copy it))
+}
+
+test "a coverage that either export leaves open isn't called the same" {
+  own = `<Coverage code="FLOOD" items="a b"><Limit amount="100" applies="each"/></Coverage>`
+  open = fleet + each(
+    for_each + endorsed(cut_b) + endorsed(reset),
+    for_each + endorsed(`<Change code="FLOOD" items="b"/>`),
+    for_each + endorsed(`<Add code="FLOOD" items="b"/>`),
+    own + flood,
+  )
+  expect flood_verdicts(fleet + for_each, open)[1] == "INCOMPARABLE"
+  expect flood_verdicts(open, fleet + for_each)[1] == "INCOMPARABLE"
+}

@@ -1,0 +1,6 @@
+<Policy insurer="Ash" currency="USD" effective="2026-02-01" expires="2027-02-01">
+<Building id="dock" address="4 Dock Street"/>
+<Coverage code="F">
+<Limit amount="250000" applies="each"/>
+</Coverage>
+</Policy>
