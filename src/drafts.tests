@@ -78,7 +78,8 @@ pub type Verb = add | change | remove
 
 pub data Stated { term: Term, position: Text = "" }
 
-// A clause that names no items is policy-wide. The policy starts in month 2.
+// A clause that names no items is policy-wide. The policy starts in month 2. `endorsement` is the
+// position of the one that it's in.
 pub data Clause {
   rank: Rank,
   verb: Verb,
@@ -87,6 +88,7 @@ pub data Clause {
   items: List<Item>,
   terms: List<Stated>,
   position: Text = "",
+  endorsement: Text = "",
 }
 
 pub data Listing { item: Item, value: Int?, position: Text = "" }
@@ -126,15 +128,26 @@ fn Draft.relist(edit self, edit rng: Rng) {
   @listings.push(Listing { item, value: pick<Int?>(edit rng, [none, 1000, 2000]) })
 }
 
+fn Draft.items_of(self, kind: Kind) -> List<Item> {
+  @listings.map(listing => listing.item).filter(item => item.kind == kind)
+}
+
 fn Draft.revise(edit self, edit rng: Rng) {
   var clauses = replace(edit @clauses, [])
-  match rng.below(9) {
+  match rng.below(13) {
     0 => @relist(edit rng)
     1 => if not @listings.is_empty() { _ = @listings.remove(rng.below(@listings.size)) }
     2 => if not clauses.is_empty() { _ = clauses.remove(rng.below(clauses.size)) }
     3 => clauses.push(@drawn_clause(edit rng))
     4 => rng.shuffle(edit clauses)
-    5 => clauses = @with_building_dropped(edit rng, clauses)
+    5 | 6 => clauses = @with_building_dropped(edit rng, clauses)
+    7 => clauses += clauses.filter(clause => clause.rank is :wide).map(clause => {
+      Clause { ..clause, rank: :listed, items: @items_of(clause.code.kind) }
+    })
+    8 => for named in clauses.filter(clause => not clause.items.is_empty()) {
+      endorsed = Clause { ..named, rank: :endorsement }
+      clauses += [endorsed, Clause { ..endorsed, items: [] }]
+    }
     else => for edit clause in clauses {
       for edit stated in clause.terms {
         if rng.chance(0.4) { stated = drawn_for_row(edit rng, stated.term.row()) }
@@ -147,7 +160,7 @@ fn Draft.revise(edit self, edit rng: Rng) {
 
 // Takes away the policy-wide limits, and gives them to all the buildings but one.
 fn Draft.with_building_dropped(self, edit rng: Rng, take clauses: List<Clause>) -> List<Clause> {
-  buildings = @listings.map(listing => listing.item).filter(item => item.kind is :building)
+  buildings = @items_of(:building)
   if buildings.size < 2 { return clauses }
   items = rng.sample(buildings, buildings.size - 1)
   var moved = List<Clause>()
@@ -164,7 +177,7 @@ fn Draft.with_building_dropped(self, edit rng: Rng, take clauses: List<Clause>) 
 fn Draft.drawn_clause(self, edit rng: Rng) -> Clause {
   code = pick(edit rng, Code.all[..] + [Code.shell, :flood])
   rank = pick(edit rng, Rank.all[..] + [Rank.wide, :endorsement])
-  of_kind = @listings.map(listing => listing.item).filter(item => item.kind == code.kind)
+  of_kind = @items_of(code.kind)
   count = match rank {
     :wide => 0
     :listed => rng.between(1, 3)
@@ -232,8 +245,9 @@ fn Draft.admit(edit self, take clause: Clause) {
   @clauses.push(clause)
 }
 
-// Tags start a new line at random, so that some sources need a column.
-type Writer { rng: Rng, xml: Text }
+// Tags start a new line at random, so that some sources need a column. `open` is the month and
+// position of an endorsement that may still get more clauses.
+type Writer { rng: Rng, xml: Text, open: (Int, Text)? = none }
 
 fn Writer.start(edit self, tag: Str) -> Text {
   is_first = @rng.chance(0.7)
@@ -263,10 +277,28 @@ fn Term.xml(self) -> Text {
   }
 }
 
+fn Writer.close_endorsement(edit self) {
+  if @open.take() is not none { @xml.add("</Endorsement>") }
+}
+
+// Endorsements of one month have the same form, whether they're one element or several.
+fn Writer.enter_endorsement(edit self, month: Int) -> Text {
+  if @open is some((open_month, position)) and open_month == month and @rng.chance(0.4) {
+    return position
+  }
+
+  @close_endorsement()
+  position = @start("<Endorsement form='F{month}' effective='2027-0{month}-01'>")
+  @open = (month, position)
+  position
+}
+
 fn Writer.add_clause(edit self, edit clause: Clause, insurer: Insurer) {
   is_endorsement = clause.rank is :endorsement
   if is_endorsement {
-    _ = @start("<Endorsement form='F{clause.month}' effective='2027-0{clause.month}-01'>")
+    clause.endorsement = @enter_endorsement(clause.month)
+  } else {
+    @close_endorsement()
   }
 
   tag = if is_endorsement { ["Add", "Change", "Remove"][Int(clause.verb)] } else { "Coverage" }
@@ -275,7 +307,6 @@ fn Writer.add_clause(edit self, edit clause: Clause, insurer: Insurer) {
   clause.position = @start("<{tag} code='{clause.code.spelling(insurer)}'{items}>")
   for edit stated in clause.terms { stated.position = @start(stated.term.xml()) }
   @xml.add("</{tag}>")
-  if is_endorsement { @xml.add("</Endorsement>") }
 }
 
 fn Draft.write(edit self, edit rng: Rng) {
@@ -289,6 +320,7 @@ fn Draft.write(edit self, edit rng: Rng) {
     if clause.rank is not :own { writer.add_clause(edit clause, @insurer) }
   }
 
+  writer.close_endorsement()
   for edit listing in @listings {
     item = listing.item
     (tag, key) = if item.kind is :building { ("Building", "address") } else { ("Vehicle", "vin") }

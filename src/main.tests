@@ -184,8 +184,10 @@ test "every figure is the one that applies, with the place that states it" (seed
         expect cell.ends_with(model.coverage_source(drafts[0], drafts[at], slot))
       }
 
-      labels = Set.of(drafts.flat_map(draft => model.rows(draft, slot))).keys()
-      expect printout.term_labels(slot.item.heading, slot.coverage).sorted() == labels.sorted()
+      labels = Set.of(drafts.flat_map(draft => model.rows(drafts[0], draft, slot))).keys()
+      printed = printout.term_labels(slot.item.heading, slot.coverage)
+      expect printed.sorted() == labels.sorted()
+      if labels.has(model.doubt_row) { expect printed.last() == model.doubt_row }
       for label in labels {
         cells = printout.cells(slot.item.heading, slot.coverage, label)
         expect cells.map(cell => split_verdict(cell).0)
@@ -220,13 +222,15 @@ test "a clause that leaves no trace in the rows is listed to check by hand" (see
     with scenarios {
   drafts = drawn_drafts(seed)
   with_printout(drafts, printout => {
-    var expected = List<Text>()
+    var expected = List<Text>(), undoing = List<Text>()
     for at, draft in drafts {
       expected += model.to_check(draft).map(position => "{titles[at]}, {position}")
+      undoing += model.undoing_notes(draft).map(note => "{titles[at]}, {note}")
     }
 
     notes = printout.lists.get("To check by hand") else []
     expect notes.map(note => copy note.cut(':').0).sorted() == expected.sorted()
+    expect notes.filter(note => note.contains("may undo")).sorted() == undoing.sorted()
     expect printout.cells("", "", "To check by hand")
       == drafts.map(draft => "{model.to_check(draft).size}")
   })
@@ -240,7 +244,7 @@ test "the drawn quotes meet every verdict and every reason" {
     for quote in drafts[1..] {
       for slot in model.all_slots() {
         seen.add(model.verdict(drafts[0], quote, slot))
-        for row in model.rows(quote, slot) {
+        for row in model.rows(drafts[0], quote, slot) {
           seen.add(model.term_verdict(drafts[0], quote, slot, row))
         }
       }
@@ -251,18 +255,23 @@ test "the drawn quotes meet every verdict and every reason" {
   expect (Verdict.all.map(it => "{it.label}") + reasons).filter(it => not seen.has(it)) == []
 }
 
-test "the drawn quotes often drop a building and keep its policy-wide terms" {
-  var count = 0
+test "the drawn quotes often drop a building, and often have each cause of doubt" {
+  var counts = Map<Text, Int>()
   for seed in 0..200 {
     drafts = drawn_drafts(u64(seed))
-    sources = drafts.flat_map(draft => {
-      model.all_slots().map(slot => model.coverage_source(drafts[0], draft, slot))
-    })
+    var seen = Set<Text>()
+    for quote in drafts[1..] {
+      for slot in model.all_slots() {
+        if model.coverage_source(drafts[0], quote, slot).contains("no limit") { seen.add("drop") }
+        for doubt in model.doubts(drafts[0], quote, slot) { seen.add(doubt.cause.name) }
+      }
+    }
 
-    if sources.any(source => source.contains("(no limit)")) { count += 1 }
+    for name in seen { counts.increment(name) }
   }
 
-  expect count >= 10
+  expect counts.size == 4
+  expect counts.entry_list().filter(entry => entry.value < 10) == []
 }
 
 // It has every kind of element, each with its start tag on a line of its own.

@@ -182,6 +182,7 @@ fn figure_text(draft: Draft, slot: Slot, figure: Figure) -> Text {
 }
 
 const later_row = "Later endorsement"
+pub const doubt_row = "In doubt"
 
 fn later_clauses(draft: Draft, slot: Slot) -> List<Clause> {
   later = draft.clauses.filter(clause => is_later(draft, clause) and reaches(draft, clause, slot))
@@ -189,18 +190,20 @@ fn later_clauses(draft: Draft, slot: Slot) -> List<Clause> {
 }
 
 // Returns the labels of the rows that a policy needs under a coverage.
-pub fn rows(draft: Draft, slot: Slot) -> List<Text> {
+pub fn rows(before: Draft, draft: Draft, slot: Slot) -> List<Text> {
   if not is_covered(draft, slot) { return [] }
   terms = figures(draft, slot).map(figure => copy figure.stated.term)
   var labels = terms.map(term => term.row())
   if not terms.any(term => term is :limit(_, _, _)) { labels.push("Limit per occurrence") }
   if not later_clauses(draft, slot).is_empty() { labels.push(later_row) }
+  if not doubts(before, draft, slot).is_empty() { labels.push(doubt_row) }
   labels
 }
 
 // Returns what a cell says ahead of any verdict.
 pub fn term_text(before: Draft, draft: Draft, slot: Slot, row: Str) -> Text {
   if not has_coverage(before, draft, slot) { return "-" }
+  if row == doubt_row { return doubt_text(before, draft, slot) }
   texts = if row == later_row {
     later_clauses(draft, slot).map(it => {
       "{it.verb.name}s {it.code.spelling(draft.insurer)} on 2027-0{it.month}-01 "
@@ -286,7 +289,8 @@ fn exceptions_verdict(before: Draft, after: Draft, slot: Slot) -> Str {
 // Returns what's printed under a quote's term, which is nothing if it's the same or isn't compared.
 pub fn term_verdict(before: Draft, after: Draft, slot: Slot, row: Str) -> Text {
   if not is_covered(before, slot) or not has_coverage(before, after, slot) { return "" }
-  if not (rows(before, slot) + rows(after, slot)).has(row) { return "" }
+  if not (rows(before, before, slot) + rows(before, after, slot)).has(row) { return "" }
+  if row == doubt_row { return "INCOMPARABLE: check by hand" }
   if row == later_row { return differs }
   if row == "Except" { return exceptions_verdict(before, after, slot) }
   ([was], [now]) = (figures_in(before, slot, row), figures_in(after, slot, row))
@@ -311,7 +315,7 @@ pub fn verdict(before: Draft, after: Draft, slot: Slot) -> Text {
     (true, false) => "MISSING"
     (false, true) => if slot.coverage.starts_with("Code ") { "INCOMPARABLE" } else { "added" }
     (true, true) => {
-      labels = rows(before, slot) + rows(after, slot)
+      labels = rows(before, before, slot) + rows(before, after, slot)
       terms = labels.map(row => term_verdict(before, after, slot, row))
       for worst in ["NARROWER", "INCOMPARABLE", "broader"] {
         if terms.any(term => term.starts_with(worst)) { return worst }
@@ -340,10 +344,8 @@ pub fn to_check(draft: Draft) -> List<Text> {
     listed.push(first)
   }
 
-  for at, clause in clauses {
-    if clause.rank is not :endorsement { continue }
-    reached = all_slots().filter(slot => reaches(draft, clause, slot))
-    found = reached.filter(slot => not history(draft, clauses[..at], slot).is_empty())
+  for clause in clauses.filter(clause => clause.rank is :endorsement) {
+    (reached, found) = (reached_by(draft, clause), found_by(draft, clause))
     is_idle = if clause.items.is_empty() {
       reached.any(slot => not found.any(other => other.coverage == slot.coverage))
     } else {
@@ -351,31 +353,102 @@ pub fn to_check(draft: Draft) -> List<Text> {
     }
 
     if is_idle and clause.verb is not :add { listed.push(clause) }
-    is_traceless = if clause.verb is :add { found == reached } else { not found.is_empty() }
-    if is_traceless and clause.terms.is_empty() and clause.verb is not :remove {
-      listed.push(clause)
-    }
+    if is_blank(draft, clause) { listed.push(clause) }
+    if not undone_by(draft, clause, reached).is_empty() { listed.push(clause) }
   }
 
-  listed.map(clause => copy clause.position) + displaced_limits(draft)
-}
-
-// Returns the position of each limit for several items that a clause of a later rank replaces for
-// one of them, other than an endorsement.
-fn displaced_limits(draft: Draft) -> List<Text> {
-  clauses = in_force(draft).filter(clause => clause.rank is not :endorsement)
-  var positions = List<Text>()
-  for at, clause in clauses {
-    reached = all_slots().filter(slot => reaches(draft, clause, slot))
-    if reached.all(slot => slot.item == reached[0].item) { continue }
-    rivals = clauses[at + 1..].filter(it => reached.any(slot => reaches(draft, it, slot)))
-    rows = rivals.flat_map(rival => rival.terms.map(stated => stated.term.row()))
+  var positions = listed.map(clause => copy clause.position)
+  for clause in clauses {
     for stated in clause.terms {
-      if stated.term is :limit(_, some(_), false) and rows.has(stated.term.row()) {
-        positions.push(stated.position)
-      }
+      if not displaced(draft, clause, stated).is_empty() { positions.push(stated.position) }
     }
   }
 
   positions
+}
+
+fn reached_by(draft: Draft, clause: Clause) -> List<Slot> {
+  all_slots().filter(slot => reaches(draft, clause, slot))
+}
+
+fn applied_before(draft: Draft, clause: Clause) -> List<Clause> {
+  clauses = in_force(draft)
+  copy clauses[..(clauses.find(clause) else panic("the clause is in force"))]
+}
+
+// Returns the coverages that a clause reaches and that are there when its turn comes.
+fn found_by(draft: Draft, clause: Clause) -> List<Slot> {
+  earlier = applied_before(draft, clause)
+  reached_by(draft, clause).filter(slot => not history(draft, earlier, slot).is_empty())
+}
+
+fn is_blank(draft: Draft, clause: Clause) -> Bool {
+  clause.rank is :endorsement and clause.terms.is_empty() and match clause.verb {
+    :add => found_by(draft, clause) == reached_by(draft, clause)
+    :change => not found_by(draft, clause).is_empty()
+    :remove => false
+  }
+}
+
+// Returns the clauses that a policy-wide one may undo, for any of these coverages.
+fn undone_by(draft: Draft, clause: Clause, slots: [Slot]) -> List<Clause> {
+  if clause.rank is not :endorsement or not clause.items.is_empty() { return [] }
+  applied_before(draft, clause).filter(it => {
+    it.rank is :endorsement
+      and it.month == clause.month
+      and it.endorsement != clause.endorsement
+      and not it.items.is_empty()
+      and slots.any(slot => reaches(draft, it, slot))
+  })
+}
+
+pub fn undoing_notes(draft: Draft) -> List<Text> {
+  in_force(draft).filter_map(clause => {
+    first = try undone_by(draft, clause, reached_by(draft, clause)).first()
+    "{clause.position}: This clause may undo the one at {first.position}, of the same date."
+  })
+}
+
+// If a term is one limit for several items, this returns the coverages for which a clause of a
+// later rank replaces it, other than an endorsement.
+fn displaced(draft: Draft, clause: Clause, stated: Stated) -> List<Slot> {
+  if stated.term is not :limit(_, some(_), false) { return [] }
+  reached = reached_by(draft, clause)
+  if reached.all(slot => slot.item == reached[0].item) { return [] }
+  rivals = draft.clauses.filter(it => {
+    Int(clause.rank) < Int(it.rank) < Int(Rank.endorsement)
+      and it.terms.any(its => its.term.row() == stated.term.row())
+  })
+
+  reached.filter(slot => rivals.any(rival => reaches(draft, rival, slot)))
+}
+
+pub type Cause = undoing | blank | cap
+
+pub data Doubt { cause: Cause, clause: Clause, position: Text }
+
+pub fn doubts(before: Draft, draft: Draft, slot: Slot) -> List<Doubt> {
+  if not has_coverage(before, draft, slot) { return [] }
+  var found = List<Doubt>()
+  for clause in history(draft, in_force(draft), slot) {
+    if not undone_by(draft, clause, [slot]).is_empty() {
+      found.push(Doubt { cause: :undoing, clause, position: clause.position })
+    } else if is_blank(draft, clause) {
+      found.push(Doubt { cause: :blank, clause, position: clause.position })
+    }
+
+    for stated in clause.terms {
+      if displaced(draft, clause, stated) == reached_by(draft, clause) {
+        found.push(Doubt { cause: :cap, clause, position: stated.position })
+      }
+    }
+  }
+
+  // That's by line, and then by column.
+  found.sorted_by(it => it.position.replace(",", "").words().filter_map(word => word.to_int()))
+}
+
+fn doubt_text(before: Draft, draft: Draft, slot: Slot) -> Text {
+  sources = doubts(before, draft, slot).map(it => source(it.clause, it.position))
+  if sources.is_empty() { "no" } else { "yes " + sources.join(" ") }
 }
