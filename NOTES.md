@@ -4,15 +4,9 @@
 - **Which XML do the insurers send?** The spec names no schema, and came with no sample. The command
   reads the one layout that README.md describes. An export in another layout, such as ACORD's, has
   to be converted first. src/policy.stet and src/terms.stet are the modules that know the layout.
-- **Is a building's own limit inside the shared one, or in place of it?** It's taken to be in place
-  of it, so that building no longer draws on the shared limit, and may read "same". The shared limit
-  is listed to check by hand, unless it's an endorsement that gave the building its own. The other
-  choice is to call those buildings, and the ones that still share it, incomparable.
 - **Is a policy-wide deductible paid once, or for each building?** Deductibles are compared as for a
   loss to one item alone, where the two are the same. So a quote that moves it under each building
   reads "same".
-- **Should an endorsement that names a coverage, and doesn't say how it changes, make it
-  incomparable?** It's listed to check by hand, and the verdict goes by the terms that are stated.
 - **Should a code that the table lacks always be incomparable?** It's listed to check by hand. If
   it's only stated policy-wide, it's judged as the policy's own, so it can read "same" when the
   buildings differ, and a percentage of its limit counts as known.
@@ -23,8 +17,6 @@
   deductible. Two vehicles with the VIN "TBD" match, and only the first one's description is shown.
 - **Should a quote's period be checked?** Its dates are printed under its premium. One that's shorter,
   or starts after a gap, isn't flagged.
-- **Which of two endorsements of one date wins?** The later one in the file, with no note, even if it's
-  policy-wide and the other names an item. The other choice is to list both to check by hand.
 - **Can an XML comment hold terms?** Comments and processing instructions aren't read or listed,
   which is an exception to rule 6.
 
@@ -37,6 +29,7 @@
 5. A coverage is never called the same or broader if one of its terms is worse or can't be compared.
 6. Nothing in an export is passed over in silence. It's compared, listed for me to check, or refused.
 7. Every figure says where it came from.
+8. A coverage that's in doubt is never called the same or broader.
 
 ## Other rules
 - Vehicles match by VIN, and buildings by address and number, which is 1 if it's left out. Case,
@@ -53,7 +46,18 @@
 - A `Change` gives no coverage. It's listed to check by hand if it has nothing to act on, and so is
   such a `Remove`.
 - A `Change` that states no terms is listed to check by hand, and so is an `Add` that states none and
-  gives no new coverage. Like an empty endorsement, they change no verdict.
+  gives no new coverage. An endorsement that's empty, or is in prose, names no coverage, so it's
+  listed and changes no verdict.
+- A building's own limit is in place of a shared one, so it no longer draws on that. The shared limit
+  is listed to check by hand, unless it's an endorsement that gave the building its own. It raises a
+  doubt only if no coverage is left to draw on it before the endorsements, so a blanket that's still
+  the limit for contents raises none.
+- A clause that may undo others gets one note, which names the first of them. That's so whatever
+  terms they state, and even if the coverage ends up removed. Two `Endorsement` elements are two
+  endorsements, even with one form. A quote's later endorsements raise no doubt.
+- Only a coverage that's in force once a clause is applied is put in doubt by it. A removal clears
+  the doubts, and nothing else does. A coverage that reads `MISSING (no limit)` isn't in doubt. The
+  row cites each clause or limit once, in the order of the notes.
 - A term that only one side states is incomparable, and isn't taken as zero. So is a coverage that
   both have, if either states no limit.
 - A higher limit that's shared more widely is incomparable, and so is a lower one that's shared less.

@@ -37,6 +37,16 @@ that coverage on another building. **This rule is a guess.** An export doesn't s
 policy-wide clause with no limit gives coverage, or only terms. Anywhere else, it's taken to give
 coverage.
 
+A coverage is **in doubt** when its export leaves its terms open, in one of three ways:
+- A policy-wide endorsement clause is applied after one that names the item, in another endorsement
+  of the same date. The figures follow the order of the file.
+- An `Add` or a `Change` reaches it, and doesn't say what it changes.
+- A shared limit is stated for it, and other limits take its place for every item, so that it can
+  only be a cap on them all.
+
+It then gets a last row, `In doubt`, with the source of each doubt. If both policies have the
+coverage, a doubt in either counts as a term that can't be compared.
+
 The sheet ends with who shares each shared limit, and with what you have to check by hand. The exit
 code is 0 if the sheet was printed, whatever it says, 2 for bad input, and 3 if output was lost.
 

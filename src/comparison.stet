@@ -11,20 +11,22 @@ import ./terms { Basis, Limit, Terms, Wording }
 import ./verdicts { Judgment, Verdict, is_at_least, judge_limits }
 
 // A term that's compared. Each is a row of the sheet.
-pub type Topic = limit(Basis) | deductible | valuation | wording(name: Text)
+pub type Topic = limit(Basis) | deductible | valuation | wording(name: Text) | doubt
 
 // `judgments` is empty unless both policies have the coverage.
 pub data Finding { verdict: Verdict, judgments: Map<Topic, Judgment> = Map() }
 
-pub fn topics_of(terms: Terms) -> List<Topic> {
-  claim every topic: Topic { result.has(topic) == calls_for(terms, topic) }
+pub fn topics_of(cover: Cover) -> List<Topic> {
+  claim every topic: Topic { result.has(topic) == calls_for(cover, topic) }
 
+  terms = cover.terms
   var topics = terms.limits.keys().map(basis => Topic.limit(basis))
 
   // Every coverage has some limit, so one that states none has left it out.
   if topics.is_empty() { topics.push(:limit(:occurrence)) }
   if terms.deductible is not none { topics.push(:deductible) }
   if terms.valuation is not none { topics.push(:valuation) }
+  if not cover.doubts.is_empty() { topics.push(:doubt) }
   topics + terms.wordings.map(wording => Topic.wording(wording.name))
 }
 
@@ -82,8 +84,8 @@ pub fn compare(expiring: Offer, quote: Offer) -> Map<Slot, Finding> {
     findings[slot] = if quote.schedule.covers.get(slot) is some(after)
         and not is_dropped(slot, before, after, limited) {
       judgments = judge_terms(
-        Side { offer: expiring, slot, terms: before.terms },
-        Side { offer: quote, slot, terms: after.terms },
+        Side { offer: expiring, slot, cover: before },
+        Side { offer: quote, slot, cover: after },
         edit cache,
       )
       Finding { verdict: overall(judgments.values()), judgments }
@@ -132,8 +134,8 @@ fn overall(judgments: [Judgment]) -> Verdict {
   if judgments.any(judgment => judgment.verdict is :broader) { :broader } else { :same }
 }
 
-type Side { offer: read Offer, slot: read Slot, terms: read Terms }
-  claim @offer.schedule.covers.get(@slot) is some(cover) and identical(cover.terms, @terms)
+type Side { offer: read Offer, slot: read Slot, cover: read Cover }
+  claim @offer.schedule.covers.get(@slot) is some(cover) and identical(cover, @cover)
 
 fn judge_terms(before: Side, after: Side, edit cache: Cache) -> Map<Topic, Judgment> {
   proved require before.slot == after.slot and is_sound(cache, before.offer, after.offer)
@@ -141,7 +143,7 @@ fn judge_terms(before: Side, after: Side, edit cache: Cache) -> Map<Topic, Judgm
   claim judges_all(result, before.slot, before.offer, after.offer)
 
   var judgments = Map<Topic, Judgment>()
-  topics = Set.of(topics_of(before.terms) + topics_of(after.terms))
+  topics = Set.of(topics_of(before.cover) + topics_of(after.cover))
   for topic in topics {
     invariant is_sound(cache, before.offer, after.offer)
     invariant every done: Topic {
@@ -166,10 +168,11 @@ fn judge_topic(topic: Topic, before: Side, after: Side, edit cache: Cache) -> Ju
   claim (result?.verdict else :incomparable)
     == term_verdict(topic, before.slot, before.offer, after.offer)
 
+  (was_terms, now_terms) = (before.cover.terms, after.cover.terms)
   match topic {
     :limit(basis) => {
-      was = try before.terms.limits.get(basis)
-      now = try after.terms.limits.get(basis)
+      was = try was_terms.limits.get(basis)
+      now = try now_terms.limits.get(basis)
       cache.limits.get_or_insert_by(
         (fund_of(before.slot, was), fund_of(after.slot, now)),
         () => judge_limits(
@@ -179,20 +182,21 @@ fn judge_topic(topic: Topic, before: Side, after: Side, edit cache: Cache) -> Ju
       )
     }
     :deductible => judge_deductibles(
-      (try before.terms.deductible).formula,
+      (try was_terms.deductible).formula,
       before.offer.known(before.slot),
-      (try after.terms.deductible).formula,
+      (try now_terms.deductible).formula,
       after.offer.known(after.slot),
     )
     :valuation =>
-      judge_valuations((try before.terms.valuation).method, (try after.terms.valuation).method)
+      judge_valuations((try was_terms.valuation).method, (try now_terms.valuation).method)
     :wording(name) => judge_wordings(
       before.offer,
-      before.terms.wordings_named(name),
+      was_terms.wordings_named(name),
       after.offer,
-      after.terms.wordings_named(name),
+      now_terms.wordings_named(name),
       edit cache.has_same_holders,
     )
+    :doubt => :in_doubt
   }
 }
 
@@ -240,6 +244,9 @@ pub proof fn no_false_comfort(expiring: Offer, quote: Offer, slot: Slot, was: Co
   require identical(expiring.schedule.covers.get(slot), some(was))
   require identical(quote.schedule.covers.get(slot), some(now))
   require compare(expiring, quote).get(slot)?.verdict is some(:same | :broader)
+
+  // Neither export leaves it open which terms apply.
+  claim was.doubts.is_empty() and now.doubts.is_empty()
 
   // There's a limit, and none has been dropped, lowered or brought in.
   claim not now.terms.limits.is_empty()
@@ -308,7 +315,7 @@ pub proof fn no_false_comfort(expiring: Offer, quote: Offer, slot: Slot, was: Co
   }
 
   spec finding = compare(expiring, quote)[slot]
-  each_is_as_good(finding.judgments, slot, expiring, quote, was.terms, now.terms)
+  each_is_as_good(finding.judgments, slot, expiring, quote, was, now)
   prove every basis: Basis {
     if was.terms.limits.has(basis) or now.terms.limits.has(basis) {
       is_as_good(:limit(basis), slot, quote, expiring)
@@ -320,6 +327,7 @@ pub proof fn no_false_comfort(expiring: Offer, quote: Offer, slot: Slot, was: Co
     is_as_good(:deductible, slot, quote, expiring)
   }
 
+  prove not calls_for(was, :doubt) and not calls_for(now, :doubt)
   prove if was.terms.valuation is not none { is_as_good(:valuation, slot, quote, expiring) }
   prove every wording in now.terms.wordings {
     is_as_good(:wording(wording.name), slot, quote, expiring)

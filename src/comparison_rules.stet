@@ -20,18 +20,20 @@ spec fn limits_a_building(offer: Offer, coverage: Coverage) -> Bool {
   }
 }
 
-spec fn states(terms: Terms, topic: Topic) -> Bool {
+spec fn states(cover: Cover, topic: Topic) -> Bool {
+  terms = cover.terms
   match topic {
     :limit(basis) => terms.limits.has(basis)
     :deductible => terms.deductible is not none
     :valuation => terms.valuation is not none
     :wording(name) => any wording in terms.wordings { wording.name == name }
+    :doubt => not cover.doubts.is_empty()
   }
 }
 
 // A coverage that states no limit has left one out, so that's judged too.
-spec fn calls_for(terms: Terms, topic: Topic) -> Bool {
-  states(terms, topic) or (topic == :limit(:occurrence) and terms.limits.is_empty())
+spec fn calls_for(cover: Cover, topic: Topic) -> Bool {
+  states(cover, topic) or (topic == :limit(:occurrence) and cover.terms.limits.is_empty())
 }
 
 // There's no less money, and nobody new can use it up, even among those that have no row.
@@ -66,6 +68,7 @@ spec fn is_as_good(topic: Topic, slot: Slot, offer: Offer, other: Offer) -> Bool
       and (valuation.method == its.method
         or (valuation.method == "replacement cost" and its.method == "actual cash value"))
     :wording(name) => are_alike(offer, named(terms, name), other, named(others, name))
+    :doubt => false
   }
 }
 
@@ -145,7 +148,7 @@ spec fn judges_all(
   expiring.schedule.covers.get(slot) is some(before)
     and quote.schedule.covers.get(slot) is some(after)
     and every topic: Topic {
-      judgments.has(topic) == (calls_for(before.terms, topic) or calls_for(after.terms, topic))
+      judgments.has(topic) == (calls_for(before, topic) or calls_for(after, topic))
     }
     and every topic, judgment in judgments {
       judgment.verdict == term_verdict(topic, slot, expiring, quote)
@@ -163,11 +166,11 @@ proof fn each_is_as_good(
   slot: Slot,
   expiring: Offer,
   quote: Offer,
-  was: Terms,
-  now: Terms,
+  was: Cover,
+  now: Cover,
 ) {
-  require identical(expiring.schedule.covers.get(slot)?.terms, some(was))
-  require identical(quote.schedule.covers.get(slot)?.terms, some(now))
+  require identical(expiring.schedule.covers.get(slot), some(was))
+  require identical(quote.schedule.covers.get(slot), some(now))
   require judges_all(judgments, slot, expiring, quote), worst_of(judgments) is :same | :broader
   claim every topic: Topic {
     if calls_for(was, topic) or calls_for(now, topic) { is_as_good(topic, slot, quote, expiring) }

@@ -5,6 +5,9 @@ import unicode
 // to find it.
 pub data Position { line: Int, column: Int? }
 
+// A key that sorts positions into the order of the file.
+pub fn Position.order(self) -> (Int, Int) { (@line, @column else 0) }
+
 pub Position is Shown {
   fn text(self) -> Text {
     if @column is some(column) { "line {@line}, column {column}" } else { "line {@line}" }

@@ -4,6 +4,7 @@ import ./deductibles { amount_of, base_of }
 import ./grid { Cell }
 import ./money { money_text, percent_text }
 import ./offer { Offer }
+import ./schedule { Cover }
 import ./sharing { FundId, fund_of }
 import ./slots { Slot, describe }
 import ./terms { Base, Deductible, Limit, Source, Terms, Wording }
@@ -49,20 +50,22 @@ pub fn topic_label(topic: Topic) -> Text {
     :deductible => "Deductible"
     :valuation => "Valuation"
     :wording(name) => name
+    :doubt => "In doubt"
   }
 }
 
-// Returns none if the terms say nothing on the topic.
-pub fn Figures.cell(self, slot: Slot, terms: Terms, topic: Topic) -> Cell? {
+// Returns none if the coverage's terms say nothing on the topic.
+pub fn Figures.cell(self, slot: Slot, cover: Cover, topic: Topic) -> Cell? {
   // A limit's cell has its own amount and source. The amount never stands alone if it's shared.
   claim if topic is :limit(basis)
-      and terms.limits.get(basis) is some(limit)
+      and cover.terms.limits.get(basis) is some(limit)
       and @offer.shares(slot, limit, slot) {
     result is some([text, source])
       and source == source_text(limit.source)
       and is_shown(limit, @offer.is_shared(slot, limit), text)
   }
 
+  terms = cover.terms
   match topic {
     :limit(basis) => {
       limit = try terms.limits.get(basis)
@@ -74,7 +77,15 @@ pub fn Figures.cell(self, slot: Slot, terms: Terms, topic: Topic) -> Cell? {
       [valuation.method, source_text(valuation.source)]
     }
     :wording(name) => @wording_cell(terms, name)
+    :doubt => doubt_cell(cover.doubts)
   }
+}
+
+// The sources are in the order of the file, as their notes are.
+fn doubt_cell(doubts: Set<Source>) -> Cell {
+  if doubts.is_empty() { return ["no"] }
+  sources = doubts.keys().sorted_by(source => source.position.order())
+  ["yes"] + sources.map(source => source_text(source))
 }
 
 pub spec fn is_shown(limit: Limit, is_shared: Bool, text: Str) -> Bool {

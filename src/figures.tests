@@ -4,7 +4,7 @@ import ./samples { fleet, flood_at, offer_of }
 fn shown(terms: Str, topic: Topic, address: Str = "A") -> Text? {
   figures = Figures(offer_of("{fleet}\n<Coverage code='FLOOD'>\n{terms}</Coverage>", :quote))
   slot = flood_at(address)
-  (try figures.cell(slot, figures.offer.schedule.covers[slot].terms, topic)).join(" ")
+  (try figures.cell(slot, figures.offer.schedule.covers[slot], topic)).join(" ")
 }
 
 test "a shared limit says so beside its amount, for every building" {
@@ -44,6 +44,6 @@ test "an unknown term with a number says which of the items that it names still 
     ("<Coverage code='FLOOD' items='a b'>{sublimit}</Coverage>{removal}", "50"),
   )
   figures = Figures(offer_of("{fleet}<Building address='C'/>{clauses}", :quote))
-  terms = figures.offer.schedule.covers[flood_at("A")].terms
-  expect (try figures.cell(flood_at("A"), terms, :wording("Sublimit")))[0] == text
+  cover = figures.offer.schedule.covers[flood_at("A")]
+  expect (try figures.cell(flood_at("A"), cover, :wording("Sublimit")))[0] == text
 }

@@ -10,7 +10,8 @@ pub data Item { label: Text, value: Money?, position: Position }
 
 pub type Action = add | change | remove
 
-// `items` is none if the clause is policy-wide.
+// `items` is none if the clause is policy-wide. `endorsement` is the position of the one that it's
+// in, since two may have the same form.
 pub data Clause {
   action: Action,
   code: Text,
@@ -18,6 +19,7 @@ pub data Clause {
   terms: Terms,
   effective: Date,
   source: Source,
+  endorsement: Position? = none,
 }
 
 // Something that wasn't compared, and that the broker has to check by hand.
@@ -176,7 +178,8 @@ fn Policy.read_endorsement(edit self, node: Node, ids: ItemIds) {
     }
 
     if action is :remove { layout.refuse_children(child) }
-    @clauses.push(read_clause(child, action, :endorsement(form), effective, ids))
+    clause = read_clause(child, action, :endorsement(form), effective, ids)
+    @clauses.push(Clause { ..clause, endorsement: node.position() })
   }
 }
 

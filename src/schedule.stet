@@ -1,14 +1,20 @@
 // Works out the terms that really apply to each item, by applying a policy's clauses in order.
 import time { Date }
 import ./codes { CodeTable }
-import ./elements { Invalid }
+import ./elements { Invalid, Position }
 import ./policy { Clause, Note, Policy }
 import ./slots { Codes, Slot, describe }
 import ./terms { Basis, Source, Terms, Wording, later_endorsement }
 
 // `source` is the clause that first gave the coverage. `is_item_named` is false while only
-// policy-wide clauses have given or changed it.
-pub data Cover { terms: Terms, source: Source, is_item_named: Bool = false }
+// policy-wide clauses have given or changed it. `doubts` has each clause or limit that leaves it
+// open whether `terms` are the ones that apply.
+pub data Cover {
+  terms: Terms,
+  source: Source,
+  is_item_named: Bool = false,
+  doubts: Set<Source> = Set(),
+}
 
 // `removals` has the endorsement that last took each coverage away.
 pub data Schedule {
@@ -27,16 +33,18 @@ pub fn Schedule.on(day: Date, policy: Policy, code_table: CodeTable) -> Schedule
     schedule.note_if_displaced(clause, codes.slots_of(clause, policy))
   }
 
+  var namings = Namings()
   for clause in policy.clauses.filter(clause => clause.source.origin is :endorsement(_)) {
     reached = codes.slots_of(clause, policy)
     if clause.effective > day {
       schedule.announce(clause, reached)
     } else {
       schedule.apply(clause, reached)
+      schedule.note_if_undoing(clause, reached, edit namings)
     }
   }
 
-  schedule.notes.sort_by(note => (note.position.line, note.position.column else 0))
+  schedule.notes.sort_by(note => note.position.order())
   schedule
 }
 
@@ -76,8 +84,18 @@ fn Schedule.apply(edit self, clause: Clause, reached: Set<Slot>) {
     @lists(clause)
   }
 
+  // If it reaches coverages that are in force, and leaves them so, they're in doubt.
+  claim if succeeds
+      and clause.source.origin is :endorsement(_)
+      and clause.terms == Terms {}
+      and every slot in reached { @covers.has(slot) == (old @covers).has(slot) } {
+    every slot in reached {
+      if @covers.get(slot) is some(cover) { cover.doubts.has(clause.source) }
+    }
+  }
+
   if clause.action is not :add { @note_if_idle(clause, reached) }
-  if clause.source.origin is :endorsement(_) { @note_if_blank(clause, reached) }
+  is_blank = @is_blank(clause, reached)
   spec notes = @notes
   for slot in reached {
     invariant identical(@notes, notes)
@@ -108,6 +126,11 @@ fn Schedule.apply(edit self, clause: Clause, reached: Set<Slot>) {
       }
     }
   }
+
+  if not is_blank { return }
+  message = "An endorsement {clause.action.name}s {clause.code}, and doesn't say what that changes."
+  @notes.push(Note { position: clause.source.position, message })
+  @put_in_doubt(reached, clause.source)
 }
 
 spec fn is_overridden(terms: Terms, earlier: Terms, later: Terms) -> Bool {
@@ -155,6 +178,9 @@ fn Schedule.note_if_displaced(edit self, clause: Clause, reached: Set<Slot>) {
     message = "This shared limit isn't shown for {describe(displaced)}, where another is stated. "
       + "It may apply there too."
     @notes.push(Note { position: limit.source.position, message })
+
+    // If nothing is left to draw on it, it can only be a cap on them all.
+    if displaced.size == reached.size { @put_in_doubt(reached, limit.source) }
   }
 }
 
@@ -174,25 +200,57 @@ fn Schedule.note_if_idle(edit self, clause: Clause, reached: Set<Slot>) {
   @notes.push(Note { position: clause.source.position, message })
 }
 
-// An endorsement that states no terms for a coverage that's in force leaves no trace in the sheet's
-// rows. What it does is on a form that the export left out.
-fn Schedule.note_if_blank(edit self, clause: Clause, reached: Set<Slot>) {
-  claim if (old self).lists(clause) { @lists(clause) }
-  claim if clause.terms.is_empty()
-      and ((clause.action is :add and every slot in reached { @covers.has(slot) })
-        or (clause.action is :change and any slot in reached { @covers.has(slot) })) {
-    @lists(clause)
-  }
-
-  is_blank = clause.terms.is_empty() and match clause.action {
+// An endorsement that states no terms for a coverage that's in force leaves no trace in its
+// figures. What it does is on a form that the export left out.
+fn Schedule.is_blank(self, clause: Clause, reached: Set<Slot>) -> Bool {
+  clause.source.origin is :endorsement(_) and clause.terms.is_empty() and match clause.action {
     :add => reached.all(slot => @covers.has(slot))
     :change => reached.any(slot => @covers.has(slot))
     :remove => false
   }
+}
 
-  if not is_blank { return }
-  message = "An endorsement {clause.action.name}s {clause.code}, and doesn't say what that changes."
+// The first endorsement clause of each date that names the item of each coverage.
+type Namings = Map<(Slot, Date), Naming>
+type Naming { clause: Position, endorsement: Position? }
+
+// Endorsements of one date apply in the order of the file, but the insurer may mean one that names
+// an item to be an exception to a policy-wide one.
+fn Schedule.note_if_undoing(edit self, clause: Clause, reached: Set<Slot>, edit namings: Namings) {
+  if clause.items is not none {
+    naming = Naming { clause: clause.source.position, endorsement: clause.endorsement }
+    for slot in reached { _ = namings.get_or_insert((slot, clause.effective), naming) }
+    return
+  }
+
+  var undone = Map<Slot, Position>()
+  for slot in reached {
+    naming = namings.get((slot, clause.effective)) else continue
+    if naming.endorsement != clause.endorsement { undone[slot] = naming.clause }
+  }
+
+  first = undone.values().min_by(position => position.order()) else return
+  message = "This clause may undo the one at {first}, of the same date."
   @notes.push(Note { position: clause.source.position, message })
+  @put_in_doubt(Set.of(undone.keys()), clause.source)
+}
+
+fn Schedule.put_in_doubt(edit self, slots: Set<Slot>, source: Source) {
+  // Each of these coverages that's in force gains the doubt, and nothing else changes.
+  claim every slot: Slot {
+    if slots.has(slot) and (old @covers).get(slot) is some(was) {
+      @covers.get(slot) is some(cover)
+        and cover.doubts.has(source)
+        and cover.doubts.has_all(was.doubts)
+        and identical(cover, Cover { ..was, doubts: cover.doubts })
+    } else {
+      identical(@covers.get(slot), (old @covers).get(slot))
+    }
+  }
+
+  for slot in slots {
+    if edit @covers.get(slot) is some(cover) { cover.doubts.add(source) }
+  }
 }
 
 // An endorsement that isn't in force yet becomes an unknown term of what it will touch, so that a

@@ -86,6 +86,61 @@ test "an endorsement that comes later is announced and not applied" {
   expect schedule.covers[flood_at("B")].terms.wordings.is_empty()
 }
 
+// Returns the lines that put a building's flood coverage in doubt.
+fn Schedule.doubts(self, address: Str) -> List<Int> {
+  @covers[flood_at(address)].doubts.map(source => source.position.line)
+}
+
+const change_a = `<Change code="FLOOD" items="a"><Limit amount="1"/></Change>`
+const change_all = `<Change code="FLOOD"><Deductible amount="2"/></Change>`
+
+// The first clause is on line 3, and each has a line and an endorsement of its own.
+fn one_by_one(clauses: [Str]) -> Schedule {
+  endorsements = clauses.map(clause => endorsement("\n{clause}"))
+  schedule_of(fleet + flood + endorsements.join(""))
+}
+
+test "a policy-wide clause gets one note, for the first clause that it may undo" {
+  schedule = one_by_one([change_a.replace(`"a"`, `"b"`), change_a, change_all, change_all])
+  expect schedule.notes.map(note => "{note.position}: {note.message}")
+    == [5, 6].map(line => "line {line}: This clause may undo the one at line 3, of the same date.")
+  expect schedule.doubts("A") == [5, 6] and schedule.doubts("B") == [5, 6]
+}
+
+test "a clause undoes none that's after it, in its endorsement, or of another date or coverage" {
+  endorsements = each(
+    endorsement(change_all) + endorsement(change_a),
+    endorsement(change_a + change_all),
+    endorsement(change_a, "2027-01-31") + endorsement(change_all),
+    endorsement(`<Add code="BLDG" items="a"/>`) + endorsement(change_all),
+  )
+  schedule = schedule_of(fleet + flood + endorsements)
+  expect schedule.notes.is_empty() and schedule.doubts("A").is_empty()
+}
+
+test "a removal clears a coverage's doubts, and their notes stay" {
+  schedule = one_by_one([change_a, change_all, `<Remove code="FLOOD"/>`, `<Add code="FLOOD"/>`])
+  expect schedule.notes.map(note => note.position.line) == [4, 5, 6]
+  expect schedule.doubts("A") == [6] and schedule.doubts("B").is_empty()
+}
+
+test "a clause that raises two doubts is cited once" {
+  schedule = one_by_one([change_a, `<Change code="FLOOD"/>`])
+  expect schedule.notes.size == 2 and schedule.doubts("A") == [4]
+}
+
+test "a shared limit raises no doubt if it's left for some coverage before the endorsements" {
+  blanket = `<Coverage code="BLANKET"><Limit amount="9"/></Coverage>`
+  own = `<Coverage code="FLOOD" items="b"><Limit amount="1"/></Coverage>`
+  schedule = schedule_of(
+    fleet + each(
+      blanket + `<Coverage code="BLDG" items="a b"><Limit amount="1" applies="each"/></Coverage>`,
+      flood + own + endorsement(change_a),
+    )
+  )
+  expect schedule.notes.size == 1 and schedule.covers.all((_, cover) => cover.doubts.is_empty())
+}
+
 test "unknown terms add up" {
   wide = `<Coverage code="FLOOD"><Except>mud</Except><Sublimit>50</Sublimit></Coverage>`
   schedule =
@@ -152,4 +207,20 @@ test "endorsements in any order match a plain model" (amendments: List<Amendment
   schedule = Schedule.on(try Date.of(2027, 4, 1), policy, CodeTable.read(table_csv))
   expect schedule.flood("A") == modeled(:a, amendments)
   expect schedule.flood("B") == modeled(:b, amendments)
+}
+
+test "figures that hang on the order of an item's endorsement and a policy-wide one are in doubt" (
+  earlier: List<Amendment>,
+  one: Amendment,
+  other: Amendment,
+) {
+  named = Amendment { ..one, reach: :a, month: :april }
+  wide = Amendment { ..other, reach: :both, month: :april }
+  amendments = earlier + [named, wide]
+  policy = parsed(export(amendments.map(amendment => amendment.xml()).join("") + fleet + flood))
+  schedule = Schedule.on(try Date.of(2027, 4, 1), policy, CodeTable.read(table_csv))
+  figures = schedule.flood("A")
+  if figures is not none and figures != modeled(:a, earlier + [wide, named]) {
+    expect not schedule.doubts("A").is_empty()
+  }
 }

@@ -178,7 +178,9 @@ fn add_coverage(edit grid: Grid, columns: [Column], slot: Slot) {
   var topics = Set<Topic>()
   for column in columns {
     if column.offer().schedule.covers.get(slot) is some(cover) {
-      topics.extend(topics_of(cover.terms))
+      // A doubt isn't shown for a coverage that the quote lacks.
+      is_lacking = column.finds_missing(slot)
+      topics.extend(topics_of(cover).filter(topic => not (is_lacking and topic is :doubt)))
     }
   }
 
@@ -193,6 +195,7 @@ table row_order(topic: Topic) -> (Int, Int) {
   :deductible   => (1, 0)
   :valuation    => (2, 0)
   :wording(_)   => (3, 0)
+  :doubt        => (4, 0)
 }
 
 fn Column.coverage_cell(self, slot: Slot) -> Cell {
@@ -220,7 +223,7 @@ fn Column.status(self, slot: Slot) -> Text {
 
 fn Column.term_cell(self, slot: Slot, topic: Topic) -> Cell {
   cover = @cover(slot) else return ["-"]
-  var cell = @figures.cell(slot, cover.terms, topic) else ["not stated"]
+  var cell = @figures.cell(slot, cover, topic) else ["not stated"]
   if @findings is some(findings)
       and findings[slot].judgments.get(topic) is some(judgment)
       and judgment != :equal {

@@ -109,3 +109,15 @@ test "a coverage that either export leaves open isn't called the same" {
   expect flood_verdicts(fleet + for_each, open)[1] == "INCOMPARABLE"
   expect flood_verdicts(open, fleet + for_each)[1] == "INCOMPARABLE"
 }
+
+test "a doubt is shown, and not judged, unless both policies have the coverage" {
+  open = fleet + for_each + endorsed(blank)
+  expect lines(fleet, [open]).has("In doubt - yes") and lines(open, [fleet]).has("In doubt yes -")
+  expect not (lines(fleet, [open]) + lines(open, [fleet])).any(it => it.contains("INCOMPARABLE"))
+}
+
+test "a building with no limit is missing, and not in doubt" {
+  sheet = lines(both, [only_a + deductible + endorsed(blank)])
+  expect sheet.has("Flood covered MISSING (no limit)")
+  expect sheet.filter(line => line.starts_with("In doubt")) == ["In doubt no yes"]
+}

@@ -32,6 +32,7 @@ pub table Judgment   | verdict: Verdict | reason: Str {
   undepreciated      | :broader         | "no depreciation"
   unstated           | :incomparable    | "not stated in both"
   other_wording      | :incomparable    | "the wording differs"
+  in_doubt           | :incomparable    | "check by hand"
 }
 
 // A limit's amount, and everything that draws on it. The policy as a whole is one slot that stands
