@@ -124,6 +124,15 @@ test "a percentage uses only its own export's value" {
   expect findings(policy, unvalued)[flood_at("A")].judgments[:deductible] == :unknown_base
 }
 
+test "a percentage of a value of 0 isn't compared, in either policy" {
+  flat = flood(limit + `<Deductible amount="10"/>`)
+  percent = flood(limit + `<Deductible percent="5" of="value"/>`)
+  placeholder = percent.replace("1000", each("0", "0.00"))
+  expect findings(flat, placeholder)[flood_at("A")].judgments[:deductible] == :unknown_base
+  expect findings(placeholder, flat)[flood_at("A")].judgments[:deductible] == :unknown_base
+  expect findings(flat, percent.replace("1000", "0.01"))[flood_at("A")].verdict == :broader
+}
+
 test "a percentage of the limit is known only if the limit isn't shared" {
   percent = `<Deductible percent="2" of="limit"/>`
   own = `<Limit amount="100" applies="each"/>`
