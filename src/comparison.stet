@@ -287,11 +287,16 @@ pub proof fn no_false_comfort(expiring: Offer, quote: Offer, slot: Slot, was: Co
   claim if now.terms.deductible?.formula is some(:percentage(_, base, _)) {
     match base {
       :loss | :unstated => false
-      :value => quote.policy.items.get(slot.item)?.value is not none
+      :value => quote.policy.items.get(slot.item)?.value is some(value) and value > 0
       :limit =>
         now.terms.limits.get(:occurrence) is some(limit) and not quote.is_shared(slot, limit)
       :stated(_) => true
     }
+  }
+
+  // Nor is the one that it was compared with a percentage of a placeholder.
+  claim if was.terms.deductible?.formula is some(:percentage(_, :value, _)) {
+    expiring.policy.items.get(slot.item)?.value is some(value) and value > 0
   }
 
   // Replacement cost is kept, and no exclusion or other unknown term has been slipped in.

@@ -125,7 +125,7 @@ fn pick<T: Copy>(edit rng: Rng, choices: [T]) -> T { choices[rng.below(choices.s
 fn Draft.relist(edit self, edit rng: Rng) {
   item = pick(edit rng, Item.all.filter(item => item is not :whole))
   @listings.retain(listing => listing.item != item)
-  @listings.push(Listing { item, value: pick<Int?>(edit rng, [none, 1000, 2000]) })
+  @listings.push(Listing { item, value: pick<Int?>(edit rng, [none, 0, 1000, 1000, 2000, 2000]) })
 }
 
 fn Draft.items_of(self, kind: Kind) -> List<Item> {

@@ -113,6 +113,7 @@ fn base(draft: Draft, slot: Slot, of: Text?) -> (Int, Text)? {
     "loss" => none
     "value" => {
       listing = try draft.listings.first_where(listing => listing.item == slot.item)
+      if listing.value == 0 { return none }
       (try listing.value, " [value: {listing.position}]")
     }
     "limit" => {
