@@ -13,8 +13,6 @@
 - **Can an unknown term with no digit be a limit?** It's taken not to be, so a sublimit of "fifty
   thousand" isn't marked as shared, and reads "same" however it's spread. The other choice makes
   every exclusion incomparable whenever a building is added.
-- **Do exports use placeholders?** A `value` of 0 is taken as known, so 5% of it is a lower
-  deductible. Two vehicles with the VIN "TBD" match, and only the first one's description is shown.
 - **Should a quote's period be checked?** Its dates are printed under its premium. One that's shorter,
   or starts after a gap, isn't flagged.
 - **Can an XML comment hold terms?** Comments and processing instructions aren't read or listed,
@@ -34,7 +32,8 @@
 ## Other rules
 - Vehicles match by VIN, and buildings by address and number, which is 1 if it's left out. Case,
   periods, commas, hyphens and common abbreviations such as Rd don't count. Nothing looser matches,
-  so a misspelled address shows as one building missing and another added.
+  so a misspelled address shows as one building missing and another added. Two vehicles with a
+  placeholder VIN such as "TBD" match, and only the first one's description is shown.
 - The expiring policy is compared as it stands at its end, and a quote as it would at its start. A
   quote's later endorsement is listed, and what it will touch is never called the same or broader.
 - Endorsements go by their dates, even those before the policy starts, and one with no date counts as
@@ -66,8 +65,9 @@
 - An unlimited amount can't be used up, so it isn't marked SHARED. Its sharers are still listed.
 - If a quote leaves an item out, that item's coverage is missing, and a limit that it shared is
   broader for those that remain.
-- A percentage is of the value in its own export. A percentage of the loss, or of a limit that's
-  shared, is of an unknown amount.
+- A percentage is of the value in its own export. A percentage of the loss, of a limit that's
+  shared, or of a `value` of 0 is of an unknown amount. The Value row still shows that 0. No other
+  figure is taken for a placeholder, so `of="0"` is a known amount.
 - Unknown terms add up, and never override each other. One that has a digit and covers several items
   says how many still have it after the endorsements, and is incomparable unless they're the same
   ones. The order of its words, the nesting of its elements and where each attribute ends all count.

@@ -69,10 +69,11 @@ pub fn Offer.allowance(self, slot: Slot, limit: Limit) -> Allowance {
   }
 }
 
-// All that a percentage may be taken of: the item's value in this export, and a limit per
-// occurrence that nothing else is paid from.
+// All that a percentage may be taken of: the item's value in this export unless that's 0, and a
+// limit per occurrence that nothing else is paid from.
 pub spec fn Offer.knowable(self, slot: Slot) -> Known {
-  value = @policy.items.get(slot.item)?.value
+  stated = @policy.items.get(slot.item)?.value
+  value: Money? = if stated is some(worth) and worth > 0 { worth } else { none }
   if @schedule.covers.get(slot) is some(cover)
       and cover.terms.limits.get(:occurrence) is some(limit)
       and limit.cap is :up_to(amount)
@@ -86,7 +87,9 @@ pub spec fn Offer.knowable(self, slot: Slot) -> Known {
 pub fn Offer.known(self, slot: Slot) -> Known {
   claim result == @knowable(slot)
 
-  Known { value: @policy.items.get(slot.item)?.value, own_limit: @own_limit(slot) }
+  // An export may give 0 as a placeholder.
+  value = @policy.items.get(slot.item)?.value
+  Known { value: if value == 0 { none } else { value }, own_limit: @own_limit(slot) }
 }
 
 // A percentage of a shared limit might be of all of it or of this item's part, so it isn't known.
