@@ -1,5 +1,8 @@
+import time { Date }
+import ./codes { CodeTable }
 import ./elements { single_spaced }
-import ./samples { fleet, offer_of }
+import ./offer { Role }
+import ./samples { fleet, offer_of, parsed, table_csv }
 
 // Returns the sheet's lines, without their padding.
 fn lines(expiring: Str, quotes: [Str]) -> List<Text> {
@@ -120,4 +123,24 @@ test "a building with no limit is missing, and not in doubt" {
   sheet = lines(both, [only_a + deductible + endorsed(blank)])
   expect sheet.has("Flood covered MISSING (no limit)")
   expect sheet.filter(line => line.starts_with("In doubt")) == ["In doubt no yes"]
+}
+
+// Its one coverage is on line 1, and an element that's listed to check by hand is on line 2.
+fn dated(role: Role, effective: Date, expires: Date) -> Export {
+  xml = "<Policy insurer='Acme' currency='USD' effective='{effective}' expires='{expires}'>"
+    + "<Coverage code='GL'><Limit amount='1'/></Coverage>\n<Agent/></Policy>"
+  Export { file: role.name, offer: Offer(parsed(xml), role, CodeTable.read(table_csv)) }
+}
+
+test "a late and short quote is listed, in the order of the file, and keeps its verdicts" {
+  expiring = dated(:expiring, try Date.of(2026, 2, 1), try Date.of(2027, 2, 1))
+  quote = dated(:quote, try Date.of(2027, 3, 1), try Date.of(2027, 9, 1))
+  sheet = render(expiring, [quote]).lines().map(line => single_spaced(line))
+  expect sheet.last_items(4) == [
+    "Expiring, line 2: <Agent> wasn't read.",
+    "Quote 1, line 1: It starts on 2027-03-01, after the expiring policy ends on 2027-02-01.",
+    "Quote 1, line 1: It runs for 184 days, and the expiring policy for 365.",
+    "Quote 1, line 2: <Agent> wasn't read.",
+  ]
+  expect sheet.has("To check by hand 1 3") and sheet.has("Coverages 1 in force 1 same")
 }
