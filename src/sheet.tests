@@ -144,3 +144,35 @@ test "a late and short quote is listed, in the order of the file, and keeps its 
   ]
   expect sheet.has("To check by hand 1 3") and sheet.has("Coverages 1 in force 1 same")
 }
+
+type Shift = Int where -6 <= it <= 6
+type Day = Int where 0 <= it <= 1500
+
+// The model counts the days that each policy covers, one by one.
+test "a quote is listed just if it leaves a day uninsured, or covers over three days fewer" (
+  first_day: Day,
+  length: Day,
+  delay: Shift,
+  extra: Shift,
+) {
+  start = try (try Date.of(2026, 1, 1)).plus_days(first_day)
+  end = try start.plus_days(7 + length)
+  quote_start = try end.plus_days(delay)
+  quote_end = try quote_start.plus_days(7 + length + extra)
+  before = start.through(end).filter(day => day != end)
+  after = quote_start.through(quote_end).filter(day => day != quote_end)
+
+  var expected = List<Text>()
+  if start.through(quote_start).any(day => not before.has(day) and not after.has(day)) {
+    expected.push("It starts on {quote_start}, after the expiring policy ends on {end}.")
+  }
+
+  if after.size + 3 < before.size {
+    days = if after.size == 1 { "day" } else { "days" }
+    expected.push("It runs for {after.size} {days}, and the expiring policy for {before.size}.")
+  }
+
+  sheet = render(dated(:expiring, start, end), [dated(:quote, quote_start, quote_end)])
+  expect sheet.lines().filter_map(line => line.strip_prefix("Quote 1, line 1: ").map(it => copy it))
+    == expected
+}
