@@ -13,8 +13,6 @@
 - **Can an unknown term with no digit be a limit?** It's taken not to be, so a sublimit of "fifty
   thousand" isn't marked as shared, and reads "same" however it's spread. The other choice makes
   every exclusion incomparable whenever a building is added.
-- **Should a quote's period be checked?** Its dates are printed under its premium. One that's shorter,
-  or starts after a gap, isn't flagged.
 - **Can an XML comment hold terms?** Comments and processing instructions aren't read or listed,
   which is an exception to rule 6.
 

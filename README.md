@@ -47,8 +47,10 @@ A coverage is **in doubt** when its export leaves its terms open, in one of thre
 It then gets a last row, `In doubt`, with the source of each doubt. If both policies have the
 coverage, a doubt in either counts as a term that can't be compared.
 
-The sheet ends with who shares each shared limit, and with what you have to check by hand. The exit
-code is 0 if the sheet was printed, whatever it says, 2 for bad input, and 3 if output was lost.
+The sheet ends with who shares each shared limit, and with what you have to check by hand. That
+includes a quote that starts after the expiring policy ends, or is over three days shorter, though
+neither changes a verdict. The exit code is 0 if the sheet was printed, whatever it says, 2 for bad
+input, and 3 if output was lost.
 
 ## The broker's table
 

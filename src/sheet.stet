@@ -5,6 +5,8 @@ import ./grid { Cell, Grid }
 import ./items { ItemKey }
 import ./money { money_text }
 import ./offer { Offer }
+import ./periods { period_notes }
+import ./policy { Note }
 import ./schedule { Cover }
 import ./slots { Coverage, Slot }
 import ./verdicts { Verdict }
@@ -12,7 +14,13 @@ import ./verdicts { Verdict }
 pub data Export { file: Text, offer: Offer }
 
 // The expiring policy's column has no findings.
-type Column { title: Text, file: Text, figures: Figures, findings: Map<Slot, Finding>? }
+type Column {
+  title: Text,
+  file: Text,
+  figures: Figures,
+  findings: Map<Slot, Finding>?,
+  notes: List<Note>,
+}
 
 pub fn render(take expiring: Export, take quotes: List<Export>) -> Text {
   columns = columns_of(expiring, quotes)
@@ -45,13 +53,16 @@ fn columns_of(take expiring: Export, take quotes: List<Export>) -> List<Column> 
     }
 
     findings = compare(expiring.offer, quote.offer)
+    var notes = quote.offer.schedule.notes + period_notes(expiring.offer.policy, quote.offer.policy)
+    notes.sort_by(note => note.position.order())
     title = "Quote {at + 1}"
-    columns.push(Column { title, file: quote.file, figures: Figures(quote.offer), findings })
+    columns.push(Column { title, file: quote.file, figures: Figures(quote.offer), findings, notes })
   }
 
   columns.insert(0, Column {
     title: "Expiring",
     file: expiring.file,
+    notes: expiring.offer.schedule.notes,
     figures: Figures(expiring.offer),
     findings: none,
   })
@@ -93,7 +104,7 @@ fn add_summary(edit grid: Grid, columns: [Column]) {
   grid.add_row("Insurer", columns.map(column => column.insurer_cell()))
   grid.add_row("Premium", columns.map(column => column.premium_cell()))
   grid.add_row("Coverages", columns.map(column => column.tally_cell()))
-  grid.add_row("To check by hand", columns.map(column => ["{column.offer().schedule.notes.size}"]))
+  grid.add_row("To check by hand", columns.map(column => ["{column.notes.size}"]))
 }
 
 fn Column.insurer_cell(self) -> Cell {
@@ -251,7 +262,7 @@ fn add_shared_limits(edit grid: Grid, columns: [Column]) {
 
 fn add_notes(edit grid: Grid, columns: [Column]) {
   lines = columns.flat_map(column => {
-    column.offer().schedule.notes.map(note => "{column.title}, {note.position}: {note.message}")
+    column.notes.map(note => "{column.title}, {note.position}: {note.message}")
   })
 
   add_list(edit grid, "To check by hand", lines)
