@@ -1,11 +1,12 @@
 #!/bin/sh
-# Compares two policies of 5,000 buildings and 5,000 vehicles, each on a single line of XML.
+# Compares policies of 5,000 buildings and 5,000 vehicles, each on a single line of XML.
 set -eu
 
 python3 - <<'PYTHON'
-def write(file, numbers, applies):
+def write(file, numbers, applies, endorsements=""):
     items = "".join(
-        f'<Building address="{n} Mill Road" value="900000"/><Vehicle vin="V{n}"/>' for n in numbers
+        f'<Building id="{n}" address="{n} Mill Road" value="900000"/><Vehicle vin="V{n}"/>'
+        for n in numbers
     )
     coverages = "".join(
         f'<Coverage code="{code}"><Limit amount="500000" applies="{applies}"/>'
@@ -15,11 +16,22 @@ def write(file, numbers, applies):
     )
     period = 'effective="2027-02-01" expires="2028-02-01"'
     with open(file, "w") as out:
-        out.write(f'<Policy insurer="X" currency="USD" {period}>{items}{coverages}</Policy>')
+        out.write(f'<Policy insurer="X" currency="USD" {period}>')
+        out.write(f"{items}{coverages}{endorsements}</Policy>")
 
 write("expiring.xml", range(5000), "each")
 write("pooled.xml", range(5000), "shared")
 write("short.xml", range(1, 5000), "each")
+
+# Each building's flood limit is cut and then reset, and all but one lose their Building limit.
+limit = '<Limit amount="500000" applies="each"/>'
+clauses = [f'<Change code="B" items="{n}"><Limit amount="1"/></Change>' for n in range(5000)]
+clauses += [
+    f'<Change code="B">{limit}</Change>',
+    f'<Remove code="A"/><Add code="A"/><Change code="A" items="0">{limit}</Change>',
+]
+endorsements = "".join(f'<Endorsement form="E">{clause}</Endorsement>' for clause in clauses)
+write("open.xml", range(5000), "each", endorsements)
 PYTHON
 
 cat > codes.csv <<'CSV'
@@ -34,3 +46,8 @@ CSV
 grep -q '^Coverages  *20000 in force  *20000 NARROWER  *4 MISSING$' sheet.txt
 test "$(grep -c ' covered  *NARROWER  *MISSING$' sheet.txt)" = 4
 test "$(grep -c ' 500,000 SHARED by 5,000' sheet.txt)" = 20000
+
+"$PROGRAM" --codes codes.csv expiring.xml open.xml > sheet.txt
+test "$(grep -c '^Building  *covered  *MISSING (no limit)$' sheet.txt)" = 4999
+test "$(grep -c '^  In doubt  *no  *yes$' sheet.txt)" = 5000
+test "$(grep -c 'This clause may undo' sheet.txt)" = 1
