@@ -1,21 +1,5 @@
 # Notes
 
-## Open questions about the spec
-- **Which XML do the insurers send?** The spec names no schema, and came with no sample. The command
-  reads the one layout that README.md describes. An export in another layout, such as ACORD's, has
-  to be converted first. src/policy.stet and src/terms.stet are the modules that know the layout.
-- **Is a policy-wide deductible paid once, or for each building?** Deductibles are compared as for a
-  loss to one item alone, where the two are the same. So a quote that moves it under each building
-  reads "same".
-- **Should a code that the table lacks always be incomparable?** It's listed to check by hand. If
-  it's only stated policy-wide, it's judged as the policy's own, so it can read "same" when the
-  buildings differ, and a percentage of its limit counts as known.
-- **Can an unknown term with no digit be a limit?** It's taken not to be, so a sublimit of "fifty
-  thousand" isn't marked as shared, and reads "same" however it's spread. The other choice makes
-  every exclusion incomparable whenever a building is added.
-- **Can an XML comment hold terms?** Comments and processing instructions aren't read or listed,
-  which is an exception to rule 6.
-
 ## Rules that must always hold
 1. If I have a coverage today and a quote doesn't, the sheet says that it's missing.
 2. A limit that several buildings share is never shown, or judged, as if each had it to itself.
@@ -24,6 +8,7 @@
    those override the policy-wide ones.
 5. A coverage is never called the same or broader if one of its terms is worse or can't be compared.
 6. Nothing in an export is passed over in silence. It's compared, listed for me to check, or refused.
+   XML comments and processing instructions are the one exception.
 7. Every figure says where it came from.
 8. A coverage that's in doubt is never called the same or broader.
 
@@ -66,11 +51,17 @@
 - A percentage is of the value in its own export. A percentage of the loss, of a limit that's
   shared, or of a `value` of 0 is of an unknown amount. The Value row still shows that 0. No other
   figure is taken for a placeholder, so `of="0"` is a known amount.
+- Deductibles are compared as for a loss to one item alone. So a quote that moves a policy-wide one
+  under each building reads "same".
 - Unknown terms add up, and never override each other. One that has a digit and covers several items
   says how many still have it after the endorsements, and is incomparable unless they're the same
   ones. The order of its words, the nesting of its elements and where each attribute ends all count.
+- An unknown term with no digit isn't taken to be a limit. So a sublimit of "fifty thousand" isn't
+  marked as shared, and reads "same" however it's spread.
 - A code that the table lacks is shown under its own name, and matches only the same code from the
-  same insurer. If only the quote has it, it's incomparable and not added.
+  same insurer. If only the quote has it, it's incomparable and not added. It's listed to check by
+  hand. If it's only stated policy-wide, it's judged as the policy's own, so it can read "same" when
+  the buildings differ, and a percentage of its limit counts as known.
 - A policy-wide coverage with no item of its kind is shown under the policy as a whole.
 - An unknown element outside a coverage, and an unknown attribute of a policy, building or vehicle,
   are listed to check by hand. They change no verdict.

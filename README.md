@@ -86,6 +86,13 @@ Amounts are written as `1500` or `1500.00`, and dates as `2027-02-01`.
 Terms are overridden one at a time, in this order: policy-wide ones, those with `items`, an item's
 own, and then endorsements by date. [NOTES.md](NOTES.md) has the finer rules.
 
+## Limits
+
+- This is the only layout that's read, and no real insurer's export has been tried. One in another
+  layout, such as ACORD's, has to be converted first. src/policy.stet and src/terms.stet are the
+  modules that know the layout.
+- XML comments and processing instructions aren't read or listed, even if they hold terms.
+
 ## What's proved, and what's only tested
 
 The proofs cover the steps between an export's clauses and the text of the sheet's cells. Reading
@@ -94,16 +101,22 @@ the files, and laying the cells out on the page, are only tested.
 Proved, for every input:
 - **Missing.** Every coverage that was found in any policy is among the rows to print, and each quote
   has its own column. A quote's cell says MISSING exactly when the coverage was found in the expiring
-  policy and not in that quote. A policy-wide `Coverage` counts as found for every item of its kind.
+  policy, and either wasn't found in that quote or meets the three conditions of `MISSING (no limit)`.
+  A policy-wide `Coverage` counts as found for every item of its kind. Keeping track of whether only
+  policy-wide clauses gave or changed a coverage is only tested.
+- **Doubt.** A coverage for which a doubt was found, in either policy, is never called the same or
+  broader. Applying an `Add` or `Change` that states no terms and gives no coverage puts every
+  coverage that it reaches in doubt. Finding the other two causes, and keeping a doubt until the
+  coverage is removed, are only tested.
 - **Sharing.** A limit's sharers are exactly the coverages that ended up with that same limit, or,
   if it's for each item, those of the one item. Its cell says SHARED after the amount exactly when
   there's another sharer, unless it's unlimited. One limit is judged the same as another, or broader,
   exactly when it's unlimited, or is at least as large and has no new sharer. Under the policy as a
   whole, a limit that's no longer for each counts as having new sharers.
 - **Percentages.** A percentage is taken only of an amount that it states, of the item's value in
-  the same export, or of a limit per occurrence that has no other sharer. It's right to the nearest
-  cent, or is its minimum. Two deductibles are incomparable exactly when one is a percentage of
-  anything else. Otherwise the higher amount is narrower.
+  the same export unless that's 0, or of a limit per occurrence that has no other sharer. It's right
+  to the nearest cent, or is its minimum. Two deductibles are incomparable exactly when one is a
+  percentage of anything else. Otherwise the higher amount is narrower.
 - **Verdicts.** When both policies have a coverage, every term that either states is judged, on that
   item's own terms and sharers, and the worst judgment is the verdict. So in a coverage that's called
   the same or broader, no limit was dropped, lowered or brought in, no deductible was brought in or
@@ -120,13 +133,15 @@ Only tested:
 - Reading the XML and the table, matching items, writing an unknown term out as text, and finding a
   digit in it. An unknown attribute, element or text is added to each kind of element, and has to be
   printed or refused.
+- The notes on a late or short quote, which are checked on drawn periods by counting days.
 - Which items a clause reaches, that every clause is applied or put off in its turn, and the order
-  of endorsements of one date. So is listing a shared limit that an item's own one replaces.
+  of endorsements of one date. So is listing a shared limit that an item's own one replaces, and a
+  clause that may undo another.
 - How amounts, sources and reasons are worded, and the cells of terms other than limits.
 - Printing each cell in its row and column, the summary, and the two lists at the end.
 
 For the last three, drawn policies and quotes go through the command. The sheet is read back by
 column, and compared with a plain model that shares no code with the program: each coverage's verdict,
-figures and sources, who shares each limit, and where each note points. A model of payouts also tests
-that a limit that's called the same or broader never pays less. The largest test has 10,000 items, and
-takes about a second.
+figures, doubts and sources, who shares each limit, and where each note points. A model of payouts
+also tests that a limit that's called the same or broader never pays less. test/cases/ has whole
+sheets. The largest test has 10,000 items, and each of its runs takes about a second.
