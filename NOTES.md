@@ -1,5 +1,9 @@
 # Notes
 
+## Open questions
+- Should `--changes` mark a shared limit that's unlimited? Its cells are worded as on the sheet, so
+  this reads just `unlimited`, and only the sheet lists its sharers.
+
 ## Rules that must always hold
 1. If I have a coverage today and a quote doesn't, the sheet says that it's missing.
 2. A limit that several buildings share is never shown, or judged, as if each had it to itself.
@@ -11,6 +15,10 @@
    XML comments and processing instructions are the one exception.
 7. Every figure says where it came from.
 8. A coverage that's in doubt is never called the same or broader.
+9. The list of changes has every difference that the sheet shows, for exactly the items that have it,
+   and no other.
+10. A changed amount or wording is never put down to added or dropped items.
+11. Every figure in the list says where it came from, and a shared limit says that it's shared.
 
 ## Other rules
 - Vehicles match by VIN, and buildings by address and number, which is 1 if it's left out. Case,
@@ -43,14 +51,16 @@
 - A term that only one side states is incomparable, and isn't taken as zero. So is a coverage that
   both have, if either states no limit.
 - A higher limit that's shared more widely is incomparable, and so is a lower one that's shared less.
+- A limit that's shared with different items is incomparable. If its amount changes too, the reason
+  begins `lower, and` or `higher, and`.
 - Under the policy as a whole, a limit that isn't for each is shared more widely than one that is,
   since "each" may count locations or cars that have no row there.
 - An unlimited amount can't be used up, so it isn't marked SHARED. Its sharers are still listed.
 - If a quote leaves an item out, that item's coverage is missing, and a limit that it shared is
   broader for those that remain.
 - A percentage is of the value in its own export. A percentage of the loss, of a limit that's
-  shared, or of a `value` of 0 is of an unknown amount. The Value row still shows that 0. No other
-  figure is taken for a placeholder, so `of="0"` is a known amount.
+  shared, or of a `value` of 0 is of an unknown amount. The Value row still shows that 0. One with
+  `of="0"` is treated and worded like one with no `of`. A limit of 0 is a known amount.
 - Deductibles are compared as for a loss to one item alone. So a quote that moves a policy-wide one
   under each building reads "same".
 - Unknown terms add up, and never override each other. One that has a digit and covers several items
@@ -65,6 +75,12 @@
 - A policy-wide coverage with no item of its kind is shown under the policy as a whole.
 - An unknown element outside a coverage, and an unknown attribute of a policy, building or vehicle,
   are listed to check by hand. They change no verdict.
+- The list of changes names and orders items as the sheet does. So an item that two quotes add has
+  the first one's spelling and place under both, with each quote's own source.
+- A difference is put down to added or dropped items only if at least two items share the term in
+  each policy. A building and a vehicle are two. One building's two coverages aren't, and the policy
+  as a whole doesn't count. If any other coverage joins or leaves, such as the contents of a building
+  that both policies list, it's a change of coverage.
 - These stop the run, with no sheet: any other unknown attribute outside an unknown element; stray
   text; a known element in the wrong place; a DOCTYPE; UTF-32; an item that's listed twice; two
   clauses of one rank that state the same term; a shared limit that's stated under a single item; a
