@@ -290,7 +290,7 @@ pub proof fn no_false_comfort(expiring: Offer, quote: Offer, slot: Slot, was: Co
       :value => quote.policy.items.get(slot.item)?.value is some(value) and value > 0
       :limit =>
         now.terms.limits.get(:occurrence) is some(limit) and not quote.is_shared(slot, limit)
-      :stated(_) => true
+      :stated(amount) => amount > 0
     }
   }
 
@@ -298,6 +298,8 @@ pub proof fn no_false_comfort(expiring: Offer, quote: Offer, slot: Slot, was: Co
   claim if was.terms.deductible?.formula is some(:percentage(_, :value, _)) {
     expiring.policy.items.get(slot.item)?.value is some(value) and value > 0
   }
+
+  claim if was.terms.deductible?.formula is some(:percentage(_, :stated(amount), _)) { amount > 0 }
 
   // Replacement cost is kept, and no exclusion or other unknown term has been slipped in.
   claim if was.terms.valuation?.method == "replacement cost" {

@@ -206,7 +206,7 @@ fn drawn_terms(edit rng: Rng) -> List<Stated> {
   if rng.chance(0.3) {
     terms.push(:flat(pick(edit rng, [10, 20, 40])))
   } else if rng.chance(0.4) {
-    of = pick<Text?>(edit rng, ["value", "value", "limit", "limit", "loss", "3000", none])
+    of = pick<Text?>(edit rng, ["value", "value", "limit", "limit", "loss", "3000", "0", none])
     terms.push(:percentage(rng.between(1, 2), of, pick<Int?>(edit rng, [none, 15])))
   }
 

@@ -110,7 +110,7 @@ pub fn source(clause: Clause, position: Str) -> Text {
 // Returns the amount that a percentage is of, if that's known, and the source that's given for it.
 fn base(draft: Draft, slot: Slot, of: Text?) -> (Int, Text)? {
   match try of {
-    "loss" => none
+    "loss" | "0" => none
     "value" => {
       listing = try draft.listings.first_where(listing => listing.item == slot.item)
       if listing.value == 0 { return none }

@@ -21,7 +21,9 @@ pub type Cap = up_to(Money) | unlimited
 pub data Limit { cap: Cap, is_for_each: Bool, source: Source }
 
 // What a percentage deductible is a percentage of.
-pub type Base = value | limit | loss | stated(Money) | unstated
+pub type Base = value | limit | loss | stated(StatedBase) | unstated
+
+pub type StatedBase = Money where it > 0
 
 pub type Formula = flat(Money) | percentage(percent: Percent, base: Base, minimum: Money?)
 
@@ -149,8 +151,12 @@ fn read_base(node: Node) -> Base {
     "value" => :value
     "limit" => :limit
     "loss" => :loss
-    else =>
-      :stated(read_money(text) else fail node.invalid("must be of value, limit, loss or an amount"))
+    else => {
+      amount = read_money(text) else fail node.invalid("must be of value, limit, loss or an amount")
+
+      // An export may give 0 as a placeholder.
+      if amount > 0 { :stated(amount) } else { :unstated }
+    }
   }
 }
 

@@ -25,6 +25,14 @@ test "a deductible is an amount or a percentage" {
     == Formula.percentage(2, :stated(4000), none)
 }
 
+test "a percentage of 0 is read like one that doesn't say what it's of" {
+  zero = each("0", "0.00", "000")
+  expect formula_of("<Deductible percent='5' of='{zero}' minimum='9'/>")
+    == Formula.percentage(5, :unstated, 9)
+  expect formula_of(`<Deductible percent="5" of="0.01"/>`)
+    == Formula.percentage(5, :stated(0.01), none)
+}
+
 test "a valuation and unknown terms are kept" {
   terms =
     terms_of(`<Valuation> Replacement  Cost</Valuation><Roof z="1" a="2">old<Age>15</Age></Roof>`)

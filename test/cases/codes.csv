@@ -4,3 +4,11 @@ Ash,F,Flood,building
 Ash,W,Windstorm,building
 Ash,K,Collision,vehicle
 Ash,G,Liability,policy
+Ash,BLDG,Building,building
+Ash,FLOOD,Flood,building
+Ash,FLOOD,Flood,vehicle
+Ash,WIND,Windstorm,building
+Ash,QUAKE,Earthquake,building
+Ash,AUTO,Auto liability,vehicle
+Ash,COLL,Collision,vehicle
+Ash,GL,General liability,policy
