@@ -128,13 +128,22 @@ fn Draft.relist(edit self, edit rng: Rng) {
   @listings.push(Listing { item, value: pick<Int?>(edit rng, [none, 0, 1000, 1000, 2000, 2000]) })
 }
 
+// Lists an item in place of another of its kind.
+fn Draft.swap_item(edit self, edit rng: Rng) {
+  if @listings.is_empty() { return }
+  at = rng.below(@listings.size)
+  kind = @listings[at].item.kind
+  unlisted = Item.all.filter(item => item.kind == kind and not @items_of(kind).has(item))
+  if not unlisted.is_empty() { @listings[at].item = pick(edit rng, unlisted) }
+}
+
 fn Draft.items_of(self, kind: Kind) -> List<Item> {
   @listings.map(listing => listing.item).filter(item => item.kind == kind)
 }
 
 fn Draft.revise(edit self, edit rng: Rng) {
   var clauses = replace(edit @clauses, [])
-  match rng.below(13) {
+  match rng.below(15) {
     0 => @relist(edit rng)
     1 => if not @listings.is_empty() { _ = @listings.remove(rng.below(@listings.size)) }
     2 => if not clauses.is_empty() { _ = clauses.remove(rng.below(clauses.size)) }
@@ -148,6 +157,7 @@ fn Draft.revise(edit self, edit rng: Rng) {
       endorsed = Clause { ..named, rank: :endorsement }
       clauses += [endorsed, Clause { ..endorsed, items: [] }]
     }
+    9 | 10 => @swap_item(edit rng)
     else => for edit clause in clauses {
       for edit stated in clause.terms {
         if rng.chance(0.4) { stated = drawn_for_row(edit rng, stated.term.row()) }

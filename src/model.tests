@@ -253,7 +253,9 @@ fn limit_verdict(before: Draft, after: Draft, slot: Slot, was: Figure, now: Figu
 }
 
 table weighed(change: Int, has_newcomers: Bool, has_leavers: Bool) -> Str {
-  _ | true  | true  => "INCOMPARABLE: shared with different items"
+  0 | true  | true  => "INCOMPARABLE: shared with different items"
+  1 | true  | true  => "INCOMPARABLE: higher, and shared with different items"
+  _ | true  | true  => "INCOMPARABLE: lower, and shared with different items"
   0 | false | false => ""
   0 | true  | false => "NARROWER: shared more widely"
   0 | false | true  => "broader: shared less widely"

@@ -14,25 +14,27 @@ pub table Verdict | label: Str {
   same            | "same"
 }
 
-pub table Judgment   | verdict: Verdict | reason: Str {
-  equal              | :same            | ""
-  lower_limit        | :narrower        | "lower limit"
-  more_shared        | :narrower        | "shared more widely"
-  lower_more_shared  | :narrower        | "lower, and shared more widely"
-  higher_limit       | :broader         | "higher limit"
-  less_shared        | :broader         | "shared less widely"
-  higher_less_shared | :broader         | "higher, and shared less widely"
-  higher_more_shared | :incomparable    | "higher, but shared more widely"
-  lower_less_shared  | :incomparable    | "lower, but shared less widely"
-  shared_differently | :incomparable    | "shared with different items"
-  higher_deductible  | :narrower        | "higher deductible"
-  lower_deductible   | :broader         | "lower deductible"
-  unknown_base       | :incomparable    | "a percentage of an unknown amount"
-  depreciated        | :narrower        | "deducts depreciation"
-  undepreciated      | :broader         | "no depreciation"
-  unstated           | :incomparable    | "not stated in both"
-  other_wording      | :incomparable    | "the wording differs"
-  in_doubt           | :incomparable    | "check by hand"
+pub table Judgment          | verdict: Verdict | reason: Str {
+  equal                     | :same            | ""
+  lower_limit               | :narrower        | "lower limit"
+  more_shared               | :narrower        | "shared more widely"
+  lower_more_shared         | :narrower        | "lower, and shared more widely"
+  higher_limit              | :broader         | "higher limit"
+  less_shared               | :broader         | "shared less widely"
+  higher_less_shared        | :broader         | "higher, and shared less widely"
+  higher_more_shared        | :incomparable    | "higher, but shared more widely"
+  lower_less_shared         | :incomparable    | "lower, but shared less widely"
+  shared_differently        | :incomparable    | "shared with different items"
+  lower_shared_differently  | :incomparable    | "lower, and shared with different items"
+  higher_shared_differently | :incomparable    | "higher, and shared with different items"
+  higher_deductible         | :narrower        | "higher deductible"
+  lower_deductible          | :broader         | "lower deductible"
+  unknown_base              | :incomparable    | "a percentage of an unknown amount"
+  depreciated               | :narrower        | "deducts depreciation"
+  undepreciated             | :broader         | "no depreciation"
+  unstated                  | :incomparable    | "not stated in both"
+  other_wording             | :incomparable    | "the wording differs"
+  in_doubt                  | :incomparable    | "check by hand"
 }
 
 // A limit's amount, and everything that draws on it. The policy as a whole is one slot that stands
@@ -97,14 +99,16 @@ table sharing(has_newcomers: Bool, has_leavers: Bool) -> Sharing {
 }
 
 table weigh(amount: Direction, spread: Sharing) -> Judgment {
-  _      | :different => :shared_differently
   :level | :unchanged => :equal
   :level | :more      => :more_shared
   :level | :less      => :less_shared
+  :level | :different => :shared_differently
   :down  | :unchanged => :lower_limit
   :down  | :more      => :lower_more_shared
   :down  | :less      => :lower_less_shared
+  :down  | :different => :lower_shared_differently
   :up    | :unchanged => :higher_limit
   :up    | :more      => :higher_more_shared
   :up    | :less      => :higher_less_shared
+  :up    | :different => :higher_shared_differently
 }

@@ -24,6 +24,11 @@ test "a blanket isn't as good as a limit of one's own" {
   expect limits(:up_to(100), "a b", :up_to(100), "a c") == :shared_differently
 }
 
+test "a swapped sharer doesn't hide a changed amount" {
+  expect limits(:up_to(100), "a b", :up_to(50), "a c") == :lower_shared_differently
+  expect limits(:up_to(100), "a b", :up_to(200), "a c") == :higher_shared_differently
+}
+
 test "an unlimited amount can't be used up" {
   expect limits(:unlimited, "a", :unlimited, "a b") == :equal
   expect limits(:unlimited, "a b", :up_to(9000), "a") == :lower_limit
