@@ -9,7 +9,7 @@ import ./periods { period_notes }
 import ./policy { Note }
 import ./schedule { Cover }
 import ./slots { Coverage, Slot }
-import ./verdicts { Verdict }
+import ./verdicts { Judgment, Verdict }
 
 pub data Export { file: Text, offer: Offer }
 
@@ -28,9 +28,7 @@ pub fn render(take expiring: Export, take quotes: List<Export>) -> Text {
   add_summary(edit grid, columns)
   for item, coverages in coverages_by_item(columns) {
     add_item(edit grid, columns, item)
-    for coverage in coverages.keys().sorted_by(coverage => "{coverage}") {
-      add_coverage(edit grid, columns, Slot { item, coverage })
-    }
+    for coverage in by_name(coverages) { add_coverage(edit grid, columns, Slot { item, coverage }) }
   }
 
   add_shared_limits(edit grid, columns)
@@ -164,6 +162,10 @@ spec fn has_row(by_item: Map<ItemKey, Set<Coverage>>, slot: Slot) -> Bool {
   by_item.get(slot.item) is some(coverages) and coverages.has(slot.coverage)
 }
 
+fn by_name(coverages: Set<Coverage>) -> List<Coverage> {
+  coverages.keys().sorted_by(coverage => "{coverage}")
+}
+
 fn item_label(columns: [Column], key: ItemKey) -> Text {
   if key.kind is :policy { return "The policy as a whole" }
   columns.filter_map(column => column.offer().policy.items.get(key).map(item => copy item.label))[0]
@@ -185,7 +187,13 @@ fn Column.value_cell(self, key: ItemKey) -> Cell {
 fn add_coverage(edit grid: Grid, columns: [Column], slot: Slot) {
   grid.add_line("")
   grid.add_row("{slot.coverage}", columns.map(column => column.coverage_cell(slot)))
+  for topic in topics_under(columns, slot) {
+    cells = columns.map(column => column.term_cell(slot, topic))
+    grid.add_row(topic_label(topic), cells, indent: "  ")
+  }
+}
 
+fn topics_under(columns: [Column], slot: Slot) -> List<Topic> {
   var topics = Set<Topic>()
   for column in columns {
     if column.offer().schedule.covers.get(slot) is some(cover) {
@@ -195,10 +203,7 @@ fn add_coverage(edit grid: Grid, columns: [Column], slot: Slot) {
     }
   }
 
-  for topic in topics.keys().sorted_by(topic => row_order(topic)) {
-    cells = columns.map(column => column.term_cell(slot, topic))
-    grid.add_row(topic_label(topic), cells, indent: "  ")
-  }
+  topics.keys().sorted_by(topic => row_order(topic))
 }
 
 table row_order(topic: Topic) -> (Int, Int) {
@@ -233,15 +238,24 @@ fn Column.status(self, slot: Slot) -> Text {
 }
 
 fn Column.term_cell(self, slot: Slot, topic: Topic) -> Cell {
-  cover = @cover(slot) else return ["-"]
-  var cell = @figures.cell(slot, cover, topic) else ["not stated"]
-  if @findings is some(findings)
-      and findings[slot].judgments.get(topic) is some(judgment)
-      and judgment != :equal {
+  var cell = @figure_cell(slot, topic)
+  if @shown_judgment(slot, topic) is some(judgment) {
     cell.push("{judgment.verdict.label}: {judgment.reason}")
   }
 
   cell
+}
+
+fn Column.figure_cell(self, slot: Slot, topic: Topic) -> Cell {
+  cover = @cover(slot) else return ["-"]
+  @figures.cell(slot, cover, topic) else ["not stated"]
+}
+
+// Returns none if the term is the same, or isn't compared.
+fn Column.shown_judgment(self, slot: Slot, topic: Topic) -> Judgment? {
+  finding = try (try @findings).get(slot)
+  judgment = try finding.judgments.get(topic)
+  if judgment is :equal { none } else { judgment }
 }
 
 fn add_shared_limits(edit grid: Grid, columns: [Column]) {
