@@ -20,10 +20,10 @@ pub fn Grid.add_line(edit self, line: Str) {
   @text.push('\n')
 }
 
-pub fn Grid.add_heading(edit self, heading: Str) {
+pub fn Grid.add_heading(edit self, heading: Str, rule: Str = "=") {
   @add_line("")
   @add_line(heading)
-  @add_line("=".repeat(unicode.display_width(heading)))
+  @add_line(rule.repeat(unicode.display_width(heading)))
 }
 
 pub fn Grid.add_row(edit self, label: Str, cells: [Cell], indent: Str = "") {

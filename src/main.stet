@@ -1,4 +1,4 @@
-// renewal-compare --codes TABLE EXPIRING QUOTE...
+// renewal-compare [--changes] --codes TABLE EXPIRING QUOTE...
 //
 // Every file is read and checked before anything is printed, so a sheet is never short of a quote.
 import cli
@@ -16,6 +16,7 @@ data Options {
   expiring: cli.File,
   quotes: Quotes,
   codes: cli.File,  // the broker's CSV, with the columns insurer, code, coverage and applies_to
+  changes: Bool,    // list only what each quote changes, in place of the sheet
 }
 
 type Quotes = List<cli.File> where it.size > 0
@@ -67,7 +68,11 @@ fn make_sheet(options: Options) -> Text {
     }
   }
 
-  sheet.render(expiring, quotes)
+  if options.changes {
+    sheet.render_changes(expiring, quotes)
+  } else {
+    sheet.render(expiring, quotes)
+  }
 }
 
 fn main() -> u8 {

@@ -38,15 +38,17 @@ test "bad input is named, and no sheet is printed" with scenarios {
     ("short good good", "short, line 2: a row has a different number of cells than the header"),
     ("blank good good", "blank, line 2: the coverage is blank"),
   )
+  option = each("", "--changes ")
   with_files(() => {
-    expect run_command("--codes {arguments}")
+    expect run_command("{option}--codes {arguments}")
       == CommandResult { exit_code: 2, stderr: "renewal-compare: {message}\n" }
   })
 }
 
 test "a sheet that can't be written is a failure" with scenarios {
+  option = each("", "--changes ")
   with_files(() => {
-    process = start_command("--codes codes good good")
+    process = start_command("{option}--codes codes good good")
     process.close_output()
     expect process.wait_for_exit(1m) == 3
   })

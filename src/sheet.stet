@@ -1,4 +1,6 @@
 // The side-by-side sheet: a summary, a section for each item, and what's left to check by hand.
+part changes
+
 import ./comparison { Finding, Topic, compare, is_missing, topics_of }
 import ./figures { Figures, source_text, topic_label }
 import ./grid { Cell, Grid }
@@ -25,7 +27,7 @@ type Column {
 pub fn render(take expiring: Export, take quotes: List<Export>) -> Text {
   columns = columns_of(expiring, quotes)
   var grid = Grid()
-  add_summary(edit grid, columns)
+  add_summary(edit grid, columns, :sheet)
   for item, coverages in coverages_by_item(columns) {
     add_item(edit grid, columns, item)
     for coverage in by_name(coverages) { add_coverage(edit grid, columns, Slot { item, coverage }) }
@@ -91,17 +93,23 @@ fn add_titles(edit grid: Grid, columns: [Column]) {
   grid.add_row("", columns.map(column => [column.title]))
 }
 
-fn add_summary(edit grid: Grid, columns: [Column]) {
+table View | legend: Str {
+  sheet    | "Each [source] is in its column's file."
+  changes  | "Each change reads expiring -> quote."
+}
+
+fn add_summary(edit grid: Grid, columns: [Column], view: View) {
   grid.add_line("RENEWAL COVERAGE COMPARISON")
-  grid.add_line(
-    "Amounts are in {columns[0].offer().policy.currency}. Each [source] is in its column's file."
-  )
+  grid.add_line("Amounts are in {columns[0].offer().policy.currency}. {view.legend}")
   grid.add_line("")
   add_titles(edit grid, columns)
   grid.add_row("File", columns.map(column => [column.file]))
   grid.add_row("Insurer", columns.map(column => column.insurer_cell()))
   grid.add_row("Premium", columns.map(column => column.premium_cell()))
-  grid.add_row("Coverages", columns.map(column => column.tally_cell()))
+  if view is :sheet {
+    grid.add_row("Coverages", columns.map(column => column.tally_cell()))
+  }
+
   grid.add_row("To check by hand", columns.map(column => ["{column.notes.size}"]))
 }
 
@@ -282,7 +290,7 @@ fn add_notes(edit grid: Grid, columns: [Column]) {
   add_list(edit grid, "To check by hand", lines)
 }
 
-fn add_list(edit grid: Grid, heading: Str, lines: [Text]) {
-  if not lines.is_empty() { grid.add_heading(heading) }
+fn add_list(edit grid: Grid, heading: Str, lines: [Text], rule: Str = "=") {
+  if not lines.is_empty() { grid.add_heading(heading, rule) }
   for line in lines { grid.add_line(line) }
 }

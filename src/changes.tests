@@ -1,0 +1,29 @@
+import ./samples { offer_of }
+
+// Returns the lines below the heading of the last quote.
+fn listed(expiring: Str, quotes: [Str]) -> List<Text> {
+  list = render_changes(
+    Export { file: "old", offer: offer_of(expiring, :expiring) },
+    quotes.map(quote => Export { file: "new", offer: offer_of(quote, :quote) }),
+  )
+  lines = list.lines().map(line => copy line)
+  at = lines.find("Quote {quotes.size}: new") else panic("each quote has a heading")
+  lines[at + 2..].filter(line => not line.is_empty() and not line.starts_with("--"))
+}
+
+test "dropped items come before new ones, each with the coverages that it has there" {
+  coverages = "\n<Coverage code='FLOOD'/><Coverage code='BLDG'/>"
+  expect listed("<Vehicle vin='V'/>{coverages}", ["\n<Building address='A'/>{coverages}"])[..5] == [
+    "Items added or dropped",
+    "MISSING: Vehicle V [line 2]",
+    "  no coverage",
+    "new: Building 1 at A [line 3]",
+    "  Building; Flood",
+  ]
+}
+
+test "items that two quotes add are named and ordered as on the sheet, with their own sources" {
+  first = "<Vehicle vin='V'><Coverage code='COLL'/></Vehicle>\n<Vehicle vin='W'/>"
+  expect listed("", [first, "<Vehicle vin='w'/>\n<Vehicle vin='v'/>"])[1..5]
+    == ["new: Vehicle V [line 3]", "  no coverage", "new: Vehicle W [line 2]", "  no coverage"]
+}
