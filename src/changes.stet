@@ -5,6 +5,7 @@ part of sheet
 pub fn render_changes(take expiring: Export, take quotes: List<Export>) -> Text {
   columns = columns_of(expiring, quotes)
   by_item = coverages_by_item(columns)
+  rows = rows_of(columns, by_item)
   var grid = Grid()
   add_summary(edit grid, columns, :changes)
   for quote in columns[1..] {
@@ -12,6 +13,14 @@ pub fn render_changes(take expiring: Export, take quotes: List<Export>) -> Text 
     dropped = unmatched_items("MISSING", columns, by_item, columns[0].offer(), quote.offer())
     added = unmatched_items("new", columns, by_item, quote.offer(), columns[0].offer())
     add_list(edit grid, "Items added or dropped", dropped + added, rule: "-")
+
+    changed = entry_lines(columns, quote, entries_of(rows, columns[0], quote))
+    add_list(
+      edit grid,
+      "Changes of coverage",
+      if changed.is_empty() { ["None."] } else { changed },
+      rule: "-",
+    )
   }
 
   add_notes(edit grid, columns)
@@ -35,6 +44,113 @@ fn unmatched_items(
       .map(coverage => "{coverage}")
     lines.push("{label}: {item_label(columns, item)} [{listing.position}]")
     lines.push(if names.is_empty() { "  no coverage" } else { "  {names.join("; ")}" })
+  }
+
+  lines
+}
+
+fn is_added_or_dropped(item: ItemKey, expiring: Offer, quote: Offer) -> Bool {
+  expiring.policy.items.has(item) != quote.policy.items.has(item)
+}
+
+// A row of the sheet. One with no topic is for the whole coverage.
+data Row { slot: Slot, topic: Topic? }
+
+fn rows_of(columns: [Column], by_item: Map<ItemKey, Set<Coverage>>) -> List<Row> {
+  var rows = List<Row>()
+  for item, coverages in by_item {
+    for coverage in by_name(coverages) {
+      slot = Slot { item, coverage }
+      rows.push(Row { slot, topic: none })
+      for topic in topics_under(columns, slot) { rows.push(Row { slot, topic }) }
+    }
+  }
+
+  rows
+}
+
+// What a quote changes in a row, whichever item that's for.
+data Difference { verdict: Verdict, coverage: Coverage, term: (Topic, Judgment)? }
+
+fn Column.difference(self, row: Row) -> Difference? {
+  coverage = row.slot.coverage
+  if row.topic is some(topic) {
+    judgment = try @shown_judgment(row.slot, topic)
+    return Difference { verdict: judgment.verdict, coverage, term: (topic, judgment) }
+  }
+
+  // If both policies have the coverage, its terms' rows have the differences.
+  finding = try (try @findings).get(row.slot)
+  if not finding.judgments.is_empty() { return none }
+  Difference { verdict: finding.verdict, coverage, term: none }
+}
+
+fn Difference.heading(self) -> Text {
+  opening = "{@verdict.label}: {@coverage}"
+  (topic, judgment) = @term else return opening
+  "{opening}, {topic_label(topic)} ({judgment.reason})"
+}
+
+data CellPair { expiring: Text, quote: Text }
+
+fn cell_pair(row: Row, expiring: Column, quote: Column) -> CellPair {
+  CellPair { expiring: expiring.cell_text(row), quote: quote.cell_text(row) }
+}
+
+fn Column.cell_text(self, row: Row) -> Text {
+  topic = row.topic else return @coverage_cell(row.slot).join(" ")
+  @figure_cell(row.slot, topic).join(" ")
+}
+
+// The items that have each difference, by their cells. Every level is in the sheet's order.
+type Entries = Map<Difference, Map<CellPair, Set<ItemKey>>>
+
+fn entries_of(rows: [Row], expiring: Column, quote: Column) -> Entries {
+  var entries = Entries()
+  for row in rows {
+    difference = quote.difference(row) else continue
+    if is_added_or_dropped(row.slot.item, expiring.offer(), quote.offer()) { continue }
+    edit pairs = entries.get_or_insert(difference, Map())
+    pairs.get_or_insert(cell_pair(row, expiring, quote), Set()).add(row.slot.item)
+  }
+
+  entries
+}
+
+fn entry_lines(columns: [Column], quote: Column, entries: Entries) -> List<Text> {
+  in_both = count_by_kind(
+    columns[0].offer().policy.items.keys().filter(item => quote.offer().policy.items.has(item))
+  )
+  var lines = List<Text>()
+  for difference in entries.keys().sorted_by(it => (Int(it.verdict), "{it.coverage}")) {
+    lines.push(difference.heading())
+    for pair, items in entries[difference] {
+      lines.push("  {pair.expiring} -> {pair.quote}")
+      lines += item_lines(columns, items.keys(), in_both).map(line => "    {line}")
+    }
+  }
+
+  lines
+}
+
+fn count_by_kind(items: [ItemKey]) -> Map<Kind, Int> {
+  var counts = Map<Kind, Int>()
+  for item in items { counts.increment(item.kind) }
+  counts
+}
+
+// An entry has no item that's added or dropped, so a count tells whether it has all of a kind.
+fn item_lines(columns: [Column], items: [ItemKey], in_both: Map<Kind, Int>) -> List<Text> {
+  counts = count_by_kind(items)
+  var lines = List<Text>(), summed_up = Set<Kind>()
+  for item in items {
+    count = counts[item.kind]
+    if count < 2 or count < in_both[item.kind] {
+      lines.push(item_label(columns, item))
+    } else if not summed_up.has(item.kind) {
+      summed_up.add(item.kind)
+      lines.push("all {count.with_commas()} {item.kind.name}s in both policies")
+    }
   }
 
   lines

@@ -1,4 +1,4 @@
-import ./samples { offer_of }
+import ./samples { fleet, offer_of }
 
 // Returns the lines below the heading of the last quote.
 fn listed(expiring: Str, quotes: [Str]) -> List<Text> {
@@ -26,4 +26,29 @@ test "items that two quotes add are named and ordered as on the sheet, with thei
   first = "<Vehicle vin='V'><Coverage code='COLL'/></Vehicle>\n<Vehicle vin='W'/>"
   expect listed("", [first, "<Vehicle vin='w'/>\n<Vehicle vin='v'/>"])[1..5]
     == ["new: Vehicle V [line 3]", "  no coverage", "new: Vehicle W [line 2]", "  no coverage"]
+}
+
+test "a coverage that only another quote has is no change" {
+  expect listed(fleet, [fleet + "<Coverage code='FLOOD'/>", fleet])
+    == ["Changes of coverage", "None."]
+}
+
+test "one line stands for all of a kind, unless there's only one" {
+  expect listed("{fleet}\n<Coverage code='FLOOD'/>\n<Coverage code='COLL'/>", [fleet]) == [
+    "Changes of coverage",
+    "MISSING: Collision",
+    "  covered [line 4, policy-wide] -> MISSING",
+    "    Vehicle V",
+    "MISSING: Flood",
+    "  covered [line 3, policy-wide] -> MISSING",
+    "    all 2 buildings in both policies",
+  ]
+}
+
+test "a limit that neither policy states is listed" {
+  expect listed("<Coverage code='GL'/>", ["<Coverage code='GL'/>"])[1..] == [
+    "INCOMPARABLE: Liability, Limit per occurrence (not stated in both)",
+    "  not stated -> not stated",
+    "    The policy as a whole",
+  ]
 }

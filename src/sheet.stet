@@ -4,7 +4,7 @@ part changes
 import ./comparison { Finding, Topic, compare, is_missing, topics_of }
 import ./figures { Figures, source_text, topic_label }
 import ./grid { Cell, Grid }
-import ./items { ItemKey }
+import ./items { ItemKey, Kind }
 import ./money { money_text }
 import ./offer { Offer }
 import ./periods { period_notes }

@@ -1,9 +1,16 @@
 #!/bin/sh
-# Each folder in cases/ has an expiring policy, its quotes, and the whole sheet that they should get.
+# Each folder in cases/ has an expiring policy, its quotes, and the whole sheet or list of changes
+# that they should get.
 set -eu
 
 cp -R "$(dirname "$0")"/cases .
-for folder in cases/*/; do
-  (cd "$folder" && "$PROGRAM" --codes ../codes.csv old.xml q*.xml > printed.txt)
-  diff -u "${folder}sheet.txt" "${folder}printed.txt"
+for expected in cases/*/sheet.txt; do
+  (cd "$(dirname "$expected")" && "$PROGRAM" --codes ../codes.csv old.xml q*.xml) > printed.txt
+  diff -u "$expected" printed.txt
+done
+
+for expected in cases/*/changes.txt; do
+  (cd "$(dirname "$expected")" && "$PROGRAM" --changes --codes ../codes.csv old.xml q*.xml) \
+    > printed.txt
+  diff -u "$expected" printed.txt
 done
