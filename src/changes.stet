@@ -12,19 +12,21 @@ pub fn render_changes(take expiring: Export, take quotes: List<Export>) -> Text 
     grid.add_heading("{quote.title}: {quote.file}")
     dropped = unmatched_items("MISSING", columns, by_item, columns[0].offer(), quote.offer())
     added = unmatched_items("new", columns, by_item, quote.offer(), columns[0].offer())
-    add_list(edit grid, "Items added or dropped", dropped + added, rule: "-")
+    add_part(edit grid, "Items added or dropped", dropped + added)
 
-    changed = entry_lines(columns, quote, entries_of(rows, columns[0], quote))
-    add_list(
-      edit grid,
-      "Changes of coverage",
-      if changed.is_empty() { ["None."] } else { changed },
-      rule: "-",
-    )
+    changes = changes_of(rows, columns[0], quote)
+    changed = entry_lines(columns, quote, changes.of_coverage)
+    add_part(edit grid, "Changes of coverage", if changed.is_empty() { ["None."] } else { changed })
+    reshared = entry_lines(columns, quote, changes.of_sharers)
+    add_part(edit grid, "Shared differently because of those items", reshared)
   }
 
   add_notes(edit grid, columns)
   grid.text
+}
+
+fn add_part(edit grid: Grid, heading: Str, lines: [Text]) {
+  add_list(edit grid, heading, lines, rule: "-")
 }
 
 // Returns two lines for each item that `offer` lists and `other` doesn't.
@@ -47,10 +49,6 @@ fn unmatched_items(
   }
 
   lines
-}
-
-fn is_added_or_dropped(item: ItemKey, expiring: Offer, quote: Offer) -> Bool {
-  expiring.policy.items.has(item) != quote.policy.items.has(item)
 }
 
 // A row of the sheet. One with no topic is for the whole coverage.
@@ -105,16 +103,21 @@ fn Column.cell_text(self, row: Row) -> Text {
 // The items that have each difference, by their cells. Every level is in the sheet's order.
 type Entries = Map<Difference, Map<CellPair, Set<ItemKey>>>
 
-fn entries_of(rows: [Row], expiring: Column, quote: Column) -> Entries {
-  var entries = Entries()
+// `of_sharers` has the differences that are put down to added or dropped items.
+data Changes { of_coverage: Entries = Map(), of_sharers: Entries = Map() }
+
+fn changes_of(rows: [Row], expiring: Column, quote: Column) -> Changes {
+  var changes = Changes {}, turnover = Turnover(expiring.offer(), quote.offer())
   for row in rows {
     difference = quote.difference(row) else continue
     if is_added_or_dropped(row.slot.item, expiring.offer(), quote.offer()) { continue }
+    is_explained = row.topic is some(topic) and turnover.explains(row.slot, topic)
+    edit entries = if is_explained { changes.of_sharers } else { changes.of_coverage }
     edit pairs = entries.get_or_insert(difference, Map())
     pairs.get_or_insert(cell_pair(row, expiring, quote), Set()).add(row.slot.item)
   }
 
-  entries
+  changes
 }
 
 fn entry_lines(columns: [Column], quote: Column, entries: Entries) -> List<Text> {
