@@ -120,6 +120,43 @@ pub fn drawn_drafts(seed: u64) -> List<Draft> {
   drafts
 }
 
+// The same, but the buildings start with a limit and an unknown term in common, and each quote's
+// items are drawn afresh.
+pub fn drawn_turnover(seed: u64) -> List<Draft> {
+  var rng = random.new(seed)
+  var expiring = Draft { is_quote: false, insurer: :acme, listings: drawn_listings(edit rng) }
+  expiring.admit(Clause {
+    rank: :wide,
+    verb: :add,
+    month: 2,
+    code: pick(edit rng, [Code.shell, :blanket, :flood]),
+    items: [],
+    terms: [
+      Stated { term: :limit("occurrence", 2000, false) },
+      Stated { term: :exception("over 50") },
+    ],
+  })
+
+  for _ in 0..rng.below(8) { expiring.admit(expiring.drawn_clause(edit rng)) }
+
+  var drafts: List<Draft> = [expiring]
+  for _ in 0..2 {
+    var quote = Draft { is_quote: true, insurer: :acme, listings: drawn_listings(edit rng) }
+    for clause in expiring.clauses { quote.admit(clause) }
+    for _ in 0..rng.below(4) { quote.revise(edit rng) }
+    drafts.push(quote)
+  }
+
+  for edit draft in drafts { draft.write(edit rng) }
+  drafts
+}
+
+fn drawn_listings(edit rng: Rng) -> List<Listing> {
+  count = rng.between(3, 5)
+  items = rng.sample(Item.all.filter(item => item is not :whole), count)
+  items.map(item => Listing { item, value: 1000 })
+}
+
 fn pick<T: Copy>(edit rng: Rng, choices: [T]) -> T { choices[rng.below(choices.size)] }
 
 fn Draft.relist(edit self, edit rng: Rng) {

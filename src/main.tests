@@ -1,6 +1,7 @@
 // These tests run the real main on a simulated machine.
 import server/scenarios { CommandResult, run_command, start_command }
-import ./drafts { Draft, Item, codes_csv, drawn_drafts }
+import ./drafts { Draft, Item, codes_csv, drawn_drafts, drawn_turnover }
+import ./list_model
 import ./model
 import ./printout { Printout, split_verdict }
 import ./samples { export, table_csv }
@@ -84,8 +85,8 @@ test "a damaged export is compared or refused, and never crashes" (damages: [Dam
   })
 }
 
-// Runs the command on an expiring policy and two quotes, and reads back what it printed.
-fn with_printout(drafts: [Draft], check: fn(Printout)) {
+// The drafts are an expiring policy and two quotes.
+fn with_drafts(drafts: [Draft], scene: fn()) {
   csv = codes_csv()
   files: List<(Str, [u8])> = [
     ("codes", csv),
@@ -93,7 +94,12 @@ fn with_printout(drafts: [Draft], check: fn(Printout)) {
     ("first", drafts[1].xml),
     ("second", drafts[2].xml),
   ]
-  scenarios.run(main, autostart: false, files: files, () => {
+  scenarios.run(main, autostart: false, files: files, scene)
+}
+
+// Runs the command on the drafts, and reads back what it printed.
+fn with_printout(drafts: [Draft], check: fn(Printout)) {
+  with_drafts(drafts, () => {
     run = run_command("--codes codes old first second")
     expect run.stderr == "" and run.exit_code == 0
     check(Printout.read(run.stdout, drafts.size))
@@ -238,6 +244,31 @@ test "a clause that leaves no trace in the rows is listed to check by hand" (see
   })
 }
 
+fn check_list_against_sheet(drafts: [Draft]) {
+  with_drafts(drafts, () => {
+    sheet_text = run_command("--codes codes old first second").stdout
+    printout = Printout.read(sheet_text, drafts.size)
+    var expected = sheet_text.cut_text("Coverages  ").0
+      .replace("Each [source] is in its column's file.", "Each change reads expiring -> quote.")
+    expected += sheet_text.lines().filter(line => line.starts_with("To check by hand  "))[0] + "\n"
+    expected += "\nQuote 1: first\n==============\n" + list_model.parts(printout, drafts, 1)
+    expected += "\nQuote 2: second\n===============\n" + list_model.parts(printout, drafts, 2)
+    notes_heading = "\nTo check by hand\n"
+    if sheet_text.cut_text(notes_heading).1 is some(notes) { expected += notes_heading + notes }
+
+    expect run_command("--changes --codes codes old first second")
+      == CommandResult { exit_code: 0, stdout: expected }
+  })
+}
+
+test "the list has the sheet's differences, and no others" (seed: u64) with scenarios {
+  check_list_against_sheet(drawn_drafts(seed))
+}
+
+test "the list sets apart just what added and dropped items explain" (seed: u64) with scenarios {
+  check_list_against_sheet(drawn_turnover(seed))
+}
+
 // The tests above would show little if the quotes that they draw seldom differed.
 test "the drawn quotes meet every verdict and every reason" {
   var seen = Set<Text>()
@@ -270,6 +301,28 @@ test "the drawn quotes often drop a building, and often have each cause of doubt
     }
 
     for name in seen { counts.increment(name) }
+  }
+
+  expect counts.size == 4
+  expect counts.entry_list().filter(entry => entry.value < 10) == []
+}
+
+test "a drawn turnover often changes who shares a term, and often doesn't explain that" {
+  var counts = Map<(Bool, Bool), Int>()
+  for seed in 0..100 {
+    drafts = drawn_turnover(u64(seed))
+    var seen = Set<(Bool, Bool)>()
+    for quote in drafts[1..] {
+      for slot in model.all_slots() {
+        for row in model.rows(drafts[0], quote, slot) {
+          if model.term_verdict(drafts[0], quote, slot, row).contains("shared") {
+            seen.add((row == "Except", list_model.is_reshared(drafts[0], quote, slot, row)))
+          }
+        }
+      }
+    }
+
+    for kind in seen { counts.increment(kind) }
   }
 
   expect counts.size == 4

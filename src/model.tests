@@ -85,7 +85,7 @@ pub fn figures(draft: Draft, slot: Slot) -> List<Figure> {
   kept
 }
 
-fn figures_in(draft: Draft, slot: Slot, row: Str) -> List<Figure> {
+pub fn figures_in(draft: Draft, slot: Slot, row: Str) -> List<Figure> {
   figures(draft, slot).filter(figure => figure.stated.term.row() == row)
 }
 
@@ -140,7 +140,7 @@ fn described(slots: [Slot]) -> Text {
 }
 
 // Returns the coverages that may share an exception, which is none unless it has a number.
-fn spread(draft: Draft, figure: Figure) -> List<Slot> {
+pub fn spread(draft: Draft, figure: Figure) -> List<Slot> {
   if figure.stated.term != :exception("over 50") { return [] }
   all_slots().filter(slot => figures(draft, slot).has(figure))
 }
