@@ -22,6 +22,14 @@ def write(file, numbers, applies, endorsements=""):
 write("expiring.xml", range(5000), "each")
 write("pooled.xml", range(5000), "shared")
 write("short.xml", range(1, 5000), "each")
+write("swapped.xml", range(2500, 7500), "shared")
+
+# Half the items are dropped, and the rest of the Building blanket is split into pairs.
+pairs = "".join(
+    f'<Change code="A" items="{n} {n + 1}"><Limit amount="500000"/></Change>'
+    for n in range(2500, 5000, 2)
+)
+write("paired.xml", range(2500, 5000), "shared", f'<Endorsement form="E">{pairs}</Endorsement>')
 
 # Each building's flood limit is cut and then reset, and all but one lose their Building limit.
 limit = '<Limit amount="500000" applies="each"/>'
@@ -51,3 +59,16 @@ test "$(grep -c ' 500,000 SHARED by 5,000' sheet.txt)" = 20000
 test "$(grep -c '^Building  *covered  *MISSING (no limit)$' sheet.txt)" = 4999
 test "$(grep -c '^  In doubt  *no  *yes$' sheet.txt)" = 5000
 test "$(grep -c 'This clause may undo' sheet.txt)" = 1
+
+"$PROGRAM" --changes --codes codes.csv expiring.xml pooled.xml short.xml > list.txt
+test "$(grep -c '^NARROWER: ' list.txt)" = 4
+test "$(grep -c '^    all 5,000 buildings in both policies$' list.txt)" = 3
+test "$(grep -c '^MISSING: ' list.txt)" = 2
+test "$(grep -c '^    all 4,999 vehicles in both policies$' list.txt)" = 2
+
+"$PROGRAM" --changes --codes codes.csv pooled.xml swapped.xml paired.xml > list.txt
+test "$(grep -c '^MISSING: ' list.txt)" = 10000
+test "$(grep -c '^new: ' list.txt)" = 5000
+test "$(grep -c '^None\.$' list.txt)" = 1
+test "$(grep -c '^    all 2,500 .* in both policies$' list.txt)" = 23
+test "$(grep -c ' -> 500,000 SHARED by 2 buildings ' list.txt)" = 1250
