@@ -1,10 +1,12 @@
 // Tells which differences come only from the items that a quote adds or drops.
+part turnover_rules
+
 import ./comparison { Topic }
 import ./items { ItemKey }
 import ./offer { Offer }
 import ./sharing { FundId, fund_of }
 import ./slots { Slot }
-import ./terms { Wording }
+import ./terms { Terms, Wording }
 
 pub type Turnover {
   pub readonly expiring: read Offer,
@@ -12,8 +14,14 @@ pub type Turnover {
   limits: KeptSharers<FundId>,
   wordings: KeptSharers<Wording>,
 }
+  claim are_kept(@limits.before, @expiring.sharers, @expiring, @quote)
+  claim are_kept(@limits.after, @quote.sharers, @expiring, @quote)
+  claim are_kept(@wordings.before, @expiring.holders, @expiring, @quote)
+  claim are_kept(@wordings.after, @quote.holders, @expiring, @quote)
 
 pub fn Turnover.new(expiring: Offer, quote: Offer) -> Turnover {
+  claim identical(result.expiring, expiring) and identical(result.quote, quote)
+
   Turnover {
     expiring,
     quote,
@@ -34,6 +42,12 @@ pub fn is_added_or_dropped(item: ItemKey, expiring: Offer, quote: Offer) -> Bool
 
 // This is for a term that differs, in a coverage that both policies have.
 pub fn Turnover.explains(edit self, slot: Slot, topic: Topic) -> Bool {
+  claim identical(@expiring, old @expiring) and identical(@quote, old @quote)
+  claim result == meets_all_three(slot, topic, @expiring, @quote)
+
+  // The harm that mustn't happen: a changed amount or wording passes for a change of items.
+  claim if result { reads_the_same(slot, topic, @expiring, @quote) }
+
   (before, after) = (@expiring.schedule.covers[slot].terms, @quote.schedule.covers[slot].terms)
   match topic {
     :limit(basis) => before.limits.get(basis) is some(was)
@@ -47,6 +61,11 @@ pub fn Turnover.explains(edit self, slot: Slot, topic: Topic) -> Bool {
 
 // They're paired off in order, as they are for their verdict.
 fn Turnover.explains_wordings(edit self, was: [Wording], now: [Wording]) -> Bool {
+  claim identical(@expiring, old @expiring) and identical(@quote, old @quote)
+  claim result
+    == (was.size == now.size
+      and every at in 0..was.size { is_at_most_reshared(was[at], now[at], @expiring, @quote) })
+
   if was.size != now.size { return false }
   for at in 0..was.size {
     if not @is_alike_or_explained(was[at], now[at]) { return false }
@@ -56,6 +75,9 @@ fn Turnover.explains_wordings(edit self, was: [Wording], now: [Wording]) -> Bool
 }
 
 fn Turnover.is_alike_or_explained(edit self, was: Wording, now: Wording) -> Bool {
+  claim identical(@expiring, old @expiring) and identical(@quote, old @quote)
+  claim result == is_at_most_reshared(was, now, @expiring, @quote)
+
   if was.text != now.text { return false }
   if not was.may_be_limit() { return true }
   if @wordings.before.has(was) { return @wordings.are_same(was, now) }
@@ -69,29 +91,57 @@ type KeptSharers<Term: Key + Copy + Owned> {
   after: Map<Term, Set<Slot>>,
   answers: Map<(Term, Term), Bool> = Map(),
 }
+  claim every pair, answer in @answers {
+    @before.get(pair.0) is some(was)
+      and @after.get(pair.1) is some(now)
+      and answer == have_same_slots(was, now)
+  }
 
 fn kept_sharers<Term: Key + Copy>(
   sharers: Map<Term, Set<Slot>>,
   expiring: Offer,
   quote: Offer,
 ) -> Map<Term, Set<Slot>> {
+  claim are_kept(result, sharers, expiring, quote)
+
   var kept = Map<Term, Set<Slot>>()
   for term, slots in sharers {
-    if has_several_items(slots) {
-      kept[term] = slots.filter(slot => not is_added_or_dropped(slot.item, expiring, quote))
+    invariant every done: Term {
+      kept.has(done)
+        == (sharers.get(done) is some(its) and are_several(its) and not _rest.has(done))
     }
+
+    invariant every done, remaining in kept {
+      sharers.get(done) is some(its) and is_left_of(remaining, its, expiring, quote)
+    }
+
+    if has_several_items(slots) { kept[term] = staying(slots, expiring, quote) }
   }
 
   kept
 }
 
+fn staying(slots: Set<Slot>, expiring: Offer, quote: Offer) -> Set<Slot> {
+  claim is_left_of(result, slots, expiring, quote)
+
+  slots.filter(slot => not is_added_or_dropped(slot.item, expiring, quote))
+}
+
 fn has_several_items(slots: Set<Slot>) -> Bool {
+  claim result == are_several(slots)
+
   items = slots.keys().map(slot => copy slot.item).filter(item => item.kind is not :policy)
   items.any(item => item != items[0])
 }
 
 // Returns false unless several items share the term in each policy.
 fn KeptSharers.are_same(edit self, was: Term, now: Term) -> Bool {
+  claim identical(@before, old @before) and identical(@after, old @after)
+  claim result
+    == (@before.get(was) is some(earlier)
+      and @after.get(now) is some(later)
+      and have_same_slots(earlier, later))
+
   if not @before.has(was) or not @after.has(now) { return false }
   @answers.get_or_insert_by((was, now), () => @before[was] == @after[now])
 }
