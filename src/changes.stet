@@ -55,9 +55,25 @@ fn unmatched_items(
 data Row { slot: Slot, topic: Topic? }
 
 fn rows_of(columns: [Column], by_item: Map<ItemKey, Set<Coverage>>) -> List<Row> {
+  // No coverage is left out, and nor is any term that the sheet has under it.
+  claim every slot: Slot {
+    if has_row(by_item, slot) { has_rows_for(result, columns, slot) }
+  }
+
   var rows = List<Row>()
   for item, coverages in by_item {
-    for coverage in by_name(coverages) {
+    invariant every done: Slot {
+      if has_row(by_item, done) and not _rest.has(done.item) { has_rows_for(rows, columns, done) }
+    }
+
+    spec earlier = rows
+    sorted = by_name(coverages)
+    for at, coverage in sorted {
+      invariant every row in earlier { rows.has(row) }
+      invariant every done in sorted[..at] {
+        has_rows_for(rows, columns, Slot { item, coverage: done })
+      }
+
       slot = Slot { item, coverage }
       rows.push(Row { slot, topic: none })
       for topic in topics_under(columns, slot) { rows.push(Row { slot, topic }) }
@@ -65,6 +81,11 @@ fn rows_of(columns: [Column], by_item: Map<ItemKey, Set<Coverage>>) -> List<Row>
   }
 
   rows
+}
+
+spec fn has_rows_for(rows: [Row], columns: [Column], slot: Slot) -> Bool {
+  rows.has(Row { slot, topic: none })
+    and every topic in topics_under(columns, slot) { rows.has(Row { slot, topic }) }
 }
 
 // What a quote changes in a row, whichever item that's for.
@@ -107,17 +128,60 @@ type Entries = Map<Difference, Map<CellPair, Set<ItemKey>>>
 data Changes { of_coverage: Entries = Map(), of_sharers: Entries = Map() }
 
 fn changes_of(rows: [Row], expiring: Column, quote: Column) -> Changes {
+  // An item is under a difference exactly if one of its rows has it, and in the right part.
+  claim lists_just(result.of_coverage, false, rows, expiring, quote)
+  claim lists_just(result.of_sharers, true, rows, expiring, quote)
+
   var changes = Changes {}, turnover = Turnover(expiring.offer(), quote.offer())
-  for row in rows {
+  for at, row in rows {
+    invariant identical(turnover.expiring, expiring.figures.offer)
+      and identical(turnover.quote, quote.figures.offer)
+    invariant lists_just(changes.of_coverage, false, rows[..at], expiring, quote)
+    invariant lists_just(changes.of_sharers, true, rows[..at], expiring, quote)
+
     difference = quote.difference(row) else continue
     if is_added_or_dropped(row.slot.item, expiring.offer(), quote.offer()) { continue }
     is_explained = row.topic is some(topic) and turnover.explains(row.slot, topic)
     edit entries = if is_explained { changes.of_sharers } else { changes.of_coverage }
-    edit pairs = entries.get_or_insert(difference, Map())
-    pairs.get_or_insert(cell_pair(row, expiring, quote), Set()).add(row.slot.item)
+    enter(edit entries, difference, cell_pair(row, expiring, quote), row.slot.item)
   }
 
   changes
+}
+
+fn enter(edit entries: Entries, difference: Difference, pair: CellPair, item: ItemKey) {
+  claim every other: Difference, its: ItemKey {
+    lists(entries, other, its)
+      == (lists(old entries, other, its) or (other == difference and its == item))
+  }
+
+  entries.get_or_insert(difference, Map()).get_or_insert(pair, Set()).add(item)
+}
+
+spec fn lists(entries: Entries, difference: Difference, item: ItemKey) -> Bool {
+  entries.get(difference) is some(pairs) and any _, items in pairs { items.has(item) }
+}
+
+spec fn lists_just(
+  entries: Entries,
+  is_explained: Bool,
+  rows: [Row],
+  expiring: Column,
+  quote: Column,
+) -> Bool {
+  every difference: Difference, item: ItemKey {
+    lists(entries, difference, item) == any row in rows {
+      row.slot.item == item
+        and quote.difference(row) == difference
+        and belongs(row, is_explained, expiring.figures.offer, quote.figures.offer)
+    }
+  }
+}
+
+spec fn belongs(row: Row, is_explained: Bool, expiring: Offer, quote: Offer) -> Bool {
+  expiring.policy.items.has(row.slot.item) == quote.policy.items.has(row.slot.item)
+    and is_explained
+      == (row.topic is some(topic) and meets_all_three(row.slot, topic, expiring, quote))
 }
 
 fn entry_lines(columns: [Column], quote: Column, entries: Entries) -> List<Text> {

@@ -11,7 +11,7 @@ import ./periods { period_notes }
 import ./policy { Note }
 import ./schedule { Cover }
 import ./slots { Coverage, Slot }
-import ./turnover { Turnover, is_added_or_dropped }
+import ./turnover { Turnover, is_added_or_dropped, meets_all_three }
 import ./verdicts { Judgment, Verdict }
 
 pub data Export { file: Text, offer: Offer }
