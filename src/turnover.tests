@@ -37,6 +37,12 @@ test "one building's two coverages aren't several sharers" {
   expect is_explained(buildings("a b") + both, buildings("a b c") + both, limit, "Building")
 }
 
+test "a building and a vehicle are several sharers, and the policy as a whole isn't one" {
+  building = flood_at("a")
+  expect has_several_items(Set.of([building, Slot { ..building, item: ItemKey.of_vehicle("V") }]))
+  expect not has_several_items(Set.of([building, Slot { ..building, item: ItemKey.of_policy() }]))
+}
+
 test "a sharer that both policies list can't join or leave" {
   partial = buildings("a b c") + blanket.replace("code=", "items='a b' code=")
   whole = buildings("a b c d") + blanket
