@@ -52,6 +52,28 @@ includes a quote that starts after the expiring policy ends, or is over three da
 neither changes a verdict. The exit code is 0 if the sheet was printed, whatever it says, 2 for bad
 input, and 3 if output was lost.
 
+## Listing only the changes
+
+With `--changes`, it prints a short list in place of the sheet, such as
+[examples/changes.txt](examples/changes.txt). Between the summary and what you have to check by hand,
+each quote has up to three parts.
+
+1. **Items added or dropped.** Each is listed once, with the names of its coverages. Their terms are
+   only on the sheet, so look there for a new building's limits.
+2. **Changes of coverage.** These are the other items' differences: a coverage that's MISSING, one
+   that only the quote has, or a term with a verdict. The worst come first, and each term has its own
+   verdict, so a gain is listed even in a narrower coverage.
+
+       NARROWER: Windstorm, Limit per occurrence (lower limit)
+         500,000 for each [line 6, policy-wide] -> 400,000 for each [line 6, policy-wide]
+           all 3 buildings in both policies
+
+3. **Shared differently because of those items.** A limit or an unknown term moves here, and keeps
+   its verdict, if its amount or text is unchanged, several buildings or vehicles share it in each
+   policy, and its sharers differ only by the items in part 1.
+
+Refusals and exit codes are as for the sheet.
+
 ## The broker's table
 
 It's a CSV file in UTF-8, such as [examples/codes.csv](examples/codes.csv). Each row gives an
@@ -113,8 +135,8 @@ Proved, for every input:
   there's another sharer, unless it's unlimited. One limit is judged the same as another, or broader,
   exactly when it's unlimited, or is at least as large and has no new sharer. Under the policy as a
   whole, a limit that's no longer for each counts as having new sharers.
-- **Percentages.** A percentage is taken only of an amount that it states, of the item's value in
-  the same export unless that's 0, or of a limit per occurrence that has no other sharer. It's right
+- **Percentages.** A percentage is taken only of an amount that it states or the item's value in
+  the same export, unless that's 0, or of a limit per occurrence that has no other sharer. It's right
   to the nearest cent, or is its minimum. Two deductibles are incomparable exactly when one is a
   percentage of anything else. Otherwise the higher amount is narrower.
 - **Verdicts.** When both policies have a coverage, every term that either states is judged, on that
@@ -128,6 +150,11 @@ Proved, for every input:
   coverage, and only a `Remove` takes it away.
 - **Silent endorsements.** Applying an `Add`, `Change` or `Remove` that states no terms, and neither
   gives coverage nor takes it away, adds a note to check by hand. So does putting off a later one.
+- **The list of changes.** Grouping the differences that were found puts under each just the items
+  that have it, other than those that are added or dropped. One goes to part 3 exactly when it meets
+  the three conditions, so a changed amount or wording never does. Finding the differences in the
+  sheet's rows is only tested, and so are part 1, the pairs of cells, the order, the line that stands
+  for all buildings or vehicles, and printing the list.
 
 Only tested:
 - Reading the XML and the table, matching items, writing an unknown term out as text, and finding a
@@ -143,5 +170,6 @@ Only tested:
 For the last three, drawn policies and quotes go through the command. The sheet is read back by
 column, and compared with a plain model that shares no code with the program: each coverage's verdict,
 figures, doubts and sources, who shares each limit, and where each note points. A model of payouts
-also tests that a limit that's called the same or broader never pays less. test/cases/ has whole
-sheets. The largest test has 10,000 items, and each of its runs takes about a second.
+also tests that a limit that's called the same or broader never pays less. Another picks the
+differences out of the printed sheet, and the whole list of changes has to match it. test/cases/ has
+whole sheets and lists. The largest test has 10,000 items, and each of its runs takes about a second.
