@@ -1,8 +1,11 @@
 # Notes
 
 ## Open questions
-- Should `--changes` mark a shared limit that's unlimited? Its cells are worded as on the sheet, so
-  this reads just `unlimited`, and only the sheet lists its sharers.
+- Is a shared limit totaled as you'd want? Adding it up for every building would break rule 2, so
+  `--totals` counts it once in a row. For rule 11, `SHARED` follows its source. A blanket on buildings
+  and contents is in both rows in full, so those rows can't be added together.
+- Should a total say when a coverage in it is in doubt? It adds up the sheet's figures, so a shared
+  limit that may cap them all doesn't lower it. That limit is still listed to check by hand.
 
 ## Rules that must always hold
 1. If I have a coverage today and a quote doesn't, the sheet says that it's missing.
@@ -19,6 +22,8 @@
    and no other.
 10. A changed amount or wording is never put down to added or dropped items.
 11. Every figure in the list says where it came from, and a shared limit says that it's shared.
+12. A total is right to the cent, from the limits that really apply after the endorsements.
+13. `--totals` adds its section and changes nothing else.
 
 ## Other rules
 - Vehicles match by VIN, and buildings by address and number, which is 1 if it's left out. Case,
@@ -55,7 +60,8 @@
   begins `lower, and` or `higher, and`.
 - Under the policy as a whole, a limit that isn't for each is shared more widely than one that is,
   since "each" may count locations or cars that have no row there.
-- An unlimited amount can't be used up, so it isn't marked SHARED. Its sharers are still listed.
+- An unlimited amount can't be used up, so it isn't marked SHARED on the sheet, in the list of
+  changes or in a total. The sheet still lists its sharers.
 - If a quote leaves an item out, that item's coverage is missing, and a limit that it shared is
   broader for those that remain.
 - A percentage is of the value in its own export. A percentage of the loss, of a limit that's
@@ -81,6 +87,9 @@
   each policy. A building and a vehicle are two. One building's two coverages aren't, and the policy
   as a whole doesn't count. If any other coverage joins or leaves, such as the contents of a building
   that both policies list, it's a change of coverage.
+- A limit that buildings share with vehicles is in the buildings' total in full. A total's source is
+  marked SHARED if the sheet marks that limit so for any building in the row.
+- A code that the table lacks has its own row of totals, if the sheet shows it under a building.
 - These stop the run, with no sheet: any other unknown attribute outside an unknown element; stray
   text; a known element in the wrong place; a DOCTYPE; UTF-32; an item that's listed twice; two
   clauses of one rank that state the same term; a shared limit that's stated under a single item; a
