@@ -1,0 +1,35 @@
+// Adds up the buildings' limits per occurrence, for each coverage of one policy.
+import ./items { ItemKey }
+import ./offer { Offer }
+import ./sharing { FundId, fund_of }
+import ./slots { Coverage }
+
+// It's funds that are added up, so a limit counts once however many of the buildings share it.
+pub data Total { buildings: Set<ItemKey> = Set(), funds: Set<FundId> = Set() }
+
+// A coverage has no total unless some building has a limit per occurrence for it.
+pub type Totals = Map<Coverage, Total>
+
+pub fn totals_of(offer: Offer) -> Totals {
+  var totals = Totals()
+  for slot, cover in offer.schedule.covers {
+    if slot.item.kind is :building and cover.terms.limits.get(:occurrence) is some(limit) {
+      edit total = totals.get_or_insert(slot.coverage, Total {})
+      total.buildings.add(slot.item)
+      total.funds.add(fund_of(slot, limit))
+    }
+  }
+
+  totals
+}
+
+// Returns none if the total is unlimited. It may be more than a Money can hold.
+fn Total.cents(self) -> i128? {
+  var cents: i128 = 0
+  for fund in @funds {
+    :up_to(amount) = fund.limit.cap else return none
+    cents += amount.units
+  }
+
+  cents
+}

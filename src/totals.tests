@@ -1,0 +1,48 @@
+import ./samples { fleet, offer_of }
+
+fn clause(code: Str, limit: Str, items: Str = "") -> Text {
+  named = if items.is_empty() { "" } else { " items='{items}'" }
+  "\n<Coverage code='{code}'{named}>\n<Limit {limit}/></Coverage>"
+}
+
+// Returns each coverage's name, its total in cents and its count of buildings.
+fn summed(clauses: Str) -> List<(Text, i128?, Int)> {
+  totals_of(offer_of(fleet + clauses, :quote))
+    .map((coverage, total) => ("{coverage}", total.cents(), Int(total.buildings.size)))
+}
+
+test "a limit for each building counts for each, and a shared one counts once" {
+  expect summed(clause("FLOOD", "amount='1.25' applies='each'")) == [("Flood", 250, 2)]
+  expect summed(clause("FLOOD", "amount='1.25'", each("", "a b"))) == [("Flood", 125, 2)]
+}
+
+test "two limits of one amount both count" {
+  limits = clause("FLOOD", "amount='1'", "a") + clause("FLOOD", "amount='1'", "b")
+  expect summed(limits) == [("Flood", 200, 2)]
+}
+
+test "a blanket is in the total of each of its coverages" {
+  expect summed(clause("BLANKET", "amount='1'")) == [("Building", 100, 2), ("Contents", 100, 2)]
+}
+
+test "a shared limit counts only while a building is left to draw on it" {
+  (items, cents) = each(("a", 1100), ("a b", 200))
+  change = "<Change code='FLOOD' items='{items}'><Limit amount='1' applies='each'/></Change>"
+  expect summed(clause("FLOOD", "amount='10'") + "<Endorsement form='E'>{change}</Endorsement>")
+    == [("Flood", cents, 2)]
+}
+
+test "one unlimited limit makes the total unlimited" {
+  limits = clause("FLOOD", "amount='1'") + clause("FLOOD", "amount='unlimited'", each("a", "b"))
+  expect summed(limits) == [("Flood", none, 2)]
+}
+
+test "other limits, vehicles and the policy as a whole have no total" {
+  expect summed(clause("FLOOD", "amount='1' per='{each("person", "day", "aggregate")}'")) == []
+  expect summed(clause(each("COLL", "GL"), "amount='1'")) == []
+}
+
+test "the largest limits add up exactly" {
+  expect summed(clause("FLOOD", "amount='92233720368547758.07' applies='each'"))
+    == [("Flood", i128(Int.max_value()) * 2, 2)]
+}
