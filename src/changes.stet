@@ -2,12 +2,17 @@
 // and cells, so that the two agree.
 part of sheet
 
-pub fn render_changes(take expiring: Export, take quotes: List<Export>) -> Text {
+pub fn render_changes(
+  take expiring: Export,
+  take quotes: List<Export>,
+  has_totals: Bool = false,
+) -> Text {
   columns = columns_of(expiring, quotes)
   by_item = coverages_by_item(columns)
   rows = rows_of(columns, by_item)
   var grid = Grid()
   add_summary(edit grid, columns, :changes)
+  if has_totals { add_totals(edit grid, columns) }
   for quote in columns[1..] {
     grid.add_heading("{quote.title}: {quote.file}")
     dropped = unmatched_items("MISSING", columns, by_item, columns[0].offer(), quote.offer())

@@ -1,4 +1,4 @@
-// renewal-compare [--changes] --codes TABLE EXPIRING QUOTE...
+// renewal-compare [--changes] [--totals] --codes TABLE EXPIRING QUOTE...
 //
 // Every file is read and checked before anything is printed, so a sheet is never short of a quote.
 import cli
@@ -17,6 +17,7 @@ data Options {
   quotes: Quotes,
   codes: cli.File,  // the broker's CSV, with the columns insurer, code, coverage and applies_to
   changes: Bool,    // list only what each quote changes, in place of the sheet
+  totals: Bool,     // add up the limits on the buildings, after the summary
 }
 
 type Quotes = List<cli.File> where it.size > 0
@@ -69,9 +70,9 @@ fn make_sheet(options: Options) -> Text {
   }
 
   if options.changes {
-    sheet.render_changes(expiring, quotes)
+    sheet.render_changes(expiring, quotes, has_totals: options.totals)
   } else {
-    sheet.render(expiring, quotes)
+    sheet.render(expiring, quotes, has_totals: options.totals)
   }
 }
 

@@ -39,7 +39,7 @@ test "bad input is named, and no sheet is printed" with scenarios {
     ("short good good", "short, line 2: a row has a different number of cells than the header"),
     ("blank good good", "blank, line 2: the coverage is blank"),
   )
-  option = each("", "--changes ")
+  option = each("", "--changes ") + each("", "--totals ")
   with_files(() => {
     expect run_command("{option}--codes {arguments}")
       == CommandResult { exit_code: 2, stderr: "renewal-compare: {message}\n" }
@@ -47,7 +47,7 @@ test "bad input is named, and no sheet is printed" with scenarios {
 }
 
 test "a sheet that can't be written is a failure" with scenarios {
-  option = each("", "--changes ")
+  option = each("", "--changes ") + each("", "--totals ")
   with_files(() => {
     process = start_command("{option}--codes codes good good")
     process.close_output()

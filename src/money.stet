@@ -33,4 +33,11 @@ fn is_digits(text: Str) -> Bool {
 
 pub fn money_text(amount: Money) -> Text { amount.text().with_commas().trim_suffix(".00") }
 
+// The same, for a sum that may be more than a Money can hold.
+pub fn cents_text(cents: i128) -> Text {
+  require cents >= 0
+
+  "{cents / 100}.{Int(cents % 100).zero_pad(2)}".with_commas().trim_suffix(".00")
+}
+
 pub fn percent_text(percent: Percent) -> Text { percent.text().without_trailing_zeros() + "%" }

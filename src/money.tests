@@ -10,3 +10,12 @@ test "an amount that could be misread is refused" {
     is none
   expect read_percent(each("100.01", "-2", "2%", "0.00001")) is none
 }
+
+test "a sum is worded as an amount is" (amount: Money) {
+  expect cents_text(amount.units) == money_text(amount)
+}
+
+test "a sum may be more than any amount" {
+  expect cents_text(i128(Int.max_value()) * 1000) == "92,233,720,368,547,758,070"
+  expect cents_text(i128(Int.max_value()) + 1) == "92,233,720,368,547,758.08"
+}

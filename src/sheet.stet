@@ -11,6 +11,7 @@ import ./periods { period_notes }
 import ./policy { Note }
 import ./schedule { Cover }
 import ./slots { Coverage, Slot }
+import ./totals { total_cell, totals_of }
 import ./turnover { Turnover, is_added_or_dropped, meets_all_three }
 import ./verdicts { Judgment, Verdict }
 
@@ -25,10 +26,11 @@ type Column {
   notes: List<Note>,
 }
 
-pub fn render(take expiring: Export, take quotes: List<Export>) -> Text {
+pub fn render(take expiring: Export, take quotes: List<Export>, has_totals: Bool = false) -> Text {
   columns = columns_of(expiring, quotes)
   var grid = Grid()
   add_summary(edit grid, columns, :sheet)
+  if has_totals { add_totals(edit grid, columns) }
   for item, coverages in coverages_by_item(columns) {
     add_item(edit grid, columns, item)
     for coverage in by_name(coverages) { add_coverage(edit grid, columns, Slot { item, coverage }) }
@@ -131,6 +133,16 @@ fn Column.tally_cell(self) -> Cell {
     count = findings.count((_, finding) => finding.verdict == verdict)
     if count > 0 { "{count} {verdict.label}" } else { none }
   })
+}
+
+fn add_totals(edit grid: Grid, columns: [Column]) {
+  by_column = columns.map(column => totals_of(column.offer()))
+  coverages = Set.of(by_column.flat_map(totals => totals.keys()))
+  grid.add_heading("Total limits")
+  if coverages.is_empty() { grid.add_line("None.") } else { add_titles(edit grid, columns) }
+  for coverage in by_name(coverages) {
+    grid.add_row("{coverage}", by_column.map(totals => total_cell(coverage, totals, by_column[0])))
+  }
 }
 
 // Items are in the expiring policy's order, followed by any that a quote adds, and the policy

@@ -1,5 +1,8 @@
 // Adds up the buildings' limits per occurrence, for each coverage of one policy.
+import ./figures { source_text }
+import ./grid { Cell }
 import ./items { ItemKey }
+import ./money { cents_text }
 import ./offer { Offer }
 import ./sharing { FundId, fund_of }
 import ./slots { Coverage }
@@ -32,4 +35,26 @@ fn Total.cents(self) -> i128? {
   }
 
   cents
+}
+
+// In the expiring policy's own column, `totals` is `expiring`.
+pub fn total_cell(coverage: Coverage, totals: Totals, expiring: Totals) -> Cell {
+  total = totals.get(coverage) else return ["-"]
+  cents = total.cents()
+  amount = cents.map(sum => cents_text(sum)) else "unlimited"
+  var cell: Cell = ["{amount} ({total.buildings.size.with_noun("building", "buildings")})"]
+  cell += total.source_lines()
+  if gap_text(expiring.get(coverage)?.cents(), cents) is some(gap) { cell.push(gap) }
+  cell
+}
+
+fn Total.source_lines(self) -> List<Text> {
+  sources = Set.of(@funds.map(fund => copy fund.limit.source))
+  sources.keys().sorted_by(source => source.position.order()).map(source => source_text(source))
+}
+
+fn gap_text(expiring: i128?, quote: i128?) -> Text? {
+  (was, now) = (try expiring, try quote)
+  if now == was { return none }
+  if now < was { "{cents_text(was - now)} less" } else { "{cents_text(now - was)} more" }
 }

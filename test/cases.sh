@@ -3,14 +3,19 @@
 # that they should get.
 set -eu
 
-cp -R "$(dirname "$0")"/cases .
-for expected in cases/*/sheet.txt; do
-  (cd "$(dirname "$expected")" && "$PROGRAM" --codes ../codes.csv old.xml q*.xml) > printed.txt
-  diff -u "$expected" printed.txt
-done
+# Takes the name of the files to match, and then the options that print them.
+check() {
+  name=$1
+  shift
+  for expected in cases/*/"$name"; do
+    (cd "$(dirname "$expected")" && "$PROGRAM" "$@" --codes ../codes.csv old.xml q*.xml) \
+      > printed.txt
+    diff -u "$expected" printed.txt
+  done
+}
 
-for expected in cases/*/changes.txt; do
-  (cd "$(dirname "$expected")" && "$PROGRAM" --changes --codes ../codes.csv old.xml q*.xml) \
-    > printed.txt
-  diff -u "$expected" printed.txt
-done
+cp -R "$(dirname "$0")"/cases .
+check sheet.txt
+check changes.txt --changes
+check sheet_totals.txt --totals
+check changes_totals.txt --totals --changes

@@ -1,6 +1,7 @@
 insurer,code,coverage,applies_to
 Ash,B,Building,building
 Ash,F,Flood,building
+Ash,F,Flood,vehicle
 Ash,W,Windstorm,building
 Ash,K,Collision,vehicle
 Ash,G,Liability,policy
@@ -12,3 +13,5 @@ Ash,QUAKE,Earthquake,building
 Ash,AUTO,Auto liability,vehicle
 Ash,COLL,Collision,vehicle
 Ash,GL,General liability,policy
+Ash,C,Contents,building
+Ash,BI,Business income,building

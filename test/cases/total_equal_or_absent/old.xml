@@ -1,0 +1,13 @@
+<Policy insurer="Ash" currency="USD" effective="2026-02-01" expires="2027-02-01">
+<Building id="b1" address="1 Mill Road">
+<Coverage code="B">
+<Limit amount="500000"/>
+</Coverage>
+<Coverage code="F">
+<Limit amount="100000"/>
+</Coverage></Building>
+<Building id="b2" address="2 Mill Road">
+<Coverage code="B">
+<Limit amount="300000"/>
+</Coverage></Building>
+</Policy>

@@ -1,0 +1,17 @@
+<Policy insurer="Ash" currency="USD" effective="2027-02-01" expires="2028-02-01">
+<Coverage code="W">
+<Limit amount="100000" applies="each"/>
+</Coverage>
+<Building id="b1" address="1 Mill Road">
+<Coverage code="B">
+<Limit amount="400000.25"/>
+</Coverage></Building>
+<Building id="b2" address="2 Mill Road">
+<Coverage code="B">
+<Limit amount="300000.75"/>
+</Coverage></Building>
+<Building id="b3" address="3 Mill Road">
+<Coverage code="B">
+<Limit amount="250000.50"/>
+</Coverage></Building>
+</Policy>
