@@ -6,9 +6,15 @@ import ./money { cents_text }
 import ./offer { Offer }
 import ./sharing { FundId, fund_of }
 import ./slots { Coverage }
+import ./terms { Limit }
 
 // It's funds that are added up, so a limit counts once however many of the buildings share it.
-pub data Total { buildings: Set<ItemKey> = Set(), funds: Set<FundId> = Set() }
+// `shared` has the limits that the sheet marks as SHARED.
+pub data Total {
+  buildings: Set<ItemKey> = Set(),
+  funds: Set<FundId> = Set(),
+  shared: Set<Limit> = Set(),
+}
 
 // A coverage has no total unless some building has a limit per occurrence for it.
 pub type Totals = Map<Coverage, Total>
@@ -20,6 +26,9 @@ pub fn totals_of(offer: Offer) -> Totals {
       edit total = totals.get_or_insert(slot.coverage, Total {})
       total.buildings.add(slot.item)
       total.funds.add(fund_of(slot, limit))
+      if limit.cap is :up_to(_) and offer.allowance(slot, limit).sharers.size > 1 {
+        total.shared.add(limit)
+      }
     }
   }
 
@@ -49,8 +58,10 @@ pub fn total_cell(coverage: Coverage, totals: Totals, expiring: Totals) -> Cell 
 }
 
 fn Total.source_lines(self) -> List<Text> {
-  sources = Set.of(@funds.map(fund => copy fund.limit.source))
-  sources.keys().sorted_by(source => source.position.order()).map(source => source_text(source))
+  limits = Set.of(@funds.map(fund => copy fund.limit)).keys()
+  limits.sorted_by(limit => limit.source.position.order()).map(limit => {
+    source_text(limit.source) + if @shared.has(limit) { " SHARED" } else { "" }
+  })
 }
 
 fn gap_text(expiring: i128?, quote: i128?) -> Text? {

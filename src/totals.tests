@@ -46,3 +46,29 @@ test "the largest limits add up exactly" {
   expect summed(clause("FLOOD", "amount='92233720368547758.07' applies='each'"))
     == [("Flood", i128(Int.max_value()) * 2, 2)]
 }
+
+fn quote_cell(coverage: Str, expiring: Str, quote: Str) -> Cell {
+  total_cell(
+    :named(coverage),
+    totals_of(offer_of(fleet + quote, :quote)),
+    totals_of(offer_of(fleet + expiring, :expiring)),
+  )
+}
+
+test "a quote that pools the buildings' limits has less, and says that it's shared" {
+  apart = clause("FLOOD", "amount='5000' applies='each'")
+  expect quote_cell("Flood", apart, clause("FLOOD", "amount='6000'"))
+    == ["6,000 (2 buildings)", "[line 4, policy-wide] SHARED", "4,000 less"]
+}
+
+test "a limit that a building shares with its contents says so" {
+  limits = clause("BLANKET", "amount='5' applies='each'") + clause("BLDG", "amount='2'", "b")
+  expect quote_cell("Building", "", limits)
+    == ["7 (2 buildings)", "[line 4, policy-wide] SHARED", "[line 6]"]
+  expect quote_cell("Contents", "", limits) == ["10 (2 buildings)", "[line 4, policy-wide] SHARED"]
+}
+
+test "a shared limit that's unlimited has no mark" {
+  expect quote_cell("Flood", clause("FLOOD", "amount='1'"), clause("FLOOD", "amount='unlimited'"))
+    == ["unlimited (2 buildings)", "[line 4, policy-wide]"]
+}
