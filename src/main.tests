@@ -5,6 +5,7 @@ import ./list_model
 import ./model
 import ./printout { Printout, split_verdict }
 import ./samples { export, table_csv }
+import ./totals_model
 import ./verdicts { Judgment, Verdict }
 
 fn with_files(scene: fn()) {
@@ -269,6 +270,35 @@ test "the list sets apart just what added and dropped items explain" (seed: u64)
   check_list_against_sheet(drawn_turnover(seed))
 }
 
+test "the totals are a plain model's, and change nothing else" (seed: u64, is_turnover: Bool)
+    with scenarios {
+  drafts = if is_turnover { drawn_turnover(seed) } else { drawn_drafts(seed) }
+  expected = totals_model.rows(drafts)
+  heading = "\n\nTotal limits\n============\n"
+  with_drafts(drafts, () => {
+    for option in ["", "--changes "] {
+      run = run_command("--totals {option}--codes codes old first second")
+      (summary, some(rest)) =
+        run.stdout.cut_text(heading) else panic("there's no section of totals")
+      expect summary.lines().last() is some(last) and last.starts_with("To check by hand  ")
+
+      (section, after) = rest.cut_text("\n\n")
+      stdout = if after is some(others) { "{summary}\n\n{others}" } else { "{summary}\n" }
+      expect run.stderr == "" and run.exit_code == 0
+      expect run_command("{option}--codes codes old first second").stdout == stdout
+
+      if expected.is_empty() {
+        expect section.lines() == ["None."]
+      } else {
+        printout = Printout.read(summary + heading + section, drafts.size)
+        rows = printout.rows.filter(row => row.section == "Total limits")
+        expect rows[0].cells == titles
+        expect rows[1..].map(row => (copy row.label, copy row.cells)) == expected
+      }
+    }
+  })
+}
+
 // The tests above would show little if the quotes that they draw seldom differed.
 test "the drawn quotes meet every verdict and every reason" {
   var seen = Set<Text>()
@@ -327,6 +357,16 @@ test "a drawn turnover often changes who shares a term, and often doesn't explai
 
   expect counts.size == 4
   expect counts.entry_list().filter(entry => entry.value < 10) == []
+}
+
+test "the drawn totals often have each kind of cell" {
+  cells = List
+    .filled_by(100, seed => totals_model.rows(drawn_drafts(u64(seed))))
+    .flat_map(rows => rows.flat_map(row => copy row.1))
+  expect cells.count(cell => cell == "-") >= 10
+  for word in ["SHARED", "unlimited", "endorsement", "less", "more"] {
+    expect cells.count(cell => cell.contains(word)) >= 10
+  }
 }
 
 // It has every kind of element, each with its start tag on a line of its own.
