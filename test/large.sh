@@ -3,7 +3,7 @@
 set -eu
 
 python3 - <<'PYTHON'
-def write(file, numbers, applies, endorsements=""):
+def write(file, numbers, applies, rest=""):
     items = "".join(
         f'<Building id="{n}" address="{n} Mill Road" value="900000"/><Vehicle vin="V{n}"/>'
         for n in numbers
@@ -17,7 +17,7 @@ def write(file, numbers, applies, endorsements=""):
     period = 'effective="2027-02-01" expires="2028-02-01"'
     with open(file, "w") as out:
         out.write(f'<Policy insurer="X" currency="USD" {period}>')
-        out.write(f"{items}{coverages}{endorsements}</Policy>")
+        out.write(f"{items}{coverages}{rest}</Policy>")
 
 write("expiring.xml", range(5000), "each")
 write("pooled.xml", range(5000), "shared")
@@ -40,6 +40,14 @@ clauses += [
 ]
 endorsements = "".join(f'<Endorsement form="E">{clause}</Endorsement>' for clause in clauses)
 write("open.xml", range(5000), "each", endorsements)
+
+# There are 10,000 buildings and no vehicles, and each building has a limit of its own.
+buildings = "".join(
+    f'<Building address="{n} Mill Road"><Coverage code="A"><Limit amount="{n}.01"/></Coverage>'
+    "</Building>"
+    for n in range(10000)
+)
+write("own.xml", [], "each", buildings)
 PYTHON
 
 cat > codes.csv <<'CSV'
@@ -72,3 +80,13 @@ test "$(grep -c '^new: ' list.txt)" = 5000
 test "$(grep -c '^None\.$' list.txt)" = 1
 test "$(grep -c '^    all 2,500 .* in both policies$' list.txt)" = 23
 test "$(grep -c ' -> 500,000 SHARED by 2 buildings ' list.txt)" = 1250
+
+"$PROGRAM" --totals --codes codes.csv expiring.xml paired.xml > sheet.txt
+grep -q '^Building  *2,500,000,000 (5,000 buildings)  *625,000,000 (2,500 buildings)$' sheet.txt
+grep -q '^Flood  *2,500,000,000 (5,000 buildings)  *500,000 (2,500 buildings)$' sheet.txt
+grep -q '^  *1,875,000,000 less$' sheet.txt
+
+"$PROGRAM" --totals --changes --codes codes.csv expiring.xml own.xml > list.txt
+grep -q '^Building  *2,500,000,000 (5,000 buildings)  *49,995,100 (10,000 buildings)$' list.txt
+test "$(grep -c '  \[line 1, column [0-9]*]$' list.txt)" = 10000
+grep -q '^  *2,450,004,900 less$' list.txt
