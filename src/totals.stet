@@ -5,7 +5,7 @@ import ./items { ItemKey }
 import ./money { cents_text }
 import ./offer { Offer }
 import ./sharing { FundId, fund_of }
-import ./slots { Coverage }
+import ./slots { Coverage, Slot }
 import ./terms { Limit }
 
 // It's funds that are added up, so a limit counts once however many of the buildings share it.
@@ -19,9 +19,48 @@ pub data Total {
 // A coverage has no total unless some building has a limit per occurrence for it.
 pub type Totals = Map<Coverage, Total>
 
+spec fn counted_limit(offer: Offer, slot: Slot) -> Limit? {
+  if slot.item.kind is not :building { return none }
+  (try offer.schedule.covers.get(slot)).terms.limits.get(:occurrence)
+}
+
+spec fn has_building(totals: Totals, slot: Slot) -> Bool {
+  totals.get(slot.coverage) is some(total) and total.buildings.has(slot.item)
+}
+
+spec fn has_fund(totals: Totals, coverage: Coverage, fund: FundId) -> Bool {
+  totals.get(coverage) is some(total) and total.funds.has(fund)
+}
+
+spec fn is_paid_from(offer: Offer, slot: Slot, fund: FundId) -> Bool {
+  counted_limit(offer, slot) == fund.limit
+    and if fund.limit.is_for_each { fund.item == slot.item } else { fund.item is none }
+}
+
 pub fn totals_of(offer: Offer) -> Totals {
+  // A total has just the buildings with a limit that counts, and just the funds that pay those.
+  claim every slot: Slot {
+    has_building(result, slot) == (counted_limit(offer, slot) is not none)
+  }
+
+  claim every coverage: Coverage, fund: FundId {
+    has_fund(result, coverage, fund) == any slot: Slot {
+      slot.coverage == coverage and is_paid_from(offer, slot, fund)
+    }
+  }
+
   var totals = Totals()
   for slot, cover in offer.schedule.covers {
+    invariant every done: Slot {
+      has_building(totals, done) == (counted_limit(offer, done) is not none and not _rest.has(done))
+    }
+
+    invariant every coverage: Coverage, fund: FundId {
+      has_fund(totals, coverage, fund) == any done: Slot {
+        done.coverage == coverage and is_paid_from(offer, done, fund) and not _rest.has(done)
+      }
+    }
+
     if slot.item.kind is :building and cover.terms.limits.get(:occurrence) is some(limit) {
       edit total = totals.get_or_insert(slot.coverage, Total {})
       total.buildings.add(slot.item)
@@ -35,8 +74,15 @@ pub fn totals_of(offer: Offer) -> Totals {
   totals
 }
 
+spec fn cents_in(limit: Limit) -> Int {
+  if limit.cap is :up_to(amount) { amount.units } else { 0 }
+}
+
 // Returns none if the total is unlimited. It may be more than a Money can hold.
 fn Total.cents(self) -> i128? {
+  claim (result is none) == any fund in @funds { fund.limit.cap is :unlimited }
+  claim if result is some(sum) { sum == @funds.keys().sum(fund => cents_in(fund.limit)) }
+
   var cents: i128 = 0
   for fund in @funds {
     :up_to(amount) = fund.limit.cap else return none
@@ -68,4 +114,27 @@ fn gap_text(expiring: i128?, quote: i128?) -> Text? {
   (was, now) = (try expiring, try quote)
   if now == was { return none }
   if now < was { "{cents_text(was - now)} less" } else { "{cents_text(now - was)} more" }
+}
+
+// The harm that mustn't happen: a blanket is totaled as if each building had it to itself.
+pub proof fn a_blanket_counts_once(offer: Offer, totals: Totals, first: Slot, blanket: Limit) {
+  require identical(totals, totals_of(offer))
+  require not blanket.is_for_each and counted_limit(offer, first) == blanket
+  require every slot: Slot {
+    if slot.coverage == first.coverage and counted_limit(offer, slot) is some(limit) {
+      limit == blanket
+    }
+  }
+
+  claim if blanket.cap is :up_to(amount) {
+    totals.get(first.coverage)?.cents() is some(cents) and cents == amount.units
+  }
+
+  spec fund = FundId { limit: blanket, item: none }
+  prove is_paid_from(offer, first, fund)
+  prove has_fund(totals, first.coverage, fund)
+  spec funds = totals[first.coverage].funds
+  prove every other in funds { has_fund(totals, first.coverage, other) and other == fund }
+  prove funds.size == 1
+  prove funds.keys() == [fund]
 }
