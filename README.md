@@ -74,6 +74,24 @@ each quote has up to three parts.
 
 Refusals and exit codes are as for the sheet.
 
+## Totaling the limits on the buildings
+
+With `--totals`, the section "Total limits" follows the summary, on the sheet or with `--changes`. For
+each coverage, it adds up the limits per occurrence of the buildings that each policy lists:
+
+    Building                  2,000,000 (2 buildings)           1,200,000 (2 buildings)
+                              [line 6]                          [line 8, policy-wide] SHARED
+                              [line 11]                         800,000 less
+
+- The count is of the buildings that have such a limit. With none, the cell reads `-`. Other limits
+  don't count, and nor do vehicles or the policy as a whole.
+- **A shared limit counts once** in a row, and `SHARED` follows its source. It may be shared with other
+  coverages or with vehicles too, so don't add up rows that cite the same one.
+- If any limit is unlimited, so is the total.
+- A quote's cell ends with how much `less` or `more` it has, if both totals are amounts and they differ.
+  That's no verdict: a quote can have more in all, and less on one building. A coverage that's in doubt
+  counts with the figures that the sheet shows.
+
 ## The broker's table
 
 It's a CSV file in UTF-8, such as [examples/codes.csv](examples/codes.csv). Each row gives an
@@ -155,6 +173,11 @@ Proved, for every input:
   the three conditions, so a changed amount or wording never does. Finding the differences in the
   sheet's rows is only tested, and so are part 1, the pairs of cells, the order, the line that stands
   for all buildings or vehicles, and printing the list.
+- **Totals.** A coverage's total has just the buildings that ended up with a limit per occurrence for
+  it. It's unlimited exactly when one of those limits is. Otherwise it's their sum to the cent, in
+  which a limit that's for each counts for each building, and any other counts once. So buildings that
+  all share one limit total just its amount. Making the cells is only tested, and that includes the
+  sources, `SHARED`, and how much less or more a quote has.
 
 Only tested:
 - Reading the XML and the table, matching items, writing an unknown term out as text, and finding a
@@ -171,5 +194,6 @@ For the last three, drawn policies and quotes go through the command. The sheet 
 column, and compared with a plain model that shares no code with the program: each coverage's verdict,
 figures, doubts and sources, who shares each limit, and where each note points. A model of payouts
 also tests that a limit that's called the same or broader never pays less. Another picks the
-differences out of the printed sheet, and the whole list of changes has to match it. test/cases/ has
-whole sheets and lists. The largest test has 10,000 items, and each of its runs takes about a second.
+differences out of the printed sheet, and the whole list of changes has to match it. A third works out
+the totals, and the rest of the output has to be as it is without `--totals`. test/cases/ has whole
+sheets and lists. The largest test has 10,000 items, and each of its runs takes about a second.
