@@ -135,28 +135,33 @@ own, and then endorsements by date. [NOTES.md](NOTES.md) has the finer rules.
 
 ## What's proved, and what's only tested
 
-The proofs cover the steps between an export's clauses and the text of the sheet's cells. Reading
-the files, and laying the cells out on the page, are only tested.
+The proofs cover single steps, and not the whole way from an export to the page. A *clause* is a
+`Coverage`, `Add`, `Change` or `Remove`, and a limit's *sharers* are the coverages that are paid from it.
+The rules below all rest on three jobs that are only tested:
+- Reading the files, deciding which ones to refuse, and matching items between policies.
+- Finding the items and coverages that a clause reaches, even a policy-wide one, and applying each
+  clause in its turn, unless it's a quote's later endorsement.
+- Printing the answers. That a cell has the verdict that was worked out is proved only for MISSING.
 
 Proved, for every input:
 - **Missing.** Every coverage that was found in any policy is among the rows to print, and each quote
   has its own column. A quote's cell says MISSING exactly when the coverage was found in the expiring
   policy, and either wasn't found in that quote or meets the three conditions of `MISSING (no limit)`.
-  A policy-wide `Coverage` counts as found for every item of its kind. Keeping track of whether only
-  policy-wide clauses gave or changed a coverage is only tested.
+  Keeping track of whether only policy-wide clauses gave or changed a coverage is only tested.
 - **Doubt.** A coverage for which a doubt was found, in either policy, is never called the same or
   broader. Applying an `Add` or `Change` that states no terms and gives no coverage puts every
-  coverage that it reaches in doubt. Finding the other two causes, and keeping a doubt until the
-  coverage is removed, are only tested.
+  coverage that it reaches in doubt. Finding the other two kinds of doubt, and keeping a doubt until
+  the coverage is removed, are only tested.
 - **Sharing.** A limit's sharers are exactly the coverages that ended up with that same limit, or,
   if it's for each item, those of the one item. Its cell says SHARED after the amount exactly when
   there's another sharer, unless it's unlimited. One limit is judged the same as another, or broader,
   exactly when it's unlimited, or is at least as large and has no new sharer. Under the policy as a
   whole, a limit that's no longer for each counts as having new sharers.
-- **Percentages.** A percentage is taken only of an amount that it states or the item's value in
-  the same export, unless that's 0, or of a limit per occurrence that has no other sharer. It's right
-  to the nearest cent, or is its minimum. Two deductibles are incomparable exactly when one is a
-  percentage of anything else. Otherwise the higher amount is narrower.
+- **Percentages.** A percentage deductible is worked out only from an amount that it states, the
+  item's value in the same export, or a limit per occurrence that has no other sharer. The first two
+  don't count if they're 0. The result is right to the nearest cent, or is the minimum if that's more.
+  Two deductibles are incomparable exactly when one can't be worked out. Otherwise the higher amount is
+  narrower.
 - **Verdicts.** When both policies have a coverage, every term that either states is judged, on that
   item's own terms and sharers, and the worst judgment is the verdict. So in a coverage that's called
   the same or broader, no limit was dropped, lowered or brought in, no deductible was brought in or
@@ -167,19 +172,20 @@ Proved, for every input:
   earlier one, source and all, and the others are carried down. Only a `Coverage` or an `Add` gives
   coverage, and only a `Remove` takes it away.
 - **Silent endorsements.** Applying an `Add`, `Change` or `Remove` that states no terms, and neither
-  gives coverage nor takes it away, adds a note to check by hand. So does putting off a later one.
-- **The list of changes.** Grouping the differences that were found puts under each just the items
-  that have it, other than those that are added or dropped. One goes to part 3 exactly when it meets
-  the three conditions, so a changed amount or wording never does. Finding the differences in the
-  sheet's rows is only tested, and so are part 1, the pairs of cells, the order, the line that stands
-  for all buildings or vehicles, and printing the list.
+  gives coverage nor takes it away, adds a note to check by hand. So does setting aside a clause of a
+  quote's later endorsement. That the note is kept until it's printed is only tested.
+- **The list of changes.** Each difference that was found gets just the items that have it, leaving
+  out those that are added or dropped. It goes to part 3 exactly when it meets that part's three
+  conditions, so a changed amount or wording never does. Finding the differences in the sheet's rows is
+  only tested, and so are part 1, the figures on each side of `->`, the order, and the line that stands
+  for all buildings or vehicles.
 - **Totals.** A coverage's total has just the buildings that ended up with a limit per occurrence for
   it. It's unlimited exactly when one of those limits is. Otherwise it's their sum to the cent, in
   which a limit that's for each counts for each building, and any other counts once. So buildings that
-  all share one limit total just its amount. Making the cells is only tested, and that includes the
-  sources, `SHARED`, and how much less or more a quote has.
+  all share one limit total just its amount. Making the cells is only tested, and that includes
+  writing out the sum and the count, the sources, `SHARED`, and how much less or more a quote has.
 
-Only tested:
+Only tested, in more detail:
 - Reading the XML and the table, matching items, writing an unknown term out as text, and finding a
   digit in it. An unknown attribute, element or text is added to each kind of element, and has to be
   printed or refused.
