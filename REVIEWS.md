@@ -78,3 +78,72 @@ These are already rules or limits, and work as written. No change is shown for a
 or outside a `Coverage` (only the second is listed), a sublimit in words that's newly shared, a
 deductible that moves under each building, or two different vehicles with the VIN "TBD". A client's only
 building reads INCOMPARABLE, and not MISSING, if a quote leaves it just a policy-wide deductible.
+
+## 2027-01-07, a second review, at 510fc99
+
+The code is as it was above, so those three bugs are still open. This time I tried codes that the table
+lacks, blank attributes, namespaces, coverages that state no limit, the order of endorsements, and the
+released program through a link and with stray Python settings. On 954 drawn sets of policies, shuffling
+the items and coverages in a file, or adding another quote, changed no difference or figure that
+`--changes` lists. Nothing panicked on those, or on 546 more that were refused. A 100 MB attachment, a
+term nested 200,000 deep, and 10,000 buildings with 20 quotes or 10,000 endorsements took 3 seconds at
+most. With 600,000 notes it took 7.
+
+The inputs use the `Policy` line and the table above, which has no row for EQ.
+
+### Bugs, worst first
+
+**4. A code that the table lacks reads MISSING once a clause names a building, which hides a cut.** The
+expiring policy has:
+
+    <Building id="1" address="1 Mill Rd"/>
+    <Coverage code="EQ"><Limit amount="500000"/><Deductible amount="5000"/></Coverage>
+
+The quote has the same with a limit of 50000, and an endorsement that only restates the deductible:
+
+    <Endorsement form="E"><Change code="EQ" items="1"><Deductible amount="5000"/></Change></Endorsement>
+
+- Right: one coverage, NARROWER with a lower limit. NOTES.md says that such a code matches the same code
+  from the same insurer. That's what the program says without the endorsement, or with a row for EQ.
+- Did: `MISSING` for the policy as a whole, and `not covered -> INCOMPARABLE` for the building, which has
+  ten times as much today. `--changes` shows neither limit, and `--totals` shows `-` against `50,000
+  (1 building)`. The only notes say that the table lacks EQ. It reads MISSING too if the limit is
+  unchanged, or if the endorsement isn't in force until June.
+
+**5. A blank `number` makes one building into two, which hides a cut.** The expiring policy has
+`<Building address="1 Mill Rd">` with its own BLDG limit of 1000000. The quote has
+`<Building address="1 Mill Rd" number="">`, with 400000.
+- Right: NARROWER, since no number is given and NOTES.md makes that 1. Or else a refusal, as for `value=""`.
+- Did: `1 MISSING`, and `1 added` under the heading `Building  at 1 Mill Rd`, with no note. `--changes`
+  shows neither limit, and says `None.` under "Changes of coverage". A quote that lists the building both
+  ways isn't refused, and totals it twice.
+
+**More inputs for bugs 1 and 2.**
+- Bug 1's cap vanishes with two buildings too, if it has `applies="each"`. `--changes` says `None.`, with
+  nothing to check by hand.
+- As in bug 2, `12-14 Mill Rd` doesn't match itself with a non-breaking hyphen (U+2011) or an en dash.
+
+### For the owner to decide
+
+Each of these was seen, and could mislead a broker, though it may be what you want.
+- **Replacing a client's only van hides any cut in `--changes`.** With V1 swapped for V2, and the
+  policy-wide AL cut from 1,000,000 to 100,000, "Changes of coverage" says `None.` Only the sheet has it.
+- **"Added" can mean no coverage.** A building gets `added: Flood`, with no note, if the quote gives it a
+  limit of 0, just `<Excluded/>`, or just the policy-wide deductible of another building's flood coverage.
+  `--changes` shows no terms for it. The last would read `MISSING (no limit)` if it had flood today.
+- **A policy-wide cut skips a building that's added further down the file, on the same date.** If one
+  undated endorsement cuts FLOOD or adds an exclusion, and the next adds FLOOD for building 2, that building
+  shows no change, doubt or note. In the other order it has all three.
+- **An `Add` with no terms raises no doubt if it gives any coverage.** With flood on one of two buildings,
+  a policy-wide `<Add code="FLOOD"/>` leaves that one "same", with no note. That follows NOTES.md, but
+  README.md's second kind of doubt has no such exception.
+- **One vehicle can take a code that the table lacks away from the buildings.** If the expiring policy has
+  a policy-wide EQ limit and an EQ deductible on a van, a quote with EQ on the van alone shows no change.
+- **A percentage of `value` on Contents is of the building's value.** With contents limited to 50,000 in a
+  1,000,000 building, 2% counts as 20,000, so a flat 10,000 reads "broader". So does 5% of `value="1"`.
+- **A changed value is never in `--changes`.** A quote that values a 1,000,000 building at 400,000, and
+  raises its deductible from 2% to 5%, gets `None.`
+- **`10 E St` and `10 East St` are one building,** so a quote that has the other shows nothing MISSING, and
+  a policy with both is refused. But `O'Neil St` and `O’Neil St` are two.
+- **Namespaces don't count.** A vendor's `<x:Coverage xmlns:x="urn:declined">` gives coverage, with no note.
+- **The same two exclusions in another order** read `INCOMPARABLE: the wording differs`.
