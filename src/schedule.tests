@@ -141,6 +141,36 @@ test "a shared limit raises no doubt if it's left for some coverage before the e
   expect schedule.notes.size == 1 and schedule.covers.all((_, cover) => cover.doubts.is_empty())
 }
 
+// Returns the notes, and the coverages that are in doubt, when a blanket meets other limits.
+fn under_blanket(limit: Str, others: Str) -> (List<Text>, List<Text>) {
+  schedule = schedule_of("{fleet}<Coverage code='BLANKET'><Limit {limit}/></Coverage>{others}")
+  doubted = schedule.covers.filter((_, cover) => not cover.doubts.is_empty()).keys()
+  (
+    schedule.notes.map(note => copy note.message),
+    doubted.map(slot => "{slot.item.identity} {slot.coverage}"),
+  )
+}
+
+const own_shell = `<Coverage code="BLDG" items="a"><Limit amount="1"/></Coverage>`
+const own_contents = `<Coverage code="BPP" items="a"><Limit amount="1"/></Coverage>`
+
+test "a blanket for each is a cap on just the buildings that have nothing left to draw on it" {
+  (others, hidden, doubted) = each<(Str, Str, List<Text>)>(
+    (own_shell + own_contents, "Building and Contents of 1", ["a#1 Building", "a#1 Contents"]),
+    (own_shell + own_contents.replace(`"a"`, `"b"`), "Building and Contents of 2", []),
+    (own_shell, "1", []),
+  )
+  ([note], found) =
+    under_blanket("amount='9' applies='each'", others) else panic("there's one note")
+  expect note.starts_with("This shared limit isn't shown for {hidden} building")
+  expect found == doubted
+}
+
+test "an unlimited blanket is simply overridden" {
+  limit = "amount='unlimited' applies='{each("each", "shared")}'"
+  expect under_blanket(limit, own_shell + own_contents) == ([], [])
+}
+
 test "unknown terms add up" {
   wide = `<Coverage code="FLOOD"><Except>mud</Except><Sublimit>50</Sublimit></Coverage>`
   schedule =

@@ -15,3 +15,6 @@ Ash,COLL,Collision,vehicle
 Ash,GL,General liability,policy
 Ash,C,Contents,building
 Ash,BI,Business income,building
+Ash,BPP,Contents,building
+Ash,BLKT,Building,building
+Ash,BLKT,Contents,building
