@@ -152,7 +152,7 @@ test "a shared limit says so beside its amount, and its sharers are listed" (see
   })
 }
 
-test "a limit stated for several items is cited for each, or listed, unless it's endorsed" (
+test "a limit that coverages would share is cited for each, or listed, unless it's endorsed" (
   seed: u64,
 ) with scenarios {
   drafts = drawn_drafts(seed)
@@ -161,14 +161,20 @@ test "a limit stated for several items is cited for each, or listed, unless it's
     for at, draft in drafts {
       for clause in draft.clauses {
         reached = model.all_slots().filter(slot => model.reaches(draft, clause, slot))
-        if Set.of(reached.map(slot => slot.item)).size < 2 { continue }
-        for stated in clause.terms.filter(it => it.term is :limit(_, some(_), false)) {
-          is_listed = notes.any(note => note.starts_with("{titles[at]}, {stated.position}:"))
+        for stated in clause.terms {
+          :limit(_, some(_), is_for_each) = stated.term else continue
+          if notes.any(note => note.starts_with("{titles[at]}, {stated.position}:")) { continue }
+          row = stated.term.row()
           for slot in reached {
-            is_endorsed =
-              draft.clauses.any(it => it.rank is :endorsement and model.reaches(draft, it, slot))
-            if is_listed or is_endorsed { continue }
-            cell = printout.cells(slot.item.heading, slot.coverage, stated.term.row())[at]
+            is_endorsed = draft.clauses.any(it => {
+              it.rank is :endorsement
+                and model.reaches(draft, it, slot)
+                and (it.verb is :remove or it.terms.any(its => its.term.row() == row))
+            })
+
+            is_alone = reached.count(other => other.item == slot.item or not is_for_each) == 1
+            if is_alone or is_endorsed { continue }
+            cell = printout.cells(slot.item.heading, slot.coverage, row)[at]
             expect cell.contains(model.source(clause, stated.position))
           }
         }

@@ -412,18 +412,25 @@ pub fn undoing_notes(draft: Draft) -> List<Text> {
   })
 }
 
-// If a term is one limit for several items, this returns the coverages for which a clause of a
-// later rank replaces it, other than an endorsement.
+// Returns the coverages that would be paid from the same limited amount as this one, if nothing
+// overrode the term.
+fn would_share(draft: Draft, clause: Clause, stated: Stated, slot: Slot) -> List<Slot> {
+  :limit(_, some(_), is_for_each) = stated.term else return []
+  reached_by(draft, clause).filter(other => other.item == slot.item or not is_for_each)
+}
+
+// Returns the coverages that would share a limit, and for which a clause of a later rank replaces
+// it, other than an endorsement.
 fn displaced(draft: Draft, clause: Clause, stated: Stated) -> List<Slot> {
-  if stated.term is not :limit(_, some(_), false) { return [] }
-  reached = reached_by(draft, clause)
-  if reached.all(slot => slot.item == reached[0].item) { return [] }
   rivals = draft.clauses.filter(it => {
     Int(clause.rank) < Int(it.rank) < Int(Rank.endorsement)
       and it.terms.any(its => its.term.row() == stated.term.row())
   })
 
-  reached.filter(slot => rivals.any(rival => reaches(draft, rival, slot)))
+  reached_by(draft, clause).filter(slot => {
+    rivals.any(rival => reaches(draft, rival, slot))
+      and would_share(draft, clause, stated, slot).size > 1
+  })
 }
 
 pub type Cause = undoing | blank | cap
@@ -441,7 +448,9 @@ pub fn doubts(before: Draft, draft: Draft, slot: Slot) -> List<Doubt> {
     }
 
     for stated in clause.terms {
-      if displaced(draft, clause, stated) == reached_by(draft, clause) {
+      replaced = displaced(draft, clause, stated)
+      if replaced.has(slot)
+          and would_share(draft, clause, stated, slot).all(it => replaced.has(it)) {
         found.push(Doubt { cause: :cap, clause, position: stated.position })
       }
     }

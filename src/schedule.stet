@@ -4,7 +4,7 @@ import ./codes { CodeTable }
 import ./elements { Invalid, Position }
 import ./policy { Clause, Note, Policy }
 import ./slots { Codes, Slot, describe }
-import ./terms { Basis, Source, Terms, Wording, later_endorsement }
+import ./terms { Basis, Limit, Source, Terms, Wording, later_endorsement }
 
 // `source` is the clause that first gave the coverage. `is_item_named` is false while only
 // policy-wide clauses have given or changed it. `doubts` has each clause or limit that leaves it
@@ -170,6 +170,16 @@ fn refuse_tie(earlier: Source?, later: Source) {
 // An item's own limit is shown in place of a shared one, but the insurer may mean it to be inside
 // it. This comes before the endorsements, which do override.
 fn Schedule.note_if_displaced(edit self, clause: Clause, reached: Set<Slot>) {
+  // The harm that mustn't happen: an amount that two coverages would share is neither the limit of
+  // each nor listed.
+  claim every basis, limit in clause.terms.limits {
+    every slot in reached {
+      if is_hidden(old @covers, basis, limit, slot, reached) {
+        any note in @notes { note.position == limit.source.position }
+      }
+    }
+  }
+
   if Set.of(reached.map(slot => copy slot.item)).size < 2 { return }
   for basis, limit in clause.terms.limits {
     if limit.is_for_each or limit.cap is :unlimited { continue }
@@ -182,6 +192,21 @@ fn Schedule.note_if_displaced(edit self, clause: Clause, reached: Set<Slot>) {
     // If nothing is left to draw on it, it can only be a cap on them all.
     if displaced.size == reached.size { @put_in_doubt(reached, limit.source) }
   }
+}
+
+spec fn is_hidden(
+  covers: Map<Slot, Cover>,
+  basis: Basis,
+  limit: Limit,
+  slot: Slot,
+  reached: Set<Slot>,
+) -> Bool {
+  limit.cap is :up_to(_)
+    and covers.get(slot) is some(cover)
+    and cover.terms.limits.get(basis) != limit
+    and any other in reached {
+      other != slot and (other.item == slot.item or not limit.is_for_each)
+    }
 }
 
 // An endorsement may exclude a peril that's part of some other coverage, such as wind. It then has
