@@ -24,6 +24,8 @@
 11. Every figure in the list says where it came from, and a shared limit says that it's shared.
 12. A total is right to the cent, from the limits that really apply after the endorsements.
 13. `--totals` adds its section and changes nothing else.
+14. A limited amount that several coverages would share is shown or listed, unless an endorsement
+    replaces or removes it.
 
 ## Other rules
 - Vehicles match by VIN, and buildings by address and number, which is 1 if it's left out. Case,
@@ -47,6 +49,9 @@
   is listed to check by hand, unless it's an endorsement that gave the building its own. It raises a
   doubt only if no coverage is left to draw on it before the endorsements, so a blanket that's still
   the limit for contents raises none.
+- That goes for a limit that one item's several coverages would share, too. If it's for each, it gets
+  one note, and the doubt is decided item by item. An unlimited one, or one that nothing would share,
+  is simply overridden.
 - A clause that may undo others gets one note, which names the first of them. That's so whatever
   terms they state, and even if the coverage ends up removed. Two `Endorsement` elements are two
   endorsements, even with one form. A quote's later endorsements raise no doubt.

@@ -41,8 +41,8 @@ A coverage is **in doubt** when its export leaves its terms open, in one of thre
 - A policy-wide endorsement clause is applied after one that names the item, in another endorsement
   of the same date. The figures follow the order of the file.
 - An `Add` or a `Change` reaches it, and doesn't say what it changes.
-- A shared limit is stated for it, and other limits take its place for every item, so that it can
-  only be a cap on them all.
+- It would share a limit with other coverages, of its own item or of others, and other limits take
+  that one's place for them all, so that it can only be a cap on them.
 
 It then gets a last row, `In doubt`, with the source of each doubt. If both policies have the
 coverage, a doubt in either counts as a term that can't be compared.
@@ -157,6 +157,9 @@ Proved, for every input:
   there's another sharer, unless it's unlimited. One limit is judged the same as another, or broader,
   exactly when it's unlimited, or is at least as large and has no new sharer. Under the policy as a
   whole, a limit that's no longer for each counts as having new sharers.
+- **Hidden caps.** Checking a limited amount that two coverages would share adds a note to check by
+  hand, if either has another limit in its place. That every such amount is checked before the
+  endorsements, and that the note is printed, are only tested.
 - **Percentages.** A percentage deductible is worked out only from an amount that it states, the
   item's value in the same export, or a limit per occurrence that has no other sharer. The first two
   don't count if they're 0. The result is right to the nearest cent, or is the minimum if that's more.
@@ -191,8 +194,7 @@ Only tested, in more detail:
   printed or refused.
 - The notes on a late or short quote, which are checked on drawn periods by counting days.
 - Which items a clause reaches, that every clause is applied or put off in its turn, and the order
-  of endorsements of one date. So is listing a shared limit that an item's own one replaces, and a
-  clause that may undo another.
+  of endorsements of one date. So is listing a clause that may undo another.
 - How amounts, sources and reasons are worded, and the cells of terms other than limits.
 - Printing each cell in its row and column, the summary, and the two lists at the end.
 

@@ -3,6 +3,7 @@ import time { Date }
 import ./codes { CodeTable }
 import ./elements { Invalid, Position }
 import ./policy { Clause, Note, Policy }
+import ./sharing { FundId, fund_of }
 import ./slots { Codes, Slot, describe }
 import ./terms { Basis, Limit, Source, Terms, Wording, later_endorsement }
 
@@ -30,7 +31,8 @@ pub fn Schedule.on(day: Date, policy: Policy, code_table: CodeTable) -> Schedule
   coverages = policy.clauses.filter(clause => clause.source.origin is not :endorsement(_))
   for clause in coverages { schedule.apply(clause, codes.slots_of(clause, policy)) }
   for clause in coverages {
-    schedule.note_if_displaced(clause, codes.slots_of(clause, policy))
+    reached = codes.slots_of(clause, policy)
+    for basis, limit in clause.terms.limits { schedule.note_if_displaced(basis, limit, reached) }
   }
 
   var namings = Namings()
@@ -169,44 +171,68 @@ fn refuse_tie(earlier: Source?, later: Source) {
 
 // An item's own limit is shown in place of a shared one, but the insurer may mean it to be inside
 // it. This comes before the endorsements, which do override.
-fn Schedule.note_if_displaced(edit self, clause: Clause, reached: Set<Slot>) {
+fn Schedule.note_if_displaced(edit self, basis: Basis, limit: Limit, reached: Set<Slot>) {
   // The harm that mustn't happen: an amount that two coverages would share is neither the limit of
   // each nor listed.
-  claim every basis, limit in clause.terms.limits {
-    every slot in reached {
-      if is_hidden(old @covers, basis, limit, slot, reached) {
-        any note in @notes { note.position == limit.source.position }
-      }
+  claim every slot in reached {
+    if limit.cap is :up_to(_)
+        and would_share(slot, limit, reached)
+        and (old @covers).get(slot) is some(cover)
+        and cover.terms.limits.get(basis) is some(other)
+        and other != limit {
+      @notes.last()?.position == limit.source.position
     }
   }
 
-  if Set.of(reached.map(slot => copy slot.item)).size < 2 { return }
-  for basis, limit in clause.terms.limits {
-    if limit.is_for_each or limit.cap is :unlimited { continue }
-    displaced = reached.filter(slot => @covers[slot].terms.limits[basis] != limit)
-    if displaced.is_empty() { continue }
-    message = "This shared limit isn't shown for {describe(displaced)}, where another is stated. "
-      + "It may apply there too."
-    @notes.push(Note { position: limit.source.position, message })
+  replaced = reached.filter(slot => @covers[slot].terms.limits[basis] != limit)
+  if replaced.is_empty() or limit.cap is :unlimited { return }
+  shared = shared_funds(limit, reached)
+  displaced = replaced.filter(slot => shared.has(fund_of(slot, limit)))
+  if displaced.is_empty() { return }
+  message = "This shared limit isn't shown for {describe(displaced)}, where another is stated. "
+    + "It may apply there too."
+  @notes.push(Note { position: limit.source.position, message })
 
-    // If nothing is left to draw on it, it can only be a cap on them all.
-    if displaced.size == reached.size { @put_in_doubt(reached, limit.source) }
-  }
+  // If nothing is left to draw on a fund, it can only be a cap on all that would share it.
+  drawn_on = Set.of(reached.difference(replaced).map(slot => fund_of(slot, limit)))
+  @put_in_doubt(displaced.filter(slot => not drawn_on.has(fund_of(slot, limit))), limit.source)
 }
 
-spec fn is_hidden(
-  covers: Map<Slot, Cover>,
-  basis: Basis,
-  limit: Limit,
-  slot: Slot,
-  reached: Set<Slot>,
-) -> Bool {
-  limit.cap is :up_to(_)
-    and covers.get(slot) is some(cover)
-    and cover.terms.limits.get(basis) != limit
-    and any other in reached {
-      other != slot and (other.item == slot.item or not limit.is_for_each)
+// Returns the limit's funds that several of the slots would draw on, if nothing overrode it.
+fn shared_funds(limit: Limit, slots: Set<Slot>) -> Set<FundId> {
+  claim every slot in slots {
+    result.has(fund_of(slot, limit)) == would_share(slot, limit, slots)
+  }
+
+  var seen = Set<FundId>(), shared = Set<FundId>()
+  for slot in slots {
+    invariant every its: FundId {
+      seen.has(its) == any done in slots { not _rest.has(done) and fund_of(done, limit) == its }
     }
+
+    invariant every its: FundId {
+      shared.has(its) == any one in slots {
+        any other in slots {
+          one != other
+            and not _rest.has(one)
+            and not _rest.has(other)
+            and fund_of(one, limit) == its
+            and fund_of(other, limit) == its
+        }
+      }
+    }
+
+    fund = fund_of(slot, limit)
+    if not seen.add(fund) { shared.add(fund) }
+  }
+
+  shared
+}
+
+spec fn would_share(slot: Slot, limit: Limit, reached: Set<Slot>) -> Bool {
+  any other in reached {
+    other != slot and (other.item == slot.item or not limit.is_for_each)
+  }
 }
 
 // An endorsement may exclude a peril that's part of some other coverage, such as wind. It then has
