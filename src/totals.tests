@@ -72,3 +72,25 @@ test "a shared limit that's unlimited has no mark" {
   expect quote_cell("Flood", clause("FLOOD", "amount='1'"), clause("FLOOD", "amount='unlimited'"))
     == ["unlimited (2 buildings)", "[line 4, policy-wide]"]
 }
+
+const outside = "shared outside this total"
+
+test "a blanket that pays for contents too is never more, and may be less" {
+  (amount, gap) = each<(Str, List<Text>)>(("12", []), ("10", []), ("8", ["2 less"]))
+  cell =
+    quote_cell("Building", clause("BLDG", "amount='10'"), clause("BLANKET", "amount='{amount}'"))
+  expect cell[2..] == [outside] + gap
+}
+
+test "a total is in doubt only for a coverage that's in it" {
+  (items, ending) = each(("a", "in doubt"), ("b", "1 more"))
+  quote = clause("FLOOD", "amount='2'", "a")
+    + "<Coverage code='FLOOD' items='b'/>"
+    + "<Endorsement form='E'><Change code='FLOOD' items='{items}'/></Endorsement>"
+  expect quote_cell("Flood", clause("FLOOD", "amount='1'"), quote)[2..] == [ending]
+}
+
+test "a quote may have more than an expiring total that's shared outside its row" {
+  expect quote_cell("Building", clause("BLANKET", "amount='1'"), clause("BLDG", "amount='3'"))[2..]
+    == ["2 more"]
+}
