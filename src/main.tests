@@ -370,7 +370,7 @@ test "the drawn totals often have each kind of cell" {
     .filled_by(100, seed => totals_model.rows(drawn_drafts(u64(seed))))
     .flat_map(rows => rows.flat_map(row => copy row.1))
   expect cells.count(cell => cell == "-") >= 10
-  for word in ["SHARED", "unlimited", "endorsement", "less", "more"] {
+  for word in ["SHARED", "unlimited", "endorsement", "less", "more", "outside", "doubt"] {
     expect cells.count(cell => cell.contains(word)) >= 10
   }
 }

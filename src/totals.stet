@@ -138,3 +138,30 @@ pub proof fn a_blanket_counts_once(offer: Offer, totals: Totals, first: Slot, bl
   prove funds.size == 1
   prove funds.keys() == [fund]
 }
+
+// Nor may a total say "more" if one of its coverages is in doubt, or its money pays for other
+// things.
+pub proof fn no_false_gain(
+  offer: Offer,
+  totals: Totals,
+  expiring: Totals,
+  slot: Slot,
+  limit: Limit,
+) {
+  require identical(totals, totals_of(offer)) and counted_limit(offer, slot) == limit
+  require is_in_doubt(offer, slot) or is_shared_outside(offer, slot, limit)
+
+  claim total_cell(slot.coverage, totals, expiring).last() is some(line)
+    and not line.ends_with("more")
+}
+
+spec fn is_in_doubt(offer: Offer, slot: Slot) -> Bool {
+  offer.schedule.covers.get(slot) is some(cover) and not cover.doubts.is_empty()
+}
+
+spec fn is_shared_outside(offer: Offer, slot: Slot, limit: Limit) -> Bool {
+  limit.cap is :up_to(_) and any other: Slot {
+    offer.shares(slot, limit, other)
+      and (other.coverage != slot.coverage or other.item.kind is not :building)
+  }
+}

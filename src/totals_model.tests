@@ -11,14 +11,14 @@ pub fn rows(drafts: [Draft]) -> List<(Text, List<Text>)> {
 }
 
 // One building's limit per occurrence. With no amount, it's unlimited.
-data Held { figure: Figure, amount: Int?, sharers: List<Slot> }
+data Held { slot: Slot, figure: Figure, amount: Int?, sharers: List<Slot> }
 
 fn limits(draft: Draft, coverage: Str) -> List<Held> {
   model.all_slots().filter_map(slot => {
     if slot.item.kind is not :building or slot.coverage != coverage { return none }
     [figure] = model.figures_in(draft, slot, "Limit per occurrence") else return none
     :limit(_, amount, _) = figure.stated.term else panic("a limit's row has only limits")
-    Held { figure, amount, sharers: model.sharers(draft, slot, figure) }
+    Held { slot, figure, amount, sharers: model.sharers(draft, slot, figure) }
   })
 }
 
@@ -53,8 +53,17 @@ fn cell(before: Draft, draft: Draft, coverage: Str) -> Text {
     text += if is_shared and limit.amount is not none { " {source} SHARED" } else { " {source}" }
   }
 
-  if total(before, coverage) is some(was) and total(draft, coverage) is some(now) and now != was {
-    text += " {(now - was).abs().with_commas()} {if now > was { "more" } else { "less" }}"
+  in_row = held.map(it => copy it.slot)
+  is_outside =
+    held.any(it => it.amount is not none and it.sharers.any(slot => not in_row.has(slot)))
+  is_in_doubt = in_row.any(slot => not model.doubts(before, draft, slot).is_empty())
+  if is_outside { text += " shared outside this total" }
+  if is_in_doubt { text += " in doubt" }
+
+  (some(was), some(now)) = (total(before, coverage), total(draft, coverage)) else return text
+  if now < was { text += " {(was - now).with_commas()} less" }
+  if now > was and not is_outside and not is_in_doubt {
+    text += " {(now - was).with_commas()} more"
   }
 
   text
