@@ -1,12 +1,5 @@
 # Notes
 
-## Open questions
-- Is a shared limit totaled as you'd want? Adding it up for every building would break rule 2, so
-  `--totals` counts it once in a row. For rule 11, `SHARED` follows its source. A blanket on buildings
-  and contents is in both rows in full, so those rows can't be added together.
-- Should a total say when a coverage in it is in doubt? It adds up the sheet's figures, so a shared
-  limit that may cap them all doesn't lower it. That limit is still listed to check by hand.
-
 ## Rules that must always hold
 1. If I have a coverage today and a quote doesn't, the sheet says that it's missing.
 2. A limit that several buildings share is never shown, or judged, as if each had it to itself.
@@ -26,6 +19,7 @@
 13. `--totals` adds its section and changes nothing else.
 14. A limited amount that several coverages would share is shown or listed, unless an endorsement
     replaces or removes it.
+15. A total that's in doubt, or shared outside its row, never says `more`.
 
 ## Other rules
 - Vehicles match by VIN, and buildings by address and number, which is 1 if it's left out. Case,
@@ -94,6 +88,8 @@
   that both policies list, it's a change of coverage.
 - A limit that buildings share with vehicles is in the buildings' total in full. A total's source is
   marked SHARED if the sheet marks that limit so for any building in the row.
+- Only a coverage that's counted in a total puts it in doubt. A quote's total can be `more` than an
+  expiring one that's in doubt or shared outside its row.
 - A code that the table lacks has its own row of totals, if the sheet shows it under a building.
 - These stop the run, with no sheet: any other unknown attribute outside an unknown element; stray
   text; a known element in the wrong place; a DOCTYPE; UTF-32; an item that's listed twice; two

@@ -85,12 +85,14 @@ each coverage, it adds up the limits per occurrence of the buildings that each p
 
 - The count is of the buildings that have such a limit. With none, the cell reads `-`. Other limits
   don't count, and nor do vehicles or the policy as a whole.
-- **A shared limit counts once** in a row, and `SHARED` follows its source. It may be shared with other
-  coverages or with vehicles too, so don't add up rows that cite the same one.
+- **A shared limit counts once** in a row, and `SHARED` follows its source. If it also pays for another
+  coverage or a vehicle, the cell says `shared outside this total`. Don't add up rows that cite it.
+- If a coverage in the total is in doubt, it counts with the figures that the sheet shows, and the cell
+  says `in doubt`.
 - If any limit is unlimited, so is the total.
 - A quote's cell ends with how much `less` or `more` it has, if both totals are amounts and they differ.
-  That's no verdict: a quote can have more in all, and less on one building. A coverage that's in doubt
-  counts with the figures that the sheet shows.
+  A cell with either of those two lines never says `more`. Nor is `more` a verdict: a quote can have
+  more in all, and less on one building.
 
 ## The broker's table
 
@@ -185,8 +187,10 @@ Proved, for every input:
 - **Totals.** A coverage's total has just the buildings that ended up with a limit per occurrence for
   it. It's unlimited exactly when one of those limits is. Otherwise it's their sum to the cent, in
   which a limit that's for each counts for each building, and any other counts once. So buildings that
-  all share one limit total just its amount. Making the cells is only tested, and that includes
-  writing out the sum and the count, the sources, `SHARED`, and how much less or more a quote has.
+  all share one limit total just its amount. A cell never ends with `more` if a coverage in it is in
+  doubt, or a limited amount in it also pays for something outside its row. The rest of the cell is only
+  tested: the sum and the count as they're written, the sources, `SHARED`, the two lines of warning, and
+  how much less or more a quote has.
 
 Only tested, in more detail:
 - Reading the XML and the table, matching items, writing an unknown term out as text, and finding a

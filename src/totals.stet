@@ -14,6 +14,8 @@ pub data Total {
   buildings: Set<ItemKey> = Set(),
   funds: Set<FundId> = Set(),
   shared: Set<Limit> = Set(),
+  is_shared_outside: Bool = false,
+  is_in_doubt: Bool = false,
 }
 
 // A coverage has no total unless some building has a limit per occurrence for it.
@@ -37,6 +39,13 @@ spec fn is_paid_from(offer: Offer, slot: Slot, fund: FundId) -> Bool {
     and if fund.limit.is_for_each { fund.item == slot.item } else { fund.item is none }
 }
 
+spec fn is_marked(totals: Totals, offer: Offer, slot: Slot) -> Bool {
+  some(limit) = counted_limit(offer, slot) else return true
+  totals.get(slot.coverage) is some(total)
+    and (total.is_in_doubt or not is_in_doubt(offer, slot))
+    and (total.is_shared_outside or not is_shared_outside(offer, slot, limit))
+}
+
 pub fn totals_of(offer: Offer) -> Totals {
   // A total has just the buildings with a limit that counts, and just the funds that pay those.
   claim every slot: Slot {
@@ -48,6 +57,9 @@ pub fn totals_of(offer: Offer) -> Totals {
       slot.coverage == coverage and is_paid_from(offer, slot, fund)
     }
   }
+
+  // Its figure is marked if any of those is in doubt, or pays for anything else too.
+  claim every slot: Slot { is_marked(result, offer, slot) }
 
   var totals = Totals()
   for slot, cover in offer.schedule.covers {
@@ -61,12 +73,19 @@ pub fn totals_of(offer: Offer) -> Totals {
       }
     }
 
+    invariant every done: Slot { _rest.has(done) or is_marked(totals, offer, done) }
+
     if slot.item.kind is :building and cover.terms.limits.get(:occurrence) is some(limit) {
       edit total = totals.get_or_insert(slot.coverage, Total {})
       total.buildings.add(slot.item)
-      total.funds.add(fund_of(slot, limit))
-      if limit.cap is :up_to(_) and offer.allowance(slot, limit).sharers.size > 1 {
-        total.shared.add(limit)
+      if not cover.doubts.is_empty() { total.is_in_doubt = true }
+
+      // A blanket's sharers are visited once, and not again for each of its buildings.
+      if not total.funds.add(fund_of(slot, limit)) or limit.cap is :unlimited { continue }
+      sharers = offer.allowance(slot, limit).sharers
+      if sharers.size > 1 { total.shared.add(limit) }
+      if sharers.any(other => other.coverage != slot.coverage or other.item.kind is not :building) {
+        total.is_shared_outside = true
       }
     }
   }
@@ -94,12 +113,19 @@ fn Total.cents(self) -> i128? {
 
 // In the expiring policy's own column, `totals` is `expiring`.
 pub fn total_cell(coverage: Coverage, totals: Totals, expiring: Totals) -> Cell {
+  claim if totals.get(coverage) is some(total) and (total.is_shared_outside or total.is_in_doubt) {
+    result.last() is some(line) and not line.ends_with("more")
+  }
+
   total = totals.get(coverage) else return ["-"]
   cents = total.cents()
   amount = cents.map(sum => cents_text(sum)) else "unlimited"
   var cell: Cell = ["{amount} ({total.buildings.size.with_noun("building", "buildings")})"]
   cell += total.source_lines()
-  if gap_text(expiring.get(coverage)?.cents(), cents) is some(gap) { cell.push(gap) }
+  if total.is_shared_outside { cell.push("shared outside this total") }
+  if total.is_in_doubt { cell.push("in doubt") }
+  may_overstate = total.is_shared_outside or total.is_in_doubt
+  if gap_text(expiring.get(coverage)?.cents(), cents, may_overstate) is some(gap) { cell.push(gap) }
   cell
 }
 
@@ -110,10 +136,12 @@ fn Total.source_lines(self) -> List<Text> {
   })
 }
 
-fn gap_text(expiring: i128?, quote: i128?) -> Text? {
+fn gap_text(expiring: i128?, quote: i128?, may_overstate: Bool) -> Text? {
+  claim if may_overstate and result is some(text) { not text.ends_with("more") }
+
   (was, now) = (try expiring, try quote)
-  if now == was { return none }
-  if now < was { "{cents_text(was - now)} less" } else { "{cents_text(now - was)} more" }
+  if now < was { return "{cents_text(was - now)} less" }
+  if now == was or may_overstate { none } else { "{cents_text(now - was)} more" }
 }
 
 // The harm that mustn't happen: a blanket is totaled as if each building had it to itself.

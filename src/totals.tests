@@ -61,19 +61,20 @@ test "a quote that pools the buildings' limits has less, and says that it's shar
     == ["6,000 (2 buildings)", "[line 4, policy-wide] SHARED", "4,000 less"]
 }
 
+const outside = "shared outside this total"
+
 test "a limit that a building shares with its contents says so" {
   limits = clause("BLANKET", "amount='5' applies='each'") + clause("BLDG", "amount='2'", "b")
   expect quote_cell("Building", "", limits)
-    == ["7 (2 buildings)", "[line 4, policy-wide] SHARED", "[line 6]"]
-  expect quote_cell("Contents", "", limits) == ["10 (2 buildings)", "[line 4, policy-wide] SHARED"]
+    == ["7 (2 buildings)", "[line 4, policy-wide] SHARED", "[line 6]", outside]
+  expect quote_cell("Contents", "", limits)
+    == ["10 (2 buildings)", "[line 4, policy-wide] SHARED", outside]
 }
 
 test "a shared limit that's unlimited has no mark" {
   expect quote_cell("Flood", clause("FLOOD", "amount='1'"), clause("FLOOD", "amount='unlimited'"))
     == ["unlimited (2 buildings)", "[line 4, policy-wide]"]
 }
-
-const outside = "shared outside this total"
 
 test "a blanket that pays for contents too is never more, and may be less" {
   (amount, gap) = each<(Str, List<Text>)>(("12", []), ("10", []), ("8", ["2 less"]))

@@ -14,6 +14,7 @@ Total limits
                           Expiring                          Quote 1
 Flood                     500,000 (2 buildings)             300,000 (2 buildings)
                           [line 6, policy-wide]             [line 6, policy-wide] SHARED
+                                                            shared outside this total
                                                             200,000 less
 
 Quote 1: q1.xml
