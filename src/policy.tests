@@ -87,3 +87,10 @@ expect complaint("<ACORD/>") == "line 1: <ACORD> is at the top, where <Policy> s
 
 expect complaint(export("").replace("2028", "2027"))
   == "line 1: <Policy> must expire after it takes effect"
+
+test "a building's blank number is 1, and is shown so" {
+  building = "<Building address='A' number='{each("", " ")}'/>"
+  expect parsed(export(building)).items.map((key, item) => (copy key, copy item.label))
+    == [(ItemKey.of_building("A", "1"), "Building 1 at A")]
+  expect parsed(export("{building}<Building address='A'/>")) fails Invalid { .. }
+}
