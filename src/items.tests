@@ -49,3 +49,48 @@ test "a vehicle matches by its whole VIN" {
   expect ItemKey.of_vehicle("1ftbw3xm5-hka 12345") == van
   expect ItemKey.of_vehicle("1FTBW3XM5HKA12346") != van
 }
+
+// A word of an address: as it may be written, and as it counts.
+table Word | written: Str | counted: Str {
+  one      | "1"          | "1"
+  twelve   | "12"         | "12"
+  fifth    | "5th"        | "5th"
+  letter   | "A"          | "a"
+  initial  | "N"          | "n"
+  name     | "Mill"       | "mill"
+  short    | "Rd"         | "rd"
+  road     | "Road"       | "rd"
+  west     | "WEST"       | "w"
+}
+
+const breaks = " \u{a0}.,#-\u{ad}\u{2010}\u{2011}\u{2012}\u{2013}\u{2014}\u{2015}\u{2212}\u{ff0d}"
+const apostrophes = "'`\u{b4}\u{2bc}\u{2018}\u{2019}"
+
+// A word, and the marks that are written ahead of it.
+data Spelling { marks: [u8?; 2], word: Word }
+
+test "an address counts as just its abbreviated words, with its numbers kept apart" (
+  spellings: List<Spelling>,
+) {
+  choices = (breaks + apostrophes).char_list()
+  var address = "", expected = "", is_after_long_word = false
+  for spelling in spellings {
+    word = spelling.word
+    marks = spelling.marks.filter_map(mark => choices[Int(try mark) % choices.size])
+    for mark in marks { address.push_char(mark) }
+
+    // A word that's abbreviated has to stand apart to be one.
+    is_long = word.written.size > word.counted.size
+    if (is_long or is_after_long_word) and not marks.any(mark => breaks.char_list().has(mark)) {
+      address.push(' ')
+    }
+
+    is_after_digit = expected.bytes.last() is some('0'..='9')
+    if is_after_digit and word.counted[0].is_digit() and not marks.is_empty() { expected.push(' ') }
+    address.add(word.written)
+    expected.add(word.counted)
+    is_after_long_word = is_long
+  }
+
+  expect ItemKey.of_building(address, "1").identity == "{expected}#1"
+}
