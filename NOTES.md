@@ -22,10 +22,11 @@
 15. A total that's in doubt, or shared outside its row, never says `more`.
 
 ## Other rules
-- Vehicles match by VIN, and buildings by address and number, which is 1 if it's left out. Case,
-  periods, commas, hyphens and common abbreviations such as Rd don't count. Nothing looser matches,
-  so a misspelled address shows as one building missing and another added. Two vehicles with a
+- In a VIN, case, spaces, periods, commas, `#` and the plain hyphen don't count. Two vehicles with a
   placeholder VIN such as "TBD" match, and only the first one's description is shown.
+- In a building's number, those marks only keep its words apart, and leading zeros don't count. A
+  number that has nothing else, such as `-`, matches a blank one, and so matches 1.
+- An apostrophe doesn't end a word of an address, so `West's Lane` matches `Wests Ln`, and not `W's Ln`.
 - The expiring policy is compared as it stands at its end, and a quote as it would at its start. A
   quote's later endorsement is listed, and what it will touch is never called the same or broader.
 - Endorsements go by their dates, even those before the policy starts, and one with no date counts as

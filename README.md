@@ -128,6 +128,20 @@ Amounts are written as `1500` or `1500.00`, and dates as `2027-02-01`.
 Terms are overridden one at a time, in this order: policy-wide ones, those with `items`, an item's
 own, and then endorsements by date. [NOTES.md](NOTES.md) has the finer rules.
 
+## Matching items
+
+Vehicles match by VIN, and buildings by address and `number`, which is 1 if it's blank or left out. In
+an address, case doesn't count, and common words such as Road and North are abbreviated. After that,
+spaces, periods, commas, `#`, apostrophes, hyphens and dashes don't count, except that they keep two
+digits apart. So `100 N.W. 5th St` is `100 NW 5th Street`, and `12-A` is `12A`, but `12-14` isn't `1214`.
+
+**This rule is a guess,** and can be wrong both ways:
+- It can take two buildings for one, such as `12 E Main St` and `12E Main St`, or `10 E St` and
+  `10 East St`. They're then compared with each other, and a policy that lists both is refused.
+- It can take one building for two. Only a word that stands apart is abbreviated, so `MillRoad` isn't
+  `Mill Road`. Nor is `Northwest` `NW`, `Fifth` `5th`, or `12/A` `12A`, and any misspelling counts. Such a
+  building reads as one dropped and one new, and `--changes` doesn't show a cut in its own limits.
+
 ## Limits
 
 - This is the only layout that's read, and no real insurer's export has been tried. One in another

@@ -12,9 +12,9 @@ pub fn ItemKey.of_policy() -> ItemKey { ItemKey { kind: :policy, identity: "" } 
 
 // `number` tells apart the buildings at one address.
 pub fn ItemKey.of_building(address: Str, number: Str) -> ItemKey {
-  street = plain_words(address).map(word => abbreviated(word)).join(" ")
-  building = plain_words(number).map(word => without_leading_zeros(word)).join(" ")
-  ItemKey { kind: :building, identity: "{street}#{building}" }
+  words = plain_words(number).map(word => without_leading_zeros(word))
+  building = if words.is_empty() { "1" } else { words.join(" ") }
+  ItemKey { kind: :building, identity: "{plain_address(address)}#{building}" }
 }
 
 pub fn ItemKey.of_vehicle(vin: Str) -> ItemKey {
@@ -24,6 +24,40 @@ pub fn ItemKey.of_vehicle(vin: Str) -> ItemKey {
 fn plain_words(text: Str) -> List<Text> {
   folded = unicode.name_key(text).replace(".", " ").replace(",", " ").replace("-", " ")
   unicode.words(folded.replace("#", " ")).map(word => copy word)
+}
+
+// Spaces and punctuation don't count, except that they keep two digits apart. An apostrophe doesn't
+// end a word, so "West's" isn't abbreviated, and matches "Wests".
+fn plain_address(address: Str) -> Text {
+  var plain = ""
+  for hyphenated in plain_words(address) {
+    for word in unicode.split_where(hyphenated, is_dash) {
+      short = abbreviated(unicode.trim_where(word, is_apostrophe))
+      for piece in unicode.split_where(short, is_apostrophe) {
+        if joins_digits(plain, piece) { plain.push(' ') }
+        plain.add(piece)
+      }
+    }
+  }
+
+  plain
+}
+
+fn joins_digits(before: Str, after: Str) -> Bool {
+  not unicode.split_prefix_where(after, unicode.is_digit).0.is_empty()
+    and not unicode.split_suffix_where(before, unicode.is_digit).1.is_empty()
+}
+
+// The category leaves out the soft hyphen, the hyphen bullet, the swung dash and the minus signs.
+fn is_dash(c: Char) -> Bool {
+  unicode.category(c) is :dash_punctuation
+    or c is '\u{ad}' | '\u{2043}' | '\u{2053}' | '\u{2d7}' | '\u{207b}' | '\u{208b}' | '\u{2212}'
+}
+
+// These include the accents, quotes and the prime that get typed for one.
+fn is_apostrophe(c: Char) -> Bool {
+  c is '\'' | '`' | '\u{b4}' | '\u{2bb}' | '\u{2bc}' | '\u{2018}' | '\u{2019}' | '\u{2032}'
+    | '\u{ff07}'
 }
 
 fn without_leading_zeros(word: Str) -> Text {

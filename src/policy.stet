@@ -143,7 +143,12 @@ fn Policy.read_item(edit self, node: Node, edit ids: ItemIds) {
 
 fn identify_building(node: Node) -> (ItemKey, Text) {
   address = node.required("address")
-  number = node.attribute("number") else "1"
+  number = if node.attribute("number") is some(given) and not given.is_empty() {
+    given
+  } else {
+    "1"
+  }
+
   (ItemKey.of_building(address, number), "Building {number} at {address}")
 }
 
