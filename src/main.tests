@@ -4,12 +4,13 @@ import ./drafts { Draft, Item, codes_csv, drawn_drafts, drawn_turnover }
 import ./list_model
 import ./model
 import ./printout { Printout, split_verdict }
-import ./samples { export, table_csv }
+import ./samples { export, fleet, table_csv }
 import ./totals_model
 import ./verdicts { Judgment, Verdict }
 
 fn with_files(scene: fn()) {
   good = export("")
+  wrong = export("<Vehicle vin='V'>\n<Coverage code='BLDG'/></Vehicle>")
   euros = good.replace("USD", "eur")
   files: List<(Str, [u8])> = [
     ("codes", table_csv),
@@ -19,6 +20,7 @@ fn with_files(scene: fn()) {
     ("euros", euros),
     ("cut", "<Policy>"),
     ("bare", "<Policy/>"),
+    ("wrong", wrong),
   ]
   scenarios.run(main, autostart: false, files: files, scene)
 }
@@ -35,6 +37,10 @@ test "bad input is named, and no sheet is printed" with scenarios {
     ("codes good good gone", "gone: no such file or folder"),
     ("codes good cut", "cut: can't be read as XML: no element found: line 1, column 8"),
     ("codes bare good", "bare, line 1: <Policy> needs the attribute insurer"),
+    (
+      "codes wrong cut",
+      "wrong, line 3: the table doesn't say what the code BLDG means for a vehicle",
+    ),
     ("codes good good euros", "euros is in EUR, and good is in USD"),
     ("gone good good", "gone: no such file or folder"),
     ("short good good", "short, line 2: a row has a different number of cells than the header"),
@@ -54,6 +60,41 @@ test "a sheet that can't be written is a failure" with scenarios {
     process.close_output()
     expect process.wait_for_exit(1m) == 3
   })
+}
+
+// Returns the summary's counts for exports of the same three items. Each is an insurer and its
+// clauses.
+fn tallies(exports: [(Str, Text)]) -> List<Text> {
+  texts = exports.map(((insurer, clauses)) => export(fleet + clauses, insurer))
+  files: List<(Str, [u8])> = [
+    ("codes", table_csv),
+    ("0", texts[0]),
+    ("1", texts[1]),
+    ("2", texts[2]),
+  ]
+  var cells = List<Text>()
+  scenarios.run(main, autostart: false, files: files, () => {
+    cells = Printout.read(run_command("--codes codes 0 1 2").stdout, 3).cells("", "", "Coverages")
+  })
+
+  cells
+}
+
+const quake = `<Coverage code="EQ"><Limit amount="500" applies="each"/></Coverage>`
+
+fn quake_on(id: Str) -> Text { quake.replace("code=", "items='{id}' code=") }
+
+test "a code that the table lacks goes to every kind that its policy-wide exports name"
+    with scenarios {
+  cut = quake.replace("500", "50")
+  expect tallies([("Acme", quake), ("ACME", cut + quake_on("a")), ("Acme", quake + quake_on("v"))])
+    == ["3 in force", "2 NARROWER 1 same", "3 same"]
+}
+
+test "an export names no kind for others unless it's that insurer's and has the code policy-wide"
+    with scenarios {
+  expect tallies([("Acme", quake), ("Acme", quake_on("a")), ("Best", quake + quake_on("v"))])
+    == ["1 in force", "1 MISSING 1 INCOMPARABLE", "1 MISSING 1 INCOMPARABLE"]
 }
 
 const example: [u8] = embed "../examples/expiring.xml"
