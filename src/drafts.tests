@@ -13,7 +13,7 @@ pub table Item | kind: Kind | heading: Str {
   whole        | :policy    | "The policy as a whole"
 }
 
-// The table has no row for `odd`.
+// The table has no row for `odd`, so a clause may name any kind of item for it.
 pub table Code | kind: Kind {
   shell        | :building
   blanket      | :building
@@ -93,12 +93,18 @@ pub data Clause {
 
 pub data Listing { item: Item, value: Int?, position: Text = "" }
 
+// `odd_kinds` has the kinds of item that a policy-wide clause for `odd` goes to.
 pub data Draft {
   is_quote: Bool,
   insurer: Insurer,
   listings: List<Listing>,
   clauses: List<Clause> = [],
+  odd_kinds: List<Kind> = [],
   xml: Text = "",
+}
+
+pub fn Draft.kinds_of(self, code: Code) -> List<Kind> {
+  if code is :odd { @odd_kinds } else { [code.kind] }
 }
 
 // Returns the expiring policy and then two quotes. A quote is the expiring policy with a few edits,
@@ -116,8 +122,7 @@ pub fn drawn_drafts(seed: u64) -> List<Draft> {
     drafts.push(quote)
   }
 
-  for edit draft in drafts { draft.write(edit rng) }
-  drafts
+  finished(drafts, edit rng)
 }
 
 // The same, but the buildings start with a limit and an unknown term in common, and each quote's
@@ -147,8 +152,49 @@ pub fn drawn_turnover(seed: u64) -> List<Draft> {
     drafts.push(quote)
   }
 
-  for edit draft in drafts { draft.write(edit rng) }
-  drafts
+  finished(drafts, edit rng)
+}
+
+// The same, but most coverage is policy-wide, and each policy has a few items that are drawn
+// afresh. Any of them may restate a clause for one of its items.
+pub fn drawn_wide(seed: u64) -> List<Draft> {
+  var rng = random.new(seed)
+  clauses = [Code.odd, :crash, pick(edit rng, [Code.blanket, :flood])].map(code => {
+    Clause { rank: :wide, verb: :add, month: 2, code, items: [], terms: drawn_terms(edit rng) }
+  })
+
+  var drafts = List<Draft>()
+  for at in 0..3 {
+    var draft = Draft { is_quote: at > 0, insurer: :acme, listings: [] }
+    for _ in 0..rng.below(5) { draft.relist(edit rng) }
+    for clause in clauses {
+      if rng.chance(0.85) { draft.admit(clause) }
+      of_kind = draft.drawn_items_for(edit rng, clause.code)
+      if not of_kind.is_empty() and rng.chance(0.4) {
+        items: List<Item> = [pick(edit rng, of_kind)]
+        draft.admit(Clause { ..clause, rank: :endorsement, verb: :change, items })
+      }
+    }
+
+    for _ in 0..rng.below(4) { draft.admit(draft.drawn_clause(edit rng)) }
+    for _ in 0..rng.below(3) { draft.revise(edit rng) }
+    drafts.push(draft)
+  }
+
+  finished(drafts, edit rng)
+}
+
+fn finished(drafts: [Draft], edit rng: Rng) -> List<Draft> {
+  drafts.map(draft => {
+    named = drafts
+      .filter(other => other.insurer == draft.insurer)
+      .map(other => other.clauses.filter(clause => clause.code is :odd))
+      .filter(clauses => clauses.any(clause => clause.items.is_empty()))
+      .flat_map(clauses => clauses.flat_map(clause => clause.items.map(item => item.kind)))
+    var written = Draft { ..draft, odd_kinds: named }
+    written.write(edit rng)
+    written
+  })
 }
 
 fn drawn_listings(edit rng: Rng) -> List<Listing> {
@@ -176,6 +222,10 @@ fn Draft.swap_item(edit self, edit rng: Rng) {
 
 fn Draft.items_of(self, kind: Kind) -> List<Item> {
   @listings.map(listing => listing.item).filter(item => item.kind == kind)
+}
+
+fn Draft.drawn_items_for(self, edit rng: Rng, code: Code) -> List<Item> {
+  @items_of(if code is :odd { pick(edit rng, Kind.all) } else { code.kind })
 }
 
 fn Draft.revise(edit self, edit rng: Rng) {
@@ -224,7 +274,7 @@ fn Draft.with_building_dropped(self, edit rng: Rng, take clauses: List<Clause>) 
 fn Draft.drawn_clause(self, edit rng: Rng) -> Clause {
   code = pick(edit rng, Code.all[..] + [Code.shell, :flood])
   rank = pick(edit rng, Rank.all[..] + [Rank.wide, :endorsement])
-  of_kind = @items_of(code.kind)
+  of_kind = @drawn_items_for(edit rng, code)
   count = match rank {
     :wide => 0
     :listed => rng.between(1, 3)

@@ -1,6 +1,6 @@
 // A slow, plain model of what the sheet should say about a draft. It follows README.md and
 // NOTES.md, one coverage of one item at a time, and uses none of the program's code.
-import ./drafts { Clause, Code, Draft, Insurer, Item, Rank, Stated, Term }
+import ./drafts { Clause, Code, Draft, Insurer, Item, Kind, Rank, Stated, Term }
 
 pub data Slot { item: Item, coverage: Text }
 
@@ -12,7 +12,8 @@ pub fn all_slots() -> List<Slot> {
 pub fn reaches(draft: Draft, clause: Clause, slot: Slot) -> Bool {
   if not clause.code.coverages(draft.insurer).has(slot.coverage) { return false }
   if not clause.items.is_empty() { return clause.items.has(slot.item) }
-  of_kind = draft.listings.map(it => it.item).filter(item => item.kind == clause.code.kind)
+  kinds = draft.kinds_of(clause.code)
+  of_kind = draft.listings.map(it => it.item).filter(item => kinds.has(item.kind))
   if of_kind.is_empty() { slot.item is :whole } else { of_kind.has(slot.item) }
 }
 
@@ -134,8 +135,12 @@ fn deductible(draft: Draft, slot: Slot, term: Term) -> Int? {
 
 fn described(slots: [Slot]) -> Text {
   items = Set.of(slots.map(slot => slot.item)).keys()
-  count = items.size.with_noun(items[0].kind.name, "{items[0].kind.name}s")
-  who = if items == [:whole] { "the policy" } else { count }
+  counts = [Kind.building, :vehicle].filter_map(kind => {
+    count = items.count(item => item.kind == kind)
+    if count > 0 { count.with_noun(kind.name, "{kind.name}s") } else { none }
+  })
+
+  who = if items == [:whole] { "the policy" } else { counts.join(" and ") }
   if slots.size > items.size { "Building and Contents of {who}" } else { who }
 }
 

@@ -29,7 +29,7 @@ fn total(draft: Draft, coverage: Str) -> Int? {
   if held.is_empty() { return none }
   var sixths = 0
   for limit in held {
-    sixths += (try limit.amount) * 6 / limit.sharers.count(slot => slot.coverage == coverage)
+    sixths += (try limit.amount) * 6 / limit.sharers.count(slot => held.any(it => it.slot == slot))
   }
 
   sixths / 6
