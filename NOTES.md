@@ -76,8 +76,10 @@
   marked as shared, and reads "same" however it's spread.
 - A code that the table lacks is shown under its own name, and matches only the same code from the
   same insurer. If only the quote has it, it's incomparable and not added. It's listed to check by
-  hand. If it's only stated policy-wide, it's judged as the policy's own, so it can read "same" when
+  hand. If it's carried to no kind of item, it's judged as the policy's own, so it can read "same" when
   the buildings differ, and a percentage of its limit counts as known.
+- For the kinds of item that such a code is carried to, every clause counts as stating it policy-wide
+  or as naming items, even a `Change`, a `Remove` or a quote's later endorsement.
 - A policy-wide coverage with no item of its kind is shown under the policy as a whole.
 - An unknown element outside a coverage, and an unknown attribute of a policy, building or vehicle,
   are listed to check by hand. They change no verdict.

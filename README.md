@@ -101,6 +101,15 @@ It's a CSV file in UTF-8, such as [examples/codes.csv](examples/codes.csv). Each
 `building`, each `vehicle` or the `policy` as a whole. A code may have several rows, as a blanket on
 both buildings and contents does.
 
+A code that the table lacks is compared under its own name, and listed to check by hand. The exports of
+one insurer that state it policy-wide all carry it to the same kinds of item: every kind that any of
+those exports names for it. If they name none, it's under the policy as a whole. **This rule is a guess,**
+and a row in the table replaces it:
+- Naming one van carries the code to every vehicle, and to no building unless one is named too.
+- Adding a quote can move the code in that insurer's other columns, and so change their verdicts.
+- An export that has the code only for named items tells the others nothing. Against it, a policy-wide
+  one may read MISSING under the policy as a whole.
+
 ## The exports
 
 [examples/expiring.xml](examples/expiring.xml) shows the layout. Attributes in brackets are optional.

@@ -6,10 +6,11 @@ import csv
 import io
 import system
 import ./codes { CodeTable }
-import ./elements { ElementTree, Node }
+import ./elements { ElementTree, Invalid, Node }
 import ./offer { Offer, Role }
 import ./policy { Policy }
 import ./sheet { Export }
+import ./slots { Codes, named_kinds }
 
 // Compares an expiring policy's XML with renewal quotes, and prints them side by side.
 data Options {
@@ -40,28 +41,62 @@ fn read_table(file: cli.File) -> CodeTable {
   }
 }
 
-fn read_export(file: cli.File, role: Role, code_table: CodeTable) -> Export {
+fn read_policy(file: cli.File) -> Policy {
   {
     document = ElementTree.parse(io.read(file.path()))
-    Export {
-      file: "{file}",
-      offer: Offer(Policy.read(Node { elements: document }), role, code_table),
-    }
+    Policy.read(Node { elements: document })
   } catch e {
-    message = match e {
-      io.Error(error) => error.unquoted()
-      elements.Malformed(malformed) => "{file}: can't be read as XML: {malformed.message}"
-      elements.Invalid(invalid) => "{file}, {invalid.position}: {invalid.message}"
+    fail match e {
+      io.Error(error) => BadInput { message: error.unquoted() }
+      elements.Malformed(malformed) => BadInput {
+        message: "{file}: can't be read as XML: {malformed.message}",
+      }
+      Invalid(invalid) => invalid_in(file, invalid)
     }
-
-    fail BadInput { message }
   }
 }
 
+fn invalid_in(file: cli.File, invalid: Invalid) -> BadInput {
+  BadInput { message: "{file}, {invalid.position}: {invalid.message}" }
+}
+
+// The first file is the expiring policy. They're all read before any is worked out, since what a
+// code that the table lacks covers depends on the others.
+fn read_exports(files: [cli.File], code_table: CodeTable) -> List<Export> {
+  var policies = List<Policy>()
+  for file in files {
+    policy = read_policy(file) catch e {
+      // A fault in an earlier file is named first.
+      _ = exports_of(files, policies, code_table)
+      fail e
+    }
+
+    policies.push(policy)
+  }
+
+  exports_of(files, policies, code_table)
+}
+
+fn exports_of(
+  files: [cli.File],
+  take policies: List<Policy>,
+  code_table: CodeTable,
+) -> List<Export> {
+  named = named_kinds(policies)
+  var exports = List<Export>()
+  for at, policy in take policies {
+    role: Role = if at == 0 { :expiring } else { :quote }
+    meanings = Codes(policy, code_table, named)
+    offer = Offer(policy, role, meanings) catch e { fail invalid_in(files[at], e) }
+    exports.push(Export { file: "{files[at]}", offer })
+  }
+
+  exports
+}
+
 fn make_sheet(options: Options) -> Text {
-  code_table = read_table(options.codes)
-  expiring = read_export(options.expiring, :expiring, code_table)
-  quotes = options.quotes.map(file => read_export(file, :quote, code_table))
+  var quotes = read_exports([options.expiring] + options.quotes, read_table(options.codes))
+  expiring = quotes.remove(0)
   currency = expiring.offer.policy.currency
   if quotes.first_where(quote => quote.offer.policy.currency != currency) is some(other) {
     fail BadInput {

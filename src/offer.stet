@@ -1,5 +1,4 @@
 // One policy with its coverage worked out, ready to be compared and shown.
-import ./codes { CodeTable }
 import ./deductibles { Known }
 import ./money { Money }
 import ./policy { Policy }
@@ -8,7 +7,7 @@ import ./sharing {
   FundId, Holders, Sharers, draws_on, find_holders, find_sharers, fund_of, holds, is_among,
   is_holder,
 }
-import ./slots { Slot }
+import ./slots { Codes, Slot }
 import ./terms { Limit, Wording }
 import ./verdicts { Allowance }
 
@@ -28,13 +27,13 @@ pub type Offer {
 // The expiring policy counts as it stands at its end, and a quote as it would at its start.
 pub type Role = expiring | quote
 
-pub fn Offer.new(take policy: Policy, role: Role, code_table: CodeTable) -> Offer {
+pub fn Offer.new(take policy: Policy, role: Role, codes: Codes) -> Offer {
   day = match role {
     :expiring => policy.expires
     :quote => policy.effective
   }
 
-  schedule = Schedule.on(day, policy, code_table)
+  schedule = Schedule.on(day, policy, codes)
   sharers = find_sharers(schedule.covers)
   holders = find_holders(schedule.covers)
   Offer { policy, schedule, sharers, holders }

@@ -34,8 +34,11 @@ fn rows_of(section: Str, is_coverage: Bool, lines: [Str], column_count: Int) -> 
     padded = line.pad_end(label_width + column_count * cell_width)
     label = padded[..label_width]
 
-    // A coverage's name may wrap, and its terms' labels are indented.
-    if rows.is_empty() or (not label.is_blank() and (label.starts_with(" ") or not is_coverage)) {
+    // A coverage's name may wrap, and its terms' labels are indented. Among the totals, only an
+    // open parenthesis shows that a name goes on.
+    may_wrap =
+      is_coverage or (rows.last() is some(last) and last.label.has('(') and not last.label.has(')'))
+    if rows.is_empty() or (not label.is_blank() and (label.starts_with(" ") or not may_wrap)) {
       rows.push(Row { section, coverage: "", label: "", cells: List.filled(column_count, "") })
     }
 

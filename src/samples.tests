@@ -5,7 +5,7 @@ import ./items { ItemKey }
 import ./offer { Offer, Role }
 import ./policy { Policy }
 import ./schedule { Schedule }
-import ./slots { Slot }
+import ./slots { Codes, Slot, named_kinds }
 
 // The body starts on line 2.
 pub fn export(body: Str, insurer: Str = "Acme") -> Text {
@@ -34,10 +34,15 @@ pub const table_csv = """
 pub const fleet = `<Building id="a" address="A" value="1000"/><Building id="b" address="B"/>`
   + `<Vehicle id="v" vin="V"/>`
 
+// `rows` are added to the table.
+pub fn codes_of(policy: Policy, rows: Str = "") -> Codes {
+  Codes(policy, CodeTable.read(table_csv + rows), named_kinds([policy]))
+}
+
 // Returns the coverage on the policy's first day.
 pub fn schedule_of(body: Str) -> Schedule {
   policy = parsed(export(body))
-  Schedule.on(policy.effective, policy, CodeTable.read(table_csv))
+  Schedule.on(policy.effective, policy, codes_of(policy))
 }
 
 pub fn flood_at(address: Str) -> Slot {
@@ -45,5 +50,6 @@ pub fn flood_at(address: Str) -> Slot {
 }
 
 pub fn offer_of(body: Str, role: Role, insurer: Str = "Acme") -> Offer {
-  Offer(parsed(export(body, insurer)), role, CodeTable.read(table_csv))
+  policy = parsed(export(body, insurer))
+  Offer(policy, role, codes_of(policy))
 }

@@ -1,6 +1,5 @@
 // Works out the terms that really apply to each item, by applying a policy's clauses in order.
 import time { Date }
-import ./codes { CodeTable }
 import ./elements { Invalid, Position }
 import ./policy { Clause, Note, Policy }
 import ./sharing { FundId, fund_of }
@@ -25,8 +24,7 @@ pub data Schedule {
 }
 
 // Returns the coverage that's in force on `day`.
-pub fn Schedule.on(day: Date, policy: Policy, code_table: CodeTable) -> Schedule {
-  codes = Codes(policy, code_table)
+pub fn Schedule.on(day: Date, policy: Policy, codes: Codes) -> Schedule {
   var schedule = Schedule { notes: policy.notes + codes.notes }
   coverages = policy.clauses.filter(clause => clause.source.origin is not :endorsement(_))
   for clause in coverages { schedule.apply(clause, codes.slots_of(clause, policy)) }

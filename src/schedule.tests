@@ -1,5 +1,5 @@
 import ./money { Money }
-import ./samples { export, fleet, flood_at, parsed, schedule_of, table_csv }
+import ./samples { codes_of, export, fleet, flood_at, parsed, schedule_of }
 
 const flood = `<Coverage code="FLOOD"><Limit amount="100"/><Deductible amount="5"/></Coverage>`
 
@@ -234,7 +234,7 @@ fn modeled(building: Reach, amendments: [Amendment]) -> (Money?, Money?)? {
 
 test "endorsements in any order match a plain model" (amendments: List<Amendment>) {
   policy = parsed(export(amendments.map(amendment => amendment.xml()).join("") + fleet + flood))
-  schedule = Schedule.on(try Date.of(2027, 4, 1), policy, CodeTable.read(table_csv))
+  schedule = Schedule.on(try Date.of(2027, 4, 1), policy, codes_of(policy))
   expect schedule.flood("A") == modeled(:a, amendments)
   expect schedule.flood("B") == modeled(:b, amendments)
 }
@@ -248,7 +248,7 @@ test "figures that hang on the order of an item's endorsement and a policy-wide 
   wide = Amendment { ..other, reach: :both, month: :april }
   amendments = earlier + [named, wide]
   policy = parsed(export(amendments.map(amendment => amendment.xml()).join("") + fleet + flood))
-  schedule = Schedule.on(try Date.of(2027, 4, 1), policy, CodeTable.read(table_csv))
+  schedule = Schedule.on(try Date.of(2027, 4, 1), policy, codes_of(policy))
   figures = schedule.flood("A")
   if figures is not none and figures != modeled(:a, earlier + [wide, named]) {
     expect not schedule.doubts("A").is_empty()

@@ -1,8 +1,7 @@
 import time { Date }
-import ./codes { CodeTable }
 import ./elements { single_spaced }
 import ./offer { Role }
-import ./samples { fleet, offer_of, parsed, table_csv }
+import ./samples { codes_of, fleet, offer_of, parsed }
 
 // Returns the sheet's lines, without their padding.
 fn lines(expiring: Str, quotes: [Str]) -> List<Text> {
@@ -129,7 +128,8 @@ test "a building with no limit is missing, and not in doubt" {
 fn dated(role: Role, effective: Date, expires: Date) -> Export {
   xml = "<Policy insurer='Acme' currency='USD' effective='{effective}' expires='{expires}'>"
     + "<Coverage code='GL'><Limit amount='1'/></Coverage>\n<Agent/></Policy>"
-  Export { file: role.name, offer: Offer(parsed(xml), role, CodeTable.read(table_csv)) }
+  policy = parsed(xml)
+  Export { file: role.name, offer: Offer(policy, role, codes_of(policy)) }
 }
 
 test "a late and short quote is listed, in the order of the file, and keeps its verdicts" {

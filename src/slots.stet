@@ -26,7 +26,27 @@ type Target { coverage: Coverage, kind: Kind }
 // The meaning of each code that one policy uses. It has a note for each that the table lacks.
 pub type Codes { targets: Map<Text, List<Target>>, pub readonly notes: List<Note> }
 
-pub fn Codes.new(policy: Policy, code_table: CodeTable) -> Codes {
+// For each insurer's code, the kinds of item that are named for it by the exports that also state
+// it policy-wide. It only matters for a code that the table lacks.
+pub type NamedKinds = Map<Coverage, Set<Kind>>
+
+pub fn named_kinds(policies: [Policy]) -> NamedKinds {
+  var kinds = NamedKinds()
+  for policy in policies {
+    wide = Set.of(policy.clauses.filter(it => it.items is none).map(it => canonical(it.code)))
+    for clause in policy.clauses {
+      code = canonical(clause.code)
+      if clause.items is some(items) and wide.has(code) {
+        coverage = Coverage.unmapped(canonical(policy.insurer), code)
+        kinds.get_or_insert(coverage, Set()).extend(items.map(item => item.kind))
+      }
+    }
+  }
+
+  kinds
+}
+
+pub fn Codes.new(policy: Policy, code_table: CodeTable, named: NamedKinds) -> Codes {
   var codes = Codes { targets: Map(), notes: [] }
   for clause in policy.clauses {
     code = canonical(clause.code)
@@ -42,7 +62,7 @@ pub fn Codes.new(policy: Policy, code_table: CodeTable) -> Codes {
       codes.notes.push(Note { position: clause.source.position, message })
     }
 
-    // All that's known of such a code is the kinds of item that the export ties it to.
+    // All that's known of such a code is the kinds of item that the exports tie it to.
     coverage = Coverage.unmapped(canonical(policy.insurer), code)
     edit targets = codes.targets.get_or_insert(code, [])
     for item in clause.items else Set() {
@@ -51,9 +71,10 @@ pub fn Codes.new(policy: Policy, code_table: CodeTable) -> Codes {
   }
 
   for code, edit targets in codes.targets {
-    if targets.is_empty() {
-      targets.push(Target { coverage: :unmapped(canonical(policy.insurer), code), kind: :policy })
-    }
+    if targets.any(target => target.coverage is :named(_)) { continue }
+    coverage = Coverage.unmapped(canonical(policy.insurer), code)
+    for kind in named.get(coverage) else Set() { targets.push_unique(Target { coverage, kind }) }
+    if targets.is_empty() { targets.push(Target { coverage, kind: :policy }) }
   }
 
   codes

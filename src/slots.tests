@@ -1,9 +1,9 @@
-import ./samples { export, fleet, parsed, table_csv }
+import ./samples { codes_of, export, fleet, parsed }
 
 // Returns the slots of the first clause that applies.
 fn first_slots(body: Str) -> Set<Slot> {
   policy = parsed(export(body))
-  Codes(policy, CodeTable.read(table_csv)).slots_of(policy.clauses[0], policy)
+  codes_of(policy).slots_of(policy.clauses[0], policy)
 }
 
 fn reached(body: Str) -> List<Text> {
@@ -24,7 +24,7 @@ test "a clause that names items reaches only those, in each of its code's meanin
 test "a code with a meaning for each kind gives an item only its own kind's" {
   policy = parsed(export(fleet + "<Coverage code='ALL' {each("", "items='a b v'")}/>"))
   rows = "\nAcme,ALL,Flood,building\nAcme,ALL,Collision,vehicle"
-  slots = Codes(policy, CodeTable.read(table_csv + rows)).slots_of(policy.clauses[0], policy)
+  slots = codes_of(policy, rows).slots_of(policy.clauses[0], policy)
   expect slots.map(slot => "{slot.item.identity} {slot.coverage}")
     == ["a#1 Flood", "b#1 Flood", "v Collision"]
 }
@@ -45,7 +45,7 @@ test "a code that the table lacks is kept, and noted once" {
   expect reached(fleet + `<Coverage code="eq"/>`) == [" {name}"]
   body = fleet + `<Coverage code="eq"/><Coverage code="EQ" items="b"/>`
   expect reached(body) == ["a#1 {name}", "b#1 {name}"]
-  expect Codes(parsed(export(body)), CodeTable.read(table_csv)).notes.map(note => note.message)
+  expect codes_of(parsed(export(body))).notes.map(note => note.message)
     == ["The table has no row for Acme's code eq."]
 }
 
