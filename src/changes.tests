@@ -52,3 +52,16 @@ test "a limit that neither policy states is listed" {
     "    The policy as a whole",
   ]
 }
+
+test "a policy-wide cut is listed when no item of its kind is in both policies" {
+  (code, item) = each(("COLL", "<Vehicle vin='1'/>"), ("FLOOD", "<Building address='1'/>"))
+  (before, after) = each((item, ""), (item, item.replace("1", "2")), ("", item))
+  clause = "\n<Coverage code='{code}'>\n<Limit amount='900'/></Coverage>"
+  expect listed(before + clause, [after + clause.replace("900", "90")]).last_items(4) == [
+    "Changes of coverage",
+    "NARROWER: {if code == "COLL" { "Collision" } else { "Flood" }}, "
+      + "Limit per occurrence (lower limit)",
+    "  900 [line 4, policy-wide] -> 90 [line 4, policy-wide]",
+    "    The policy as a whole",
+  ]
+}

@@ -124,6 +124,28 @@ test "a building with no limit is missing, and not in doubt" {
   expect sheet.filter(line => line.starts_with("In doubt")) == ["In doubt no yes"]
 }
 
+const van = `<Vehicle id="v" vin="V"/>`
+const truck = `<Vehicle id="v" vin="T"/>`
+const collision = "\n<Coverage code='COLL'>\n<Limit amount='900'/></Coverage>"
+
+// Returns the lines of the rows under the policy as a whole.
+fn whole_rows(sheet: [Text]) -> List<Text> {
+  at = sheet.find("The policy as a whole") else return []
+  sheet[at + 4..].filter(line => not line.starts_with("["))
+}
+
+test "a first van leaves an unchanged clause the same, and one that's gone missing" {
+  removed = van + collision + endorsed("<Remove code='COLL'/>")
+  expect whole_rows(lines(collision, [van + collision, van, removed]))
+    == ["Collision covered same MISSING MISSING", "Limit per occurrence 900 900 - -"]
+}
+
+test "a quote has a dash in a row that only compares another's policy-wide terms" {
+  sheet = lines(van + collision, [truck + collision, van + collision, van, truck])
+  expect whole_rows(sheet) == ["Collision covered same - - -", "Limit per occurrence 900 900 - - -"]
+  expect sheet.has("Collision covered MISSING same MISSING MISSING")
+}
+
 // Its one coverage is on line 1, and an element that's listed to check by hand is on line 2.
 fn dated(role: Role, effective: Date, expires: Date) -> Export {
   xml = "<Policy insurer='Acme' currency='USD' effective='{effective}' expires='{expires}'>"

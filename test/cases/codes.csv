@@ -18,3 +18,4 @@ Ash,BI,Business income,building
 Ash,BPP,Contents,building
 Ash,BLKT,Building,building
 Ash,BLKT,Contents,building
+Ash,AL,Auto liability,vehicle

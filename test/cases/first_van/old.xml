@@ -1,0 +1,5 @@
+<Policy insurer="Ash" currency="USD" effective="2026-02-01" expires="2027-02-01">
+<Coverage code="AL">
+<Limit amount="1000000"/>
+</Coverage>
+</Policy>
