@@ -65,3 +65,30 @@ test "a policy-wide cut is listed when no item of its kind is in both policies" 
     "    The policy as a whole",
   ]
 }
+
+// Which of two buildings and two vehicles a policy lists.
+data Listed { buildings: [Bool; 2], vehicles: [Bool; 2] }
+
+fn Listed.xml(self) -> Text {
+  var xml = ""
+  for at in 0..2 {
+    if @buildings[at] { xml.add("<Building address='{at}'/>") }
+    if @vehicles[at] { xml.add("<Vehicle vin='{at}'/>") }
+  }
+
+  xml
+}
+
+test "whatever items come and go, a policy-wide limit is listed just if it changes" (
+  before: Listed,
+  after: Listed,
+) {
+  code = each("FLOOD", "BLANKET", "COLL", "GL")
+  clause = "<Coverage code='{code}'><Limit amount='900' applies='each'/></Coverage>"
+  expect listed(before.xml() + clause, [after.xml() + clause]).last() == "None."
+
+  cut = listed(before.xml() + clause, [after.xml() + clause.replace("900", "90")])
+  headings = cut[(try cut.find("Changes of coverage")) + 1..].filter(it => not it.starts_with(" "))
+  expect headings.size == if code == "BLANKET" { 2 } else { 1 }
+  expect headings.all(it => it.starts_with("NARROWER") and it.ends_with("(lower limit)"))
+}

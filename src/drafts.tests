@@ -103,6 +103,8 @@ pub data Draft {
   xml: Text = "",
 }
 
+pub fn Draft.lists(self, item: Item) -> Bool { @listings.any(listing => listing.item == item) }
+
 pub fn Draft.kinds_of(self, code: Code) -> List<Kind> {
   if code is :odd { @odd_kinds } else { [code.kind] }
 }

@@ -26,13 +26,11 @@ fn headed(heading: Str, lines: [Text]) -> Text {
   }
 }
 
-fn lists(draft: Draft, item: Item) -> Bool { draft.listings.any(listing => listing.item == item) }
-
 fn only_in(sheet: Printout, draft: Draft, other: Draft, label: Str) -> List<Text> {
   var lines = List<Text>()
   for row in sheet.rows.filter(row => row.label == "Value") {
     listing = draft.listings.first_where(it => it.item.heading == row.section) else continue
-    if lists(other, listing.item) { continue }
+    if other.lists(listing.item) { continue }
     names = model.all_slots()
       .filter(slot => slot.item == listing.item and model.is_covered(draft, slot))
       .map(slot => copy slot.coverage)
@@ -47,7 +45,7 @@ fn differences(sheet: Printout, before: Draft, after: Draft, at: Int) -> List<Fo
   var found = List<Found>()
   for row in sheet.rows.filter(row => not row.coverage.is_empty()) {
     item = Item.all.first_where(it => it.heading == row.section) else panic("it's under an item")
-    if lists(before, item) != lists(after, item) { continue }
+    if before.lists(item) != after.lists(item) { continue }
     slot = Slot { item, coverage: row.coverage }
     was = row.cells[0]
     (now, verdict) = split_verdict(row.cells[at])
@@ -91,7 +89,7 @@ pub fn is_reshared(before: Draft, after: Draft, slot: Slot, row: Str) -> Bool {
     moved = model.all_slots().filter(it => earlier.has(it) != later.has(it))
     if moved.is_empty() { continue }
     if not are_several(earlier) or not are_several(later) { return false }
-    if moved.any(it => lists(before, it.item) == lists(after, it.item)) { return false }
+    if moved.any(it => before.lists(it.item) == after.lists(it.item)) { return false }
     differs = true
   }
 
@@ -118,7 +116,7 @@ fn entries(found: [Found], before: Draft, after: Draft) -> List<Text> {
 }
 
 fn item_line(item: Item, items: [Item], before: Draft, after: Draft) -> Text {
-  in_both = Item.all.filter(it => it.kind == item.kind and lists(before, it) and lists(after, it))
+  in_both = Item.all.filter(it => it.kind == item.kind and before.lists(it) and after.lists(it))
   if in_both.size < 2 or in_both.any(it => not items.has(it)) { return item.heading }
   "all {in_both.size} {item.kind.name}s in both policies"
 }

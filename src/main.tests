@@ -154,11 +154,13 @@ test "a coverage is printed as missing under just the quotes that lack it" (seed
   with_printout(drafts, printout => {
     expect printout.cells("", "", "File") == ["old", "first", "second"]
     for slot in model.all_slots() {
-      is_covered = drafts.map(draft => model.has_coverage(drafts[0], draft, slot))
+      pairs = model.pairs(drafts, slot)
+      is_covered = pairs.map(it => model.has_coverage(it.before, it.after, slot))
       cells = printout.cells(slot.item.heading, slot.coverage, slot.coverage)
       expect cells.size == if is_covered.has(true) { 3 } else { 0 }
       for at, cell in cells {
-        expect cell.starts_with("MISSING") == (is_covered[0] and not is_covered[at])
+        was_covered = model.is_covered(pairs[at].before, slot)
+        expect cell.starts_with("MISSING") == (was_covered and not is_covered[at])
         expect cell.starts_with("missing") == (at > 0 and not is_covered[0] and not is_covered[at])
       }
     }
@@ -236,18 +238,18 @@ test "every figure is the one that applies, with the place that states it" (seed
     }
 
     for slot in model.all_slots() {
-      for at, cell in printout.cells(slot.item.heading, slot.coverage, slot.coverage) {
-        expect cell.ends_with(model.coverage_source(drafts[0], drafts[at], slot))
-      }
+      expect printout.cells(slot.item.heading, slot.coverage, slot.coverage)
+        == model.coverage_cells(drafts, slot)
 
-      labels = Set.of(drafts.flat_map(draft => model.rows(drafts[0], draft, slot))).keys()
+      pairs = model.pairs(drafts, slot)
+      labels = Set.of(pairs.flat_map(it => model.rows(it.before, it.after, slot))).keys()
       printed = printout.term_labels(slot.item.heading, slot.coverage)
       expect printed.sorted() == labels.sorted()
       if labels.has(model.doubt_row) { expect printed.last() == model.doubt_row }
       for label in labels {
         cells = printout.cells(slot.item.heading, slot.coverage, label)
         expect cells.map(cell => split_verdict(cell).0)
-          == drafts.map(draft => model.term_text(drafts[0], draft, slot, label))
+          == pairs.map(it => model.term_text(it.before, it.after, slot, label))
       }
     }
   })
@@ -259,16 +261,14 @@ test "every verdict and the summary's counts are a plain model's" (seed: u64) wi
   with_printout(drafts, printout => {
     expect printout.cells("", "", "Coverages") == drafts.map(draft => model.tally(expiring, draft))
     for slot in model.all_slots() {
-      for at, cell in printout.cells(slot.item.heading, slot.coverage, slot.coverage) {
-        expect cell
-          == model.verdict(expiring, drafts[at], slot)
-            + model.coverage_source(expiring, drafts[at], slot)
-      }
+      expect printout.cells(slot.item.heading, slot.coverage, slot.coverage)
+        == model.coverage_cells(drafts, slot)
 
+      quotes = model.pairs(drafts, slot)[1..]
       for label in printout.term_labels(slot.item.heading, slot.coverage) {
         cells = printout.cells(slot.item.heading, slot.coverage, label)
         expect cells.map(cell => split_verdict(cell).1)
-          == [""] + drafts[1..].map(quote => model.term_verdict(expiring, quote, slot, label))
+          == [""] + quotes.map(it => model.term_verdict(it.before, it.after, slot, label))
       }
     }
   })
@@ -393,6 +393,22 @@ test "the drawn exports often carry an unknown code to items that only another n
   }))
 
   expect seeds >= 10
+}
+
+test "the drawn quotes often get each verdict on policy-wide terms alone, and often a dash" {
+  var counts = Map<Text, Int>()
+  for seed in 0..200 {
+    drafts = drawn_wide(u64(seed))
+    for slot in model.all_slots().filter(slot => not model.is_covered(drafts[0], slot)) {
+      cells = model.coverage_cells(drafts, slot)
+      if cells.first() is some(first) and first.starts_with("covered") {
+        for cell in cells[1..] { counts.increment(cell.cut(' ').0) }
+      }
+    }
+  }
+
+  expect counts.keys().sorted() == ["-", "INCOMPARABLE", "NARROWER", "broader", "same"]
+  expect counts.entry_list().filter(entry => entry.value < 5) == []
 }
 
 test "a drawn turnover often changes who shares a term, and often doesn't explain that" {

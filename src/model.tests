@@ -334,8 +334,62 @@ pub fn verdict(before: Draft, after: Draft, slot: Slot) -> Text {
   }
 }
 
+// The expiring policy and a column's own, as they count in one row.
+pub data Pair { before: Draft, after: Draft }
+
+// Returns the two as if neither listed an item of the coverage's kind, if they're compared so.
+fn unlisted_pair(before: Draft, after: Draft, slot: Slot) -> Pair? {
+  if slot.item is not :whole or not after.is_quote { return none }
+  code = try Code.all.first_where(code => code.coverages(before.insurer).has(slot.coverage))
+  items = Item.all.filter(item => before.kinds_of(code).has(item.kind))
+  if items.any(item => before.lists(item) and after.lists(item)) { return none }
+  pair = Pair { before: without(before, items), after: without(after, items) }
+  if is_covered(pair.before, slot) and is_covered(pair.after, slot) { pair } else { none }
+}
+
+// A drawn clause names items of just one kind.
+fn without(draft: Draft, items: [Item]) -> Draft {
+  Draft {
+    ..draft,
+    listings: draft.listings.filter(listing => not items.has(listing.item)),
+    clauses: draft.clauses.filter(clause => not clause.items.any(item => items.has(item))),
+  }
+}
+
+fn pair_for(before: Draft, after: Draft, slot: Slot) -> Pair {
+  unlisted_pair(before, after, slot) else Pair { before, after }
+}
+
+// Returns what each column of a row is worked out from. The drafts start with the expiring policy.
+pub fn pairs(drafts: [Draft], slot: Slot) -> List<Pair> {
+  unlisted = drafts.filter_map(draft => unlisted_pair(drafts[0], draft, slot))
+  shown = unlisted.first()?.before else drafts[0]
+  drafts.map(draft => {
+    if draft.is_quote {
+      pair_for(drafts[0], draft, slot)
+    } else {
+      Pair { before: shown, after: shown }
+    }
+  })
+}
+
+// Returns the cells beside a coverage's name, or no cells if it has no row.
+pub fn coverage_cells(drafts: [Draft], slot: Slot) -> List<Text> {
+  columns = pairs(drafts, slot)
+  if not columns.any(it => is_covered(it.after, slot)) { return [] }
+  columns.map(it => {
+    label = verdict(it.before, it.after, slot)
+    has_nothing_to_judge = label.starts_with("missing") and is_covered(columns[0].after, slot)
+    if has_nothing_to_judge { "-" } else { label + coverage_source(it.before, it.after, slot) }
+  })
+}
+
 pub fn tally(before: Draft, after: Draft) -> Text {
-  verdicts = all_slots().map(slot => verdict(before, after, slot))
+  verdicts = all_slots().map(slot => {
+    pair = pair_for(before, after, slot)
+    verdict(pair.before, pair.after, slot)
+  })
+
   if not after.is_quote { return "{verdicts.count(it => it == "covered")} in force" }
   ["MISSING", "NARROWER", "INCOMPARABLE", "broader", "added", "same"]
     .filter(label => verdicts.has(label))
