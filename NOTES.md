@@ -1,5 +1,15 @@
 # Notes
 
+## Open questions
+- Should one coverage name that the table gives to several kinds be compared kind by kind? Today it
+  has one row under the policy as a whole, so its policy-wide terms are compared by themselves only if
+  no item of any of its kinds is in common. They also aren't if a policy has it both on its items and
+  under the policy as a whole. In those cases a change of vans can still hide a cut from `--changes`.
+  Giving each kind its own name in the table avoids that.
+- Should a quote that replaces my only van, and lacks or removes the policy-wide clause, also read
+  MISSING under the policy as a whole? Today only the old van's row does, since both policies have to
+  have the clause in force.
+
 ## Rules that must always hold
 1. If I have a coverage today and a quote doesn't, the sheet says that it's missing.
 2. A limit that several buildings share is never shown, or judged, as if each had it to itself.
@@ -81,6 +91,12 @@
 - For the kinds of item that such a code is carried to, every clause counts as stating it policy-wide
   or as naming items, even a `Change`, a `Remove` or a quote's later endorsement.
 - A policy-wide coverage with no item of its kind is shown under the policy as a whole.
+- Policy-wide terms that are compared by themselves are taken after the policy-wide endorsements, and
+  without any clause that names an item of that kind, even a `Remove`. Those items aren't sharers in
+  that row, and have no value to take a percentage of. Items of another kind still share.
+- Such a row counts among a quote's verdicts in the summary. It adds nothing to the coverages in
+  force, the totals, the shared limits or the notes. If two kinds' clauses state the same term there,
+  the later is shown, and the coverage is in doubt and cites the earlier.
 - An unknown element outside a coverage, and an unknown attribute of a policy, building or vehicle,
   are listed to check by hand. They change no verdict.
 - The list of changes names and orders items as the sheet does. So an item that two quotes add has

@@ -37,6 +37,11 @@ that coverage on another building. **This rule is a guess.** An export doesn't s
 policy-wide clause with no limit gives coverage, or only terms. Anywhere else, it's taken to give
 coverage.
 
+If both policies have a coverage policy-wide, and list no item of its kind in common, its **policy-wide
+terms are also compared by themselves**, under the policy as a whole, as if neither listed any. So a cut
+shows even if a quote replaces your only van. The items keep their own rows, and a quote with nothing
+to judge in that row has `-`. [NOTES.md](NOTES.md) begins with what this leaves open.
+
 A coverage is **in doubt** when its export leaves its terms open, in one of three ways:
 - A policy-wide endorsement clause is applied after one that names the item, in another endorsement
   of the same date. The figures follow the order of the file.
@@ -165,17 +170,20 @@ The proofs cover single steps, and not the whole way from an export to the page.
 The rules below all rest on three jobs that are only tested:
 - Reading the files, deciding which ones to refuse, and matching items between policies.
 - Finding the items and coverages that a clause reaches, even a policy-wide one, and applying each
-  clause in its turn, unless it's a quote's later endorsement.
+  clause in its turn, unless it's a quote's later endorsement. That includes finding what a policy
+  would have under the policy as a whole if it listed no item of a kind.
 - Printing the answers. That a cell has the verdict that was worked out is proved only for MISSING.
 
 Proved, for every input:
 - **Missing.** Every coverage that was found in any policy is among the rows to print, and each quote
   has its own column. A quote's cell says MISSING exactly when the coverage was found in the expiring
   policy, and either wasn't found in that quote or meets the three conditions of `MISSING (no limit)`.
-  Keeping track of whether only policy-wide clauses gave or changed a coverage is only tested.
+  The one exception is under the policy as a whole, for a coverage that was found policy-wide in both,
+  with no item of its kind in common. Keeping track of whether only policy-wide clauses gave or changed
+  a coverage is only tested.
 - **Doubt.** A coverage for which a doubt was found, in either policy, is never called the same or
   broader. Applying an `Add` or `Change` that states no terms and gives no coverage puts every
-  coverage that it reaches in doubt. Finding the other two kinds of doubt, and keeping a doubt until
+  coverage that it reaches in doubt. Finding the other kinds of doubt, and keeping a doubt until
   the coverage is removed, are only tested.
 - **Sharing.** A limit's sharers are exactly the coverages that ended up with that same limit, or,
   if it's for each item, those of the one item. Its cell says SHARED after the amount exactly when
@@ -220,6 +228,8 @@ Only tested, in more detail:
   digit in it. An unknown attribute, element or text is added to each kind of element, and has to be
   printed or refused.
 - The notes on a late or short quote, which are checked on drawn periods by counting days.
+- That a cut in a policy-wide limit is listed whichever items come and go, which is checked on drawn
+  lists of items.
 - Which items a clause reaches, that every clause is applied or put off in its turn, and the order
   of endorsements of one date. So is listing a clause that may undo another.
 - How amounts, sources and reasons are worded, and the cells of terms other than limits.

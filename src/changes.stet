@@ -146,7 +146,14 @@ fn changes_of(rows: [Row], expiring: Column, quote: Column) -> Changes {
 
     difference = quote.difference(row) else continue
     if is_added_or_dropped(row.slot.item, expiring.offer(), quote.offer()) { continue }
-    is_explained = row.topic is some(topic) and turnover.explains(row.slot, topic)
+    is_explained = row.topic is some(topic)
+      and if quote.wide_rows.has(row.slot) {
+        var unlisted = Turnover(expiring.offer_for(row.slot), quote.offer_for(row.slot))
+        unlisted.explains(row.slot, topic)
+      } else {
+        turnover.explains(row.slot, topic)
+      }
+
     edit entries = if is_explained { changes.of_sharers } else { changes.of_coverage }
     enter(edit entries, difference, cell_pair(row, expiring, quote), row.slot.item)
   }
@@ -178,15 +185,21 @@ spec fn lists_just(
     lists(entries, difference, item) == any row in rows {
       row.slot.item == item
         and quote.difference(row) == difference
-        and belongs(row, is_explained, expiring.figures.offer, quote.figures.offer)
+        and belongs(row, is_explained, expiring, quote)
     }
   }
 }
 
-spec fn belongs(row: Row, is_explained: Bool, expiring: Offer, quote: Offer) -> Bool {
-  expiring.policy.items.has(row.slot.item) == quote.policy.items.has(row.slot.item)
-    and is_explained
-      == (row.topic is some(topic) and meets_all_three(row.slot, topic, expiring, quote))
+spec fn belongs(row: Row, is_explained: Bool, expiring: Column, quote: Column) -> Bool {
+  (slot, before, after) = (row.slot, expiring.figures.offer, quote.figures.offer)
+  if before.policy.items.has(slot.item) != after.policy.items.has(slot.item) { return false }
+  some(topic) = row.topic else return not is_explained
+  is_explained
+    == if quote.wide_rows.has(slot) {
+      meets_all_three(slot, topic, expiring.offer_for(slot), quote.offer_for(slot))
+    } else {
+      meets_all_three(slot, topic, before, after)
+    }
 }
 
 fn entry_lines(columns: [Column], quote: Column, entries: Entries) -> List<Text> {

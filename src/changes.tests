@@ -1,10 +1,10 @@
-import ./samples { fleet, offer_of }
+import ./samples { export_of, fleet }
 
 // Returns the lines below the heading of the last quote.
-fn listed(expiring: Str, quotes: [Str]) -> List<Text> {
+fn listed(expiring: Str, quotes: [Str], rows: Str = "") -> List<Text> {
   list = render_changes(
-    Export { file: "old", offer: offer_of(expiring, :expiring) },
-    quotes.map(quote => Export { file: "new", offer: offer_of(quote, :quote) }),
+    export_of(expiring, :expiring, rows),
+    quotes.map(quote => export_of(quote, :quote, rows)),
   )
   lines = list.lines().map(line => copy line)
   at = lines.find("Quote {quotes.size}: new") else panic("each quote has a heading")
@@ -64,6 +64,19 @@ test "a policy-wide cut is listed when no item of its kind is in both policies" 
     "  900 [line 4, policy-wide] -> 90 [line 4, policy-wide]",
     "    The policy as a whole",
   ]
+}
+
+test "without its vehicles, a limit is still shared with the buildings" {
+  clause = "\n<Coverage code='COLL'>\n<Limit amount='900'/></Coverage>"
+  quote = fleet.replace(`"V"`, `"T"`) + "<Building address='C'/>" + clause
+  list = listed(fleet + clause, [quote], "\nAcme,COLL,Building,building")
+  expect list.has("None.")
+    and list.last_items(6)[..3] == [
+      "NARROWER: Collision, Limit per occurrence (shared more widely)",
+      "  900 SHARED by Building and Collision of 2 buildings and the policy [line 4, policy-wide] -> "
+        + "900 SHARED by Building and Collision of 3 buildings and the policy [line 4, policy-wide]",
+      "    The policy as a whole",
+    ]
 }
 
 // Which of two buildings and two vehicles a policy lists.

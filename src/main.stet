@@ -7,7 +7,7 @@ import io
 import system
 import ./codes { CodeTable }
 import ./elements { ElementTree, Invalid, Node }
-import ./offer { Offer, Role }
+import ./offer { Role }
 import ./policy { Policy }
 import ./sheet { Export }
 import ./slots { Codes, named_kinds }
@@ -87,8 +87,8 @@ fn exports_of(
   for at, policy in take policies {
     role: Role = if at == 0 { :expiring } else { :quote }
     meanings = Codes(policy, code_table, named)
-    offer = Offer(policy, role, meanings) catch e { fail invalid_in(files[at], e) }
-    exports.push(Export { file: "{files[at]}", offer })
+    export = Export("{files[at]}", policy, role, meanings) catch e { fail invalid_in(files[at], e) }
+    exports.push(export)
   }
 
   exports

@@ -2,7 +2,7 @@
 import ./deductibles { Known }
 import ./money { Money }
 import ./policy { Policy }
-import ./schedule { Schedule }
+import ./schedule { OnTie, Schedule }
 import ./sharing {
   FundId, Holders, Sharers, draws_on, find_holders, find_sharers, fund_of, holds, is_among,
   is_holder,
@@ -27,13 +27,13 @@ pub type Offer {
 // The expiring policy counts as it stands at its end, and a quote as it would at its start.
 pub type Role = expiring | quote
 
-pub fn Offer.new(take policy: Policy, role: Role, codes: Codes) -> Offer {
+pub fn Offer.new(take policy: Policy, role: Role, codes: Codes, on_tie: OnTie = :refuse) -> Offer {
   day = match role {
     :expiring => policy.expires
     :quote => policy.effective
   }
 
-  schedule = Schedule.on(day, policy, codes)
+  schedule = Schedule.on(day, policy, codes, on_tie)
   sharers = find_sharers(schedule.covers)
   holders = find_holders(schedule.covers)
   Offer { policy, schedule, sharers, holders }

@@ -5,6 +5,7 @@ import ./items { ItemKey }
 import ./offer { Offer, Role }
 import ./policy { Policy }
 import ./schedule { Schedule }
+import ./sheet { Export }
 import ./slots { Codes, Slot, named_kinds }
 
 // The body starts on line 2.
@@ -52,4 +53,9 @@ pub fn flood_at(address: Str) -> Slot {
 pub fn offer_of(body: Str, role: Role, insurer: Str = "Acme") -> Offer {
   policy = parsed(export(body, insurer))
   Offer(policy, role, codes_of(policy))
+}
+
+pub fn export_of(body: Str, role: Role, rows: Str = "") -> Export {
+  policy = parsed(export(body))
+  Export(if role is :expiring { "old" } else { "new" }, policy, role, codes_of(policy, rows))
 }

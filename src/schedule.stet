@@ -23,11 +23,19 @@ pub data Schedule {
   notes: List<Note> = [],
 }
 
+// What to do if two clauses of one rank state the same term for one coverage.
+pub type OnTie = refuse | doubt
+
 // Returns the coverage that's in force on `day`.
-pub fn Schedule.on(day: Date, policy: Policy, codes: Codes) -> Schedule {
+pub fn Schedule.on(day: Date, policy: Policy, codes: Codes, on_tie: OnTie = :refuse) -> Schedule {
   var schedule = Schedule { notes: policy.notes + codes.notes }
   coverages = policy.clauses.filter(clause => clause.source.origin is not :endorsement(_))
-  for clause in coverages { schedule.apply(clause, codes.slots_of(clause, policy)) }
+  for clause in coverages {
+    reached = codes.slots_of(clause, policy)
+    schedule.check_ties(clause, reached, on_tie)
+    schedule.apply(clause, reached)
+  }
+
   for clause in coverages {
     reached = codes.slots_of(clause, policy)
     for basis, limit in clause.terms.limits { schedule.note_if_displaced(basis, limit, reached) }
@@ -54,30 +62,25 @@ spec fn Schedule.lists(self, clause: Clause) -> Bool {
 
 fn Schedule.apply(edit self, clause: Clause, reached: Set<Slot>) {
   // Only an Add gives coverage, only a Remove takes it away, and what isn't reached is left alone.
-  claim if succeeds {
-    every slot: Slot {
-      if not reached.has(slot) {
-        identical(@covers.get(slot), (old @covers).get(slot))
-      } else if clause.action is :change {
-        @covers.has(slot) == (old @covers).has(slot)
-      } else {
-        @covers.has(slot) == (clause.action is :add)
-      }
+  claim every slot: Slot {
+    if not reached.has(slot) {
+      identical(@covers.get(slot), (old @covers).get(slot))
+    } else if clause.action is :change {
+      @covers.has(slot) == (old @covers).has(slot)
+    } else {
+      @covers.has(slot) == (clause.action is :add)
     }
   }
 
   // Its terms are laid over those of every coverage that it reaches. A new one starts with none.
-  claim if succeeds {
-    every slot in reached {
-      if @covers.get(slot) is some(cover) {
-        is_overridden(cover.terms, (old @covers).get(slot)?.terms else Terms {}, clause.terms)
-      }
+  claim every slot in reached {
+    if @covers.get(slot) is some(cover) {
+      is_overridden(cover.terms, (old @covers).get(slot)?.terms else Terms {}, clause.terms)
     }
   }
 
   // An endorsement with no terms is listed, unless it gave coverage or took it away.
-  claim if succeeds
-      and clause.source.origin is :endorsement(_)
+  claim if clause.source.origin is :endorsement(_)
       and clause.terms == Terms {}
       and not reached.is_empty()
       and every slot in reached { @covers.has(slot) == (old @covers).has(slot) } {
@@ -85,8 +88,7 @@ fn Schedule.apply(edit self, clause: Clause, reached: Set<Slot>) {
   }
 
   // If it reaches coverages that are in force, and leaves them so, they're in doubt.
-  claim if succeeds
-      and clause.source.origin is :endorsement(_)
+  claim if clause.source.origin is :endorsement(_)
       and clause.terms == Terms {}
       and every slot in reached { @covers.has(slot) == (old @covers).has(slot) } {
     every slot in reached {
@@ -143,28 +145,37 @@ spec fn is_overridden(terms: Terms, earlier: Terms, later: Terms) -> Bool {
 }
 
 fn Cover.amend(edit self, clause: Clause) {
-  claim if succeeds { is_overridden(@terms, old @terms, clause.terms) }
-  claim if succeeds {
-    @is_item_named == (old @is_item_named or clause.items is not none)
-  }
+  claim is_overridden(@terms, old @terms, clause.terms)
+  claim @is_item_named == (old @is_item_named or clause.items is not none)
 
-  stated = clause.terms
-  for basis, limit in stated.limits { refuse_tie(@terms.limits.get(basis)?.source, limit.source) }
-  if stated.deductible is some(new) { refuse_tie(@terms.deductible?.source, new.source) }
-  if stated.valuation is some(new) { refuse_tie(@terms.valuation?.source, new.source) }
-  @terms.override_with(stated)
+  @terms.override_with(clause.terms)
   if clause.items is not none { @is_item_named = true }
 }
 
 // Endorsements have an order, but nothing says which of two other clauses of one kind should win.
-fn refuse_tie(earlier: Source?, later: Source) {
-  if earlier is some(rival)
-      and rival.origin == later.origin
-      and rival.origin is not :endorsement(_) {
+fn Schedule.check_ties(edit self, clause: Clause, reached: Set<Slot>, on_tie: OnTie) {
+  for slot in reached {
+    edit cover = @covers.get(slot) else continue
+    stated = clause.terms
+    for basis, limit in stated.limits {
+      cover.check_tie(cover.terms.limits.get(basis)?.source, limit.source, on_tie)
+    }
+
+    cover.check_tie(cover.terms.deductible?.source, stated.deductible?.source, on_tie)
+    cover.check_tie(cover.terms.valuation?.source, stated.valuation?.source, on_tie)
+  }
+}
+
+fn Cover.check_tie(edit self, earlier: Source?, later: Source?, on_tie: OnTie) {
+  (some(rival), some(source)) = (earlier, later) else return
+  if rival.origin != source.origin { return }
+  if on_tie is :refuse {
     message =
       "this term and the one at {rival.position} both apply, and neither overrides the other"
-    fail Invalid { position: later.position, message }
+    fail Invalid { position: source.position, message }
   }
+
+  @doubts.add(rival)
 }
 
 // An item's own limit is shown in place of a shared one, but the insurer may mean it to be inside

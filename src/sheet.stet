@@ -6,25 +6,36 @@ import ./figures { Figures, source_text, topic_label }
 import ./grid { Cell, Grid }
 import ./items { ItemKey, Kind }
 import ./money { money_text }
-import ./offer { Offer }
+import ./offer { Offer, Role }
 import ./periods { period_notes }
-import ./policy { Note }
+import ./policy { Note, Policy }
 import ./schedule { Cover }
-import ./slots { Coverage, Slot }
+import ./slots { Codes, Coverage, Slot }
 import ./totals { total_cell, totals_of }
 import ./turnover { Turnover, is_added_or_dropped, meets_all_three }
 import ./verdicts { Judgment, Verdict }
+import ./wide { WideTerms, compare_wide, is_apart, wide_terms_of }
 
-pub data Export { file: Text, offer: Offer }
+pub data Export { file: Text, offer: Offer, wide: List<WideTerms> }
 
-// The expiring policy's column has no findings.
+pub fn Export.new(file: Str, take policy: Policy, role: Role, codes: Codes) -> Export {
+  offer = Offer(policy, role, codes)
+  Export { file, wide: wide_terms_of(offer, role, codes), offer }
+}
+
+// The expiring policy's column has no findings. In `wide_rows`, the policy-wide terms are compared
+// by themselves, and the figures come from `wide`.
 type Column {
   title: Text,
   file: Text,
   figures: Figures,
+  wide_rows: Set<Slot>,
+  wide: List<WideFigures>,
   findings: Map<Slot, Finding>?,
   notes: List<Note>,
 }
+
+type WideFigures { slots: Set<Slot>, figures: Figures }
 
 pub fn render(take expiring: Export, take quotes: List<Export>, has_totals: Bool = false) -> Text {
   columns = columns_of(expiring, quotes)
@@ -46,31 +57,69 @@ fn columns_of(take expiring: Export, take quotes: List<Export>) -> List<Column> 
   // quote.
   claim result.size == (old quotes).size + 1
     and identical(result[0].figures.offer, old expiring.offer)
-  claim every at, quote in old quotes { is_column_for(result[at + 1], quote, old expiring.offer) }
+  claim every at, quote in old quotes { is_column_for(result[at + 1], quote, old expiring) }
 
   var columns = List<Column>()
   for at, quote in take quotes {
     invariant columns.size == at
-    invariant every done in 0..at {
-      is_column_for(columns[done], (old quotes)[done], expiring.offer)
-    }
+    invariant every done in 0..at { is_column_for(columns[done], (old quotes)[done], expiring) }
 
-    findings = compare(expiring.offer, quote.offer)
-    var notes = quote.offer.schedule.notes + period_notes(expiring.offer.policy, quote.offer.policy)
-    notes.sort_by(note => note.position.order())
-    title = "Quote {at + 1}"
-    columns.push(Column { title, file: quote.file, figures: Figures(quote.offer), findings, notes })
+    columns.push(quote_column("Quote {at + 1}", quote, expiring))
   }
 
+  wide_rows = Set.of(columns.flat_map(column => column.wide_rows.keys()))
   columns.insert(0, Column {
     title: "Expiring",
     file: expiring.file,
     notes: expiring.offer.schedule.notes,
+    wide_rows,
+    wide: wide_figures(expiring.wide, wide_rows),
     figures: Figures(expiring.offer),
     findings: none,
   })
 
   columns
+}
+
+fn quote_column(title: Str, take quote: Export, expiring: Export) -> Column {
+  claim is_column_for(result, old quote, expiring)
+
+  (before, after) = (expiring.offer.policy, quote.offer.policy)
+  var findings = compare(expiring.offer, quote.offer)
+  wide_findings = compare_wide(expiring.wide, before, quote.wide, after)
+  spec listed = findings
+  for slot, finding in wide_findings {
+    invariant every other: Slot {
+      is_done = wide_findings.has(other) and not _rest.has(other)
+      identical(
+        findings.get(other),
+        if is_done { wide_findings.get(other) } else { listed.get(other) },
+      )
+    }
+
+    findings[slot] = finding
+  }
+
+  var notes = quote.offer.schedule.notes + period_notes(before, after)
+  notes.sort_by(note => note.position.order())
+  wide_rows = Set.of(wide_findings.keys())
+  wide = wide_figures(quote.wide, wide_rows)
+  Column {
+    title,
+    file: quote.file,
+    figures: Figures(quote.offer),
+    wide_rows,
+    wide,
+    findings,
+    notes,
+  }
+}
+
+fn wide_figures(wide: [WideTerms], compared: Set<Slot>) -> List<WideFigures> {
+  wide.filter_map(terms => {
+    slots = terms.slots.intersection(compared)
+    if slots.is_empty() { none } else { WideFigures { slots, figures: Figures(terms.offer) } }
+  })
 }
 
 fn Column.finds_missing(self, slot: Slot) -> Bool {
@@ -79,17 +128,32 @@ fn Column.finds_missing(self, slot: Slot) -> Bool {
     and finding.verdict is :missing
 }
 
-spec fn is_column_for(column: Column, quote: Export, expiring: Offer) -> Bool {
+spec fn is_column_for(column: Column, quote: Export, expiring: Export) -> Bool {
   column.file == quote.file and identical(column.figures.offer, quote.offer) and every slot: Slot {
-    column.finds_missing(slot) == is_missing(slot, expiring, quote.offer)
+    column.finds_missing(slot)
+      == (is_missing(slot, expiring.offer, quote.offer) and not is_wide_row(slot, expiring, quote))
   }
+}
+
+// Both have the coverage policy-wide, and list no item of its kind in common. An item's own row is
+// never such a row.
+spec fn is_wide_row(slot: Slot, expiring: Export, quote: Export) -> Bool {
+  slot.item.kind is :policy
+    and is_apart(expiring.wide, slot, expiring.offer.policy, quote.offer.policy)
+    and is_apart(quote.wide, slot, expiring.offer.policy, quote.offer.policy)
 }
 
 fn Column.offer(self) -> read Offer { @figures.offer }
 
+fn Column.figures_for(self, slot: Slot) -> read Figures {
+  if @wide.first_where(it => it.slots.has(slot)) is some(found) { found.figures } else { @figures }
+}
+
+fn Column.offer_for(self, slot: Slot) -> read Offer { @figures_for(slot).offer }
+
 // Returns none if the policy lacks the coverage, even if it has policy-wide terms for it.
 fn Column.cover(self, slot: Slot) -> read Cover? {
-  if @finds_missing(slot) { none } else { @offer().schedule.covers.get(slot) }
+  if @finds_missing(slot) { none } else { @offer_for(slot).schedule.covers.get(slot) }
 }
 
 fn add_titles(edit grid: Grid, columns: [Column]) {
@@ -153,10 +217,15 @@ fn coverages_by_item(columns: [Column]) -> Map<ItemKey, Set<Coverage>> {
     every slot, _ in column.figures.offer.schedule.covers { has_row(result, slot) }
   }
 
+  // So do the policy-wide terms that any quote is compared on.
+  claim every slot in columns[0].wide_rows { has_row(result, slot) }
+
   var by_item = Map<ItemKey, Set<Coverage>>()
   for column in columns {
     for item, _ in column.offer().policy.items { by_item[item] = Set() }
   }
+
+  for slot in columns[0].wide_rows { by_item.get_or_insert(slot.item, Set()).add(slot.coverage) }
 
   for at, column in columns {
     invariant every done in columns[..at] {
@@ -207,7 +276,14 @@ fn Column.value_cell(self, key: ItemKey) -> Cell {
 
 fn add_coverage(edit grid: Grid, columns: [Column], slot: Slot) {
   grid.add_line("")
-  grid.add_row("{slot.coverage}", columns.map(column => column.coverage_cell(slot)))
+
+  // Every quote is judged on what the expiring policy has, except in a row of policy-wide terms.
+  is_covered = columns[0].cover(slot) is not none
+  grid.add_row("{slot.coverage}", columns.map(column => {
+    is_unjudged = column.findings is some(findings) and not findings.has(slot)
+    if is_covered and is_unjudged { ["-"] } else { column.coverage_cell(slot) }
+  }))
+
   for topic in topics_under(columns, slot) {
     cells = columns.map(column => column.term_cell(slot, topic))
     grid.add_row(topic_label(topic), cells, indent: "  ")
@@ -217,7 +293,7 @@ fn add_coverage(edit grid: Grid, columns: [Column], slot: Slot) {
 fn topics_under(columns: [Column], slot: Slot) -> List<Topic> {
   var topics = Set<Topic>()
   for column in columns {
-    if column.offer().schedule.covers.get(slot) is some(cover) {
+    if column.offer_for(slot).schedule.covers.get(slot) is some(cover) {
       // A doubt isn't shown for a coverage that the quote lacks.
       is_lacking = column.finds_missing(slot)
       topics.extend(topics_of(cover).filter(topic => not (is_lacking and topic is :doubt)))
@@ -238,7 +314,7 @@ table row_order(topic: Topic) -> (Int, Int) {
 fn Column.coverage_cell(self, slot: Slot) -> Cell {
   claim result.first() is some(first) and first.starts_with("MISSING") == @finds_missing(slot)
 
-  schedule = @offer().schedule
+  schedule = @offer_for(slot).schedule
   status = @status(slot)
   if schedule.covers.get(slot) is some(cover) {
     reason = if @finds_missing(slot) { " (no limit)" } else { "" }
@@ -251,7 +327,7 @@ fn Column.coverage_cell(self, slot: Slot) -> Cell {
 
 fn Column.status(self, slot: Slot) -> Text {
   findings = @findings else {
-    return if @offer().schedule.covers.has(slot) { "covered" } else { "not covered" }
+    return if @offer_for(slot).schedule.covers.has(slot) { "covered" } else { "not covered" }
   }
 
   // With no finding, it's only another quote that has the coverage.
@@ -269,7 +345,7 @@ fn Column.term_cell(self, slot: Slot, topic: Topic) -> Cell {
 
 fn Column.figure_cell(self, slot: Slot, topic: Topic) -> Cell {
   cover = @cover(slot) else return ["-"]
-  @figures.cell(slot, cover, topic) else ["not stated"]
+  @figures_for(slot).cell(slot, cover, topic) else ["not stated"]
 }
 
 // Returns none if the term is the same, or isn't compared.

@@ -1,13 +1,12 @@
 import time { Date }
 import ./elements { single_spaced }
-import ./offer { Role }
-import ./samples { codes_of, fleet, offer_of, parsed }
+import ./samples { codes_of, export_of, fleet, parsed }
 
 // Returns the sheet's lines, without their padding.
-fn lines(expiring: Str, quotes: [Str]) -> List<Text> {
+fn lines(expiring: Str, quotes: [Str], rows: Str = "") -> List<Text> {
   sheet = render(
-    Export { file: "old", offer: offer_of(expiring, :expiring) },
-    quotes.map(quote => Export { file: "new", offer: offer_of(quote, :quote) }),
+    export_of(expiring, :expiring, rows),
+    quotes.map(quote => export_of(quote, :quote, rows)),
   )
   sheet.lines().map(line => single_spaced(line))
 }
@@ -128,10 +127,10 @@ const van = `<Vehicle id="v" vin="V"/>`
 const truck = `<Vehicle id="v" vin="T"/>`
 const collision = "\n<Coverage code='COLL'>\n<Limit amount='900'/></Coverage>"
 
-// Returns the lines of the rows under the policy as a whole.
+// Returns the lines of the rows under the policy as a whole, without their sources.
 fn whole_rows(sheet: [Text]) -> List<Text> {
   at = sheet.find("The policy as a whole") else return []
-  sheet[at + 4..].filter(line => not line.starts_with("["))
+  sheet[at + 4..].filter(line => not line.has('[') and not line.has(']'))
 }
 
 test "a first van leaves an unchanged clause the same, and one that's gone missing" {
@@ -146,12 +145,43 @@ test "a quote has a dash in a row that only compares another's policy-wide terms
   expect sheet.has("Collision covered MISSING same MISSING MISSING")
 }
 
+test "policy-wide terms are compared after policy-wide endorsements, and without any item's own" {
+  cut = "<Change code='COLL'><Limit amount='90'/></Change>"
+  quotes =
+    [cut, cut.replace("code=", "items='v' code=")].map(it => truck + collision + endorsed(it))
+  expect whole_rows(lines(van + collision, [quotes[0], quotes[1]])) == [
+    "Collision covered NARROWER same",
+    "Limit per occurrence 900 90 900",
+    "NARROWER: lower limit",
+  ]
+}
+
+test "a coverage of two kinds is compared by itself only if neither has an item in common" {
+  (rows, building) = ("\nAcme,COLL,Collision,building", "<Building address='A'/>")
+  quotes = [truck + collision, building + truck + collision]
+  sheet = lines(building + van + collision, [quotes[0], quotes[1]], rows)
+  expect whole_rows(sheet)[0] == "Collision covered same -"
+}
+
+test "two kinds' clauses that clash only without their items are in doubt, and aren't refused" {
+  expiring = "<Building address='A'/>" + van + collision + collision.replace("COLL", "CRASH")
+  quote = expiring.replace("'A'", "'B'").replace(van, truck)
+  rows = whole_rows(lines(expiring, [quote], "\nAcme,CRASH,Collision,building"))
+  expect rows[0] == "Collision covered INCOMPARABLE" and rows.has("In doubt yes yes")
+}
+
+test "a coverage of the policy itself is still missing if a quote has it only for vehicles" {
+  expiring = van + collision + collision.replace("COLL", "HIRED").replace("900", "5")
+  expect whole_rows(lines(expiring, [truck + collision], "\nAcme,HIRED,Collision,policy"))
+    == ["Collision covered MISSING", "Limit per occurrence 5 -"]
+}
+
 // Its one coverage is on line 1, and an element that's listed to check by hand is on line 2.
 fn dated(role: Role, effective: Date, expires: Date) -> Export {
   xml = "<Policy insurer='Acme' currency='USD' effective='{effective}' expires='{expires}'>"
     + "<Coverage code='GL'><Limit amount='1'/></Coverage>\n<Agent/></Policy>"
   policy = parsed(xml)
-  Export { file: role.name, offer: Offer(policy, role, codes_of(policy)) }
+  Export(role.name, policy, role, codes_of(policy))
 }
 
 test "a late and short quote is listed, in the order of the file, and keeps its verdicts" {

@@ -21,7 +21,7 @@ pub Coverage is Shown {
 // One coverage of one item. Slots are what's compared between two policies.
 pub data Slot { item: ItemKey, coverage: Coverage }
 
-type Target { coverage: Coverage, kind: Kind }
+pub data Target { coverage: Coverage, kind: Kind }
 
 // The meaning of each code that one policy uses. It has a note for each that the table lacks.
 pub type Codes { targets: Map<Text, List<Target>>, pub readonly notes: List<Note> }
@@ -82,8 +82,10 @@ pub fn Codes.new(policy: Policy, code_table: CodeTable, named: NamedKinds) -> Co
 
 fn canonical(name: Str) -> Text { unicode.upper(unicode.name_key(name)) }
 
+pub fn Codes.targets_of(self, clause: Clause) -> [Target] { @targets[canonical(clause.code)] }
+
 pub fn Codes.slots_of(self, clause: Clause, policy: Policy) -> Set<Slot> {
-  targets = @targets[canonical(clause.code)]
+  targets = @targets_of(clause)
   named = clause.items else return policy_wide_slots(targets, policy)
   var slots = Set<Slot>()
   for item in named {

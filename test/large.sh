@@ -23,6 +23,7 @@ write("expiring.xml", range(5000), "each")
 write("pooled.xml", range(5000), "shared")
 write("short.xml", range(1, 5000), "each")
 write("swapped.xml", range(2500, 7500), "shared")
+write("moved.xml", range(5000, 10000), "shared")
 
 # Half the items are dropped, and the rest of the Building blanket is split into pairs.
 pairs = "".join(
@@ -80,6 +81,10 @@ test "$(grep -c '^new: ' list.txt)" = 5000
 test "$(grep -c '^None\.$' list.txt)" = 1
 test "$(grep -c '^    all 2,500 .* in both policies$' list.txt)" = 23
 test "$(grep -c ' -> 500,000 SHARED by 2 buildings ' list.txt)" = 1250
+
+"$PROGRAM" --changes --codes codes.csv expiring.xml moved.xml > list.txt
+test "$(grep -c '^NARROWER: .* (shared more widely)$' list.txt)" = 4
+test "$(grep -c '^    The policy as a whole$' list.txt)" = 4
 
 "$PROGRAM" --totals --codes codes.csv expiring.xml paired.xml > sheet.txt
 grep -q '^Building  *2,500,000,000 (5,000 buildings)  *625,000,000 (2,500 buildings)$' sheet.txt

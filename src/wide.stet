@@ -1,0 +1,123 @@
+// Compares policy-wide terms by themselves. Otherwise they'd only be compared on the items that
+// both policies list, and there may be none.
+import ./comparison { Finding, compare }
+import ./items { ItemKey, Kind }
+import ./offer { Offer, Role }
+import ./policy { Clause, Policy }
+import ./slots { Codes, Coverage, Slot }
+
+// `offer` is a policy as it would be if it listed no item of these kinds. Its policy-wide coverages
+// of those kinds are then under the policy as a whole. They're `slots`, and it's only good for
+// them.
+pub type WideTerms { kinds: List<Kind>, pub readonly slots: Set<Slot>, pub readonly offer: Offer }
+  claim every slot in @slots {
+    slot.item.kind is :policy and @offer.schedule.covers.has(slot)
+  }
+
+pub fn wide_terms_of(listed: Offer, role: Role, codes: Codes) -> List<WideTerms> {
+  var by_kinds = Map<List<Kind>, Set<Coverage>>()
+  listed_kinds = Set.of(listed.policy.items.map((item, _) => item.kind))
+  for coverage, kinds in wide_kinds(listed.policy, codes) {
+    // Terms that are already under the policy as a whole mustn't give way to those of its items.
+    if kinds.has_any(listed_kinds) and listed.schedule.covers.has(whole(coverage)) { continue }
+    by_kinds.get_or_insert(Kind.all.filter(kind => kinds.has(kind)), Set()).add(coverage)
+  }
+
+  by_kinds.map((kinds, coverages) => {
+    // Two kinds of item may each have their own clause, which only clash here.
+    policy = unlisted(listed.policy, kinds, coverages, codes)
+    offer = Offer(policy, role, codes, on_tie: :doubt)
+    slots = Set.of(offer.schedule.covers.keys())
+      .filter(slot => slot.item.kind is :policy and coverages.has(slot.coverage))
+    WideTerms { kinds, slots, offer }
+  })
+}
+
+fn whole(coverage: Coverage) -> Slot { Slot { item: ItemKey.of_policy(), coverage } }
+
+// Returns the kinds of item that each coverage is given to by policy-wide clauses.
+fn wide_kinds(policy: Policy, codes: Codes) -> Map<Coverage, Set<Kind>> {
+  var kinds = Map<Coverage, Set<Kind>>()
+  for clause in policy.clauses {
+    if clause.items is not none or clause.action is not :add { continue }
+    for target in codes.targets_of(clause) {
+      kinds.get_or_insert(target.coverage, Set()).add(target.kind)
+    }
+  }
+
+  kinds
+}
+
+// Returns the policy without its items of these kinds. So that it isn't all worked out again, this
+// keeps only the clauses on these coverages, and on any that may share a term with them.
+fn unlisted(policy: Policy, kinds: [Kind], coverages: Set<Coverage>, codes: Codes) -> Policy {
+  var related = Set<Coverage>()
+  for clause in policy.clauses {
+    targets = codes.targets_of(clause)
+    if targets.any(target => coverages.has(target.coverage)) {
+      for target in targets { related.add(target.coverage) }
+    }
+  }
+
+  clauses = policy.clauses.filter_map(clause => {
+    if not codes.targets_of(clause).any(target => related.has(target.coverage)) { return none }
+    items = clause.items.map(named => named.filter(item => not kinds.has(item.kind)))
+    if items?.size == 0 { none } else { Clause { ..clause, items } }
+  })
+
+  Policy { ..policy, items: policy.items.filter((item, _) => not kinds.has(item.kind)), clauses }
+}
+
+// Returns a finding for each coverage that both have policy-wide, with no item of its kind in
+// common. It's in place of any that `compare` gives for the policies as they are.
+pub fn compare_wide(
+  expiring: [WideTerms],
+  before: Policy,
+  quote: [WideTerms],
+  after: Policy,
+) -> Map<Slot, Finding> {
+  claim every slot: Slot {
+    result.has(slot)
+      == (is_apart(expiring, slot, before, after) and is_apart(quote, slot, before, after))
+  }
+
+  claim every slot, finding in result {
+    slot.item.kind is :policy and finding.verdict is not :missing
+  }
+
+  var findings = Map<Slot, Finding>()
+  for at, was in expiring {
+    invariant every slot: Slot {
+      findings.has(slot)
+        == (is_apart(expiring[..at], slot, before, after) and is_apart(quote, slot, before, after))
+    }
+
+    if was.has_item_in_both(before, after) { continue }
+    spec earlier = findings
+    for its, now in quote {
+      invariant every slot: Slot {
+        findings.has(slot)
+          == (earlier.has(slot)
+            or (was.slots.has(slot) and is_apart(quote[..its], slot, before, after)))
+      }
+
+      if now.has_item_in_both(before, after) { continue }
+      found = compare(was.offer, now.offer)
+      for slot in was.slots.intersection(now.slots) { findings[slot] = found[slot] }
+    }
+  }
+
+  findings
+}
+
+fn WideTerms.has_item_in_both(self, before: Policy, after: Policy) -> Bool {
+  before.items.any((item, _) => @kinds.has(item.kind) and after.items.has(item))
+}
+
+pub spec fn is_apart(wide: [WideTerms], slot: Slot, before: Policy, after: Policy) -> Bool {
+  any terms in wide {
+    terms.slots.has(slot) and every item, _ in before.items {
+      not (terms.kinds.has(item.kind) and after.items.has(item))
+    }
+  }
+}
