@@ -62,7 +62,6 @@ fn columns_of(take expiring: Export, take quotes: List<Export>) -> List<Column> 
   var columns = List<Column>()
   for at, quote in take quotes {
     invariant columns.size == at
-    invariant every done in 0..at { is_column_for(columns[done], (old quotes)[done], expiring) }
 
     columns.push(quote_column("Quote {at + 1}", quote, expiring))
   }
@@ -227,11 +226,7 @@ fn coverages_by_item(columns: [Column]) -> Map<ItemKey, Set<Coverage>> {
 
   for slot in columns[0].wide_rows { by_item.get_or_insert(slot.item, Set()).add(slot.coverage) }
 
-  for at, column in columns {
-    invariant every done in columns[..at] {
-      every slot, _ in done.figures.offer.schedule.covers { has_row(by_item, slot) }
-    }
-
+  for column in columns {
     spec earlier = by_item
     covers = column.figures.offer.schedule.covers
     for slot, _ in covers {

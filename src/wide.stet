@@ -6,9 +6,9 @@ import ./offer { Offer, Role }
 import ./policy { Clause, Policy }
 import ./slots { Codes, Coverage, Slot }
 
-// `offer` is a policy as it would be if it listed no item of these kinds. Its policy-wide coverages
-// of those kinds are then under the policy as a whole. They're `slots`, and it's only good for
-// them.
+// `offer` is a policy as it would be if it listed no item of these kinds. `slots` has its
+// policy-wide coverages of those kinds, which are then under the policy as a whole. Its other
+// coverages may be incomplete.
 pub type WideTerms { kinds: List<Kind>, pub readonly slots: Set<Slot>, pub readonly offer: Offer }
   claim every slot in @slots {
     slot.item.kind is :policy and @offer.schedule.covers.has(slot)
