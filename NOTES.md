@@ -1,15 +1,5 @@
 # Notes
 
-## Open questions
-- Should one coverage name that the table gives to several kinds be compared kind by kind? Today it
-  has one row under the policy as a whole, so its policy-wide terms are compared by themselves only if
-  no item of any of its kinds is in common. They also aren't if a policy has it both on its items and
-  under the policy as a whole. In those cases a change of vans can still hide a cut from `--changes`.
-  Giving each kind its own name in the table avoids that.
-- Should a quote that replaces my only van, and lacks or removes the policy-wide clause, also read
-  MISSING under the policy as a whole? Today only the old van's row does, since both policies have to
-  have the clause in force.
-
 ## Rules that must always hold
 1. If I have a coverage today and a quote doesn't, the sheet says that it's missing.
 2. A limit that several buildings share is never shown, or judged, as if each had it to itself.
@@ -48,8 +38,8 @@
 - A `Change` gives no coverage. It's listed to check by hand if it has nothing to act on, and so is
   such a `Remove`.
 - A `Change` that states no terms is listed to check by hand, and so is an `Add` that states none and
-  gives no new coverage. An endorsement that's empty, or is in prose, names no coverage, so it's
-  listed and changes no verdict.
+  gives no new coverage. An endorsement that's empty, or has only prose inside an element such as
+  `Text`, names no coverage, so it's listed and changes no verdict. Bare text in one is refused.
 - A building's own limit is in place of a shared one, so it no longer draws on that. The shared limit
   is listed to check by hand, unless it's an endorsement that gave the building its own. It raises a
   doubt only if no coverage is left to draw on it before the endorsements, so a blanket that's still
@@ -91,6 +81,12 @@
 - For the kinds of item that such a code is carried to, every clause counts as stating it policy-wide
   or as naming items, even a `Change`, a `Remove` or a quote's later endorsement.
 - A policy-wide coverage with no item of its kind is shown under the policy as a whole.
+- A coverage name that the table gives to several kinds has one row under the policy as a whole. Its
+  policy-wide terms are compared by themselves only if no item of any of those kinds is in common, and
+  neither policy has it both on its items and under the policy as a whole.
+- Both policies have to have a policy-wide clause in force for its terms to be compared by themselves.
+  So a quote that replaces my only van, and lacks or removes the clause, reads MISSING on the old van
+  alone.
 - Policy-wide terms that are compared by themselves are taken after the policy-wide endorsements, and
   without any clause that names an item of that kind, even a `Remove`. Those items aren't sharers in
   that row, and have no value to take a percentage of. Items of another kind still share.

@@ -40,7 +40,7 @@ coverage.
 If both policies have a coverage policy-wide, and list no item of its kind in common, its **policy-wide
 terms are also compared by themselves**, under the policy as a whole, as if neither listed any. So a cut
 shows even if a quote replaces your only van. The items keep their own rows, and a quote with nothing
-to judge in that row has `-`. [NOTES.md](NOTES.md) begins with what this leaves open.
+to judge in that row has `-`.
 
 A coverage is **in doubt** when its export leaves its terms open, in one of three ways:
 - A policy-wide endorsement clause is applied after one that names the item, in another endorsement
