@@ -11,6 +11,11 @@ import ./verdicts { Judgment, Verdict }
 fn with_files(scene: fn()) {
   good = export("")
   wrong = export("<Vehicle vin='V'>\n<Coverage code='BLDG'/></Vehicle>")
+  tied = export(
+    "<Building address='A'/>\n<Coverage code='BLDG'><Limit amount='5'/></Coverage>"
+      + "\n<Coverage code='BLANKET'>\n<Limit amount='7'/></Coverage>"
+  )
+  misnamed = export("{fleet}\n<Coverage code='BLDG' items='v'><Limit amount='5'/></Coverage>")
   euros = good.replace("USD", "eur")
   files: List<(Str, [u8])> = [
     ("codes", table_csv),
@@ -21,6 +26,8 @@ fn with_files(scene: fn()) {
     ("cut", "<Policy>"),
     ("bare", "<Policy/>"),
     ("wrong", wrong),
+    ("misnamed", misnamed),
+    ("tied", tied),
   ]
   scenarios.run(main, autostart: false, files: files, scene)
 }
@@ -40,6 +47,15 @@ test "bad input is named, and no sheet is printed" with scenarios {
     (
       "codes wrong cut",
       "wrong, line 3: the table doesn't say what the code BLDG means for a vehicle",
+    ),
+    (
+      "codes misnamed cut",
+      "misnamed, line 3: the table doesn't say what the code BLDG means for a vehicle",
+    ),
+    (
+      "codes good tied",
+      "tied, line 5: this term and the one at line 3, column 23 both apply, "
+        + "and neither overrides the other",
     ),
     ("codes good good euros", "euros is in EUR, and good is in USD"),
     ("gone good good", "gone: no such file or folder"),

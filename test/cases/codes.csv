@@ -19,3 +19,10 @@ Ash,BPP,Contents,building
 Ash,BLKT,Building,building
 Ash,BLKT,Contents,building
 Ash,AL,Auto liability,vehicle
+Elm,P1,Building,building
+Elm,P7,Windstorm,building
+Ash,MED,Medical payments,vehicle
+Ash,RENT,Rental,vehicle
+Ash,TOW,Towing,vehicle
+Ash,FB,Flood,building
+Ash,FV,Flood,vehicle

@@ -1,0 +1,10 @@
+<Policy insurer="Ash" currency="USD" effective="2027-02-01" expires="2028-02-01">
+<Building id="b1" address="1 Mill Road"/>
+<Vehicle id="v1" vin="VAN1"/>
+<Coverage code="EQ">
+<Limit amount="500000" applies="each"/>
+</Coverage>
+<Coverage code="EQ" items="v1">
+<Limit amount="20000"/>
+</Coverage>
+</Policy>
