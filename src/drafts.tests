@@ -72,7 +72,7 @@ pub fn Term.row(self) -> Text {
 }
 
 // These are in the order in which they override each other.
-pub type Rank = wide | listed | own | endorsement
+pub type Rank = policy_wide | listed | own | endorsement
 
 pub type Verb = add | change | remove
 
@@ -133,7 +133,7 @@ pub fn drawn_turnover(seed: u64) -> List<Draft> {
   var rng = random.new(seed)
   var expiring = Draft { is_quote: false, insurer: :acme, listings: drawn_listings(edit rng) }
   expiring.admit(Clause {
-    rank: :wide,
+    rank: :policy_wide,
     verb: :add,
     month: 2,
     code: pick(edit rng, [Code.shell, :blanket, :flood]),
@@ -159,10 +159,17 @@ pub fn drawn_turnover(seed: u64) -> List<Draft> {
 
 // The same, but most coverage is policy-wide, and each policy has a few items that are drawn
 // afresh. Any of them may restate a clause for one of its items.
-pub fn drawn_wide(seed: u64) -> List<Draft> {
+pub fn drawn_policy_wide(seed: u64) -> List<Draft> {
   var rng = random.new(seed)
   clauses = [Code.odd, :crash, pick(edit rng, [Code.blanket, :flood])].map(code => {
-    Clause { rank: :wide, verb: :add, month: 2, code, items: [], terms: drawn_terms(edit rng) }
+    Clause {
+      rank: :policy_wide,
+      verb: :add,
+      month: 2,
+      code,
+      items: [],
+      terms: drawn_terms(edit rng),
+    }
   })
 
   var drafts = List<Draft>()
@@ -239,7 +246,7 @@ fn Draft.revise(edit self, edit rng: Rng) {
     3 => clauses.push(@drawn_clause(edit rng))
     4 => rng.shuffle(edit clauses)
     5 | 6 => clauses = @with_building_dropped(edit rng, clauses)
-    7 => clauses += clauses.filter(clause => clause.rank is :wide).map(clause => {
+    7 => clauses += clauses.filter(clause => clause.rank is :policy_wide).map(clause => {
       Clause { ..clause, rank: :listed, items: @items_of(clause.code.kind) }
     })
     8 => for named in clauses.filter(clause => not clause.items.is_empty()) {
@@ -264,7 +271,7 @@ fn Draft.with_building_dropped(self, edit rng: Rng, take clauses: List<Clause>) 
   items = rng.sample(buildings, buildings.size - 1)
   var moved = List<Clause>()
   for edit clause in clauses {
-    if clause.rank is :wide and clause.code.kind is :building {
+    if clause.rank is :policy_wide and clause.code.kind is :building {
       moved.push(Clause { ..clause, rank: :listed, items })
       clause.terms.retain(stated => stated.term is not :limit(_, _, _))
     }
@@ -275,10 +282,10 @@ fn Draft.with_building_dropped(self, edit rng: Rng, take clauses: List<Clause>) 
 
 fn Draft.drawn_clause(self, edit rng: Rng) -> Clause {
   code = pick(edit rng, Code.all[..] + [Code.shell, :flood])
-  rank = pick(edit rng, Rank.all[..] + [Rank.wide, :endorsement])
+  rank = pick(edit rng, Rank.all[..] + [Rank.policy_wide, :endorsement])
   of_kind = @drawn_items_for(edit rng, code)
   count = match rank {
-    :wide => 0
+    :policy_wide => 0
     :listed => rng.between(1, 3)
     :own => 1
     :endorsement => rng.below(3)
@@ -335,7 +342,7 @@ fn Draft.admit(edit self, take clause: Clause) {
     is_rival = rival.rank == clause.rank
       and rival.rank is not :endorsement
       and rival.code.coverages(@insurer)[0] == clause.code.coverages(@insurer)[0]
-      and (rival.rank is :wide or rival.items.any(item => clause.items.has(item)))
+      and (rival.rank is :policy_wide or rival.items.any(item => clause.items.has(item)))
     if is_rival {
       clause.terms.retain(mine => not rival.terms.any(its => its.term.row() == mine.term.row()))
     }

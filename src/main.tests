@@ -1,6 +1,6 @@
 // These tests run the real main on a simulated machine.
 import server/scenarios { CommandResult, run_command, start_command }
-import ./drafts { Draft, Item, codes_csv, drawn_drafts, drawn_turnover, drawn_wide }
+import ./drafts { Draft, Item, codes_csv, drawn_drafts, drawn_turnover, drawn_policy_wide }
 import ./list_model
 import ./model
 import ./printout { Printout, split_verdict }
@@ -166,7 +166,7 @@ fn with_printout(drafts: [Draft], check: fn(Printout)) {
 
 test "a coverage is printed as missing under just the quotes that lack it" (seed: u64)
     with scenarios {
-  drafts = each(drawn_drafts(seed), drawn_wide(seed))
+  drafts = each(drawn_drafts(seed), drawn_policy_wide(seed))
   with_printout(drafts, printout => {
     expect printout.cells("", "", "File") == ["old", "first", "second"]
     for slot in model.all_slots() {
@@ -187,7 +187,7 @@ const titles: List<Text> = ["Expiring", "Quote 1", "Quote 2"]
 
 test "a shared limit says so beside its amount, and its sharers are listed" (seed: u64)
     with scenarios {
-  drafts = each(drawn_drafts(seed), drawn_wide(seed))
+  drafts = each(drawn_drafts(seed), drawn_policy_wide(seed))
   with_printout(drafts, printout => {
     var listed = Map<Text, List<Text>>()
     for at, draft in drafts {
@@ -214,7 +214,7 @@ test "a shared limit says so beside its amount, and its sharers are listed" (see
 test "a limit that coverages would share is cited for each, or listed, unless it's endorsed" (
   seed: u64,
 ) with scenarios {
-  drafts = each(drawn_drafts(seed), drawn_wide(seed))
+  drafts = each(drawn_drafts(seed), drawn_policy_wide(seed))
   with_printout(drafts, printout => {
     notes = printout.lists.get("To check by hand") else []
     for at, draft in drafts {
@@ -244,7 +244,7 @@ test "a limit that coverages would share is cited for each, or listed, unless it
 
 test "every figure is the one that applies, with the place that states it" (seed: u64)
     with scenarios {
-  drafts = each(drawn_drafts(seed), drawn_wide(seed))
+  drafts = each(drawn_drafts(seed), drawn_policy_wide(seed))
   with_printout(drafts, printout => {
     expect printout.cells("", "", "Premium").all(cell => cell.ends_with(" [line 1]"))
     for item in Item.all {
@@ -272,7 +272,7 @@ test "every figure is the one that applies, with the place that states it" (seed
 }
 
 test "every verdict and the summary's counts are a plain model's" (seed: u64) with scenarios {
-  drafts = each(drawn_drafts(seed), drawn_wide(seed))
+  drafts = each(drawn_drafts(seed), drawn_policy_wide(seed))
   expiring = drafts[0]
   with_printout(drafts, printout => {
     expect printout.cells("", "", "Coverages") == drafts.map(draft => model.tally(expiring, draft))
@@ -292,7 +292,7 @@ test "every verdict and the summary's counts are a plain model's" (seed: u64) wi
 
 test "a clause that leaves no trace in the rows is listed to check by hand" (seed: u64)
     with scenarios {
-  drafts = each(drawn_drafts(seed), drawn_wide(seed))
+  drafts = each(drawn_drafts(seed), drawn_policy_wide(seed))
   with_printout(drafts, printout => {
     var expected = List<Text>(), undoing = List<Text>()
     for at, draft in drafts {
@@ -326,7 +326,7 @@ fn check_list_against_sheet(drafts: [Draft]) {
 }
 
 test "the list has the sheet's differences, and no others" (seed: u64) with scenarios {
-  check_list_against_sheet(each(drawn_drafts(seed), drawn_wide(seed)))
+  check_list_against_sheet(each(drawn_drafts(seed), drawn_policy_wide(seed)))
 }
 
 test "the list sets apart just what added and dropped items explain" (seed: u64) with scenarios {
@@ -401,12 +401,14 @@ test "the drawn quotes often drop a building, and often have each cause of doubt
 }
 
 test "the drawn exports often carry an unknown code to items that only another names" {
-  seeds = List.filled_by(100, seed => drawn_wide(u64(seed))).count(drafts => drafts.any(draft => {
-    clauses = draft.clauses.filter(clause => clause.code is :odd)
-    not draft.odd_kinds.is_empty()
-      and not clauses.is_empty()
-      and clauses.all(it => it.items.is_empty())
-  }))
+  seeds = List
+    .filled_by(100, seed => drawn_policy_wide(u64(seed)))
+    .count(drafts => drafts.any(draft => {
+      clauses = draft.clauses.filter(clause => clause.code is :odd)
+      not draft.odd_kinds.is_empty()
+        and not clauses.is_empty()
+        and clauses.all(it => it.items.is_empty())
+    }))
 
   expect seeds >= 10
 }
@@ -414,7 +416,7 @@ test "the drawn exports often carry an unknown code to items that only another n
 test "the drawn quotes often get each verdict on policy-wide terms alone, and often a dash" {
   var counts = Map<Text, Int>()
   for seed in 0..200 {
-    drafts = drawn_wide(u64(seed))
+    drafts = drawn_policy_wide(u64(seed))
     for slot in model.all_slots().filter(slot => not model.is_covered(drafts[0], slot)) {
       cells = model.coverage_cells(drafts, slot)
       if cells.first() is some(first) and first.starts_with("covered") {

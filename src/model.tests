@@ -102,7 +102,7 @@ pub fn sharers(draft: Draft, slot: Slot, limit: Figure) -> List<Slot> {
 
 pub fn source(clause: Clause, position: Str) -> Text {
   match clause.rank {
-    :wide => "[{position}, policy-wide]"
+    :policy_wide => "[{position}, policy-wide]"
     :listed | :own => "[{position}]"
     :endorsement => "[{position}, endorsement F{clause.month}]"
   }

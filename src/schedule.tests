@@ -172,9 +172,10 @@ test "an unlimited blanket is simply overridden" {
 }
 
 test "unknown terms add up" {
-  wide = `<Coverage code="FLOOD"><Except>mud</Except><Sublimit>50</Sublimit></Coverage>`
-  schedule =
-    schedule_of(fleet + wide + `<Coverage code="FLOOD" items="a"><Except>9</Except></Coverage>`)
+  policy_wide = `<Coverage code="FLOOD"><Except>mud</Except><Sublimit>50</Sublimit></Coverage>`
+  schedule = schedule_of(
+    fleet + policy_wide + `<Coverage code="FLOOD" items="a"><Except>9</Except></Coverage>`
+  )
   expect schedule.covers[flood_at("A")].terms.wordings.map(wording => wording.text)
     == ["mud", "50", "9"]
 }
@@ -245,12 +246,12 @@ test "figures that hang on the order of an item's endorsement and a policy-wide 
   other: Amendment,
 ) {
   named = Amendment { ..one, reach: :a, month: :april }
-  wide = Amendment { ..other, reach: :both, month: :april }
-  amendments = earlier + [named, wide]
+  policy_wide = Amendment { ..other, reach: :both, month: :april }
+  amendments = earlier + [named, policy_wide]
   policy = parsed(export(amendments.map(amendment => amendment.xml()).join("") + fleet + flood))
   schedule = Schedule.on(try Date.of(2027, 4, 1), policy, codes_of(policy))
   figures = schedule.flood("A")
-  if figures is not none and figures != modeled(:a, earlier + [wide, named]) {
+  if figures is not none and figures != modeled(:a, earlier + [policy_wide, named]) {
     expect not schedule.doubts("A").is_empty()
   }
 }

@@ -14,13 +14,13 @@ import ./slots { Codes, Coverage, Slot }
 import ./totals { total_cell, totals_of }
 import ./turnover { Turnover, is_added_or_dropped, meets_all_three }
 import ./verdicts { Judgment, Verdict }
-import ./wide { WideTerms, compare_wide, is_apart, wide_terms_of }
+import ./itemless { Itemless, compare_itemless, is_apart, itemless_versions }
 
-pub data Export { file: Text, offer: Offer, wide: List<WideTerms> }
+pub data Export { file: Text, offer: Offer, itemless: List<Itemless> }
 
 pub fn Export.new(file: Str, take policy: Policy, role: Role, codes: Codes) -> Export {
   offer = Offer(policy, role, codes)
-  Export { file, wide: wide_terms_of(offer, role, codes), offer }
+  Export { file, itemless: itemless_versions(offer, role, codes), offer }
 }
 
 // The expiring policy's column has no findings. In `wide_rows`, the policy-wide terms are compared
@@ -72,7 +72,7 @@ fn columns_of(take expiring: Export, take quotes: List<Export>) -> List<Column> 
     file: expiring.file,
     notes: expiring.offer.schedule.notes,
     wide_rows,
-    wide: wide_figures(expiring.wide, wide_rows),
+    wide: wide_figures(expiring.itemless, wide_rows),
     figures: Figures(expiring.offer),
     findings: none,
   })
@@ -85,14 +85,14 @@ fn quote_column(title: Str, take quote: Export, expiring: Export) -> Column {
 
   (before, after) = (expiring.offer.policy, quote.offer.policy)
   var findings = compare(expiring.offer, quote.offer)
-  wide_findings = compare_wide(expiring.wide, before, quote.wide, after)
+  itemless_findings = compare_itemless(expiring.itemless, before, quote.itemless, after)
   spec listed = findings
-  for slot, finding in wide_findings {
+  for slot, finding in itemless_findings {
     invariant every other: Slot {
-      is_done = wide_findings.has(other) and not _rest.has(other)
+      is_done = itemless_findings.has(other) and not _rest.has(other)
       identical(
         findings.get(other),
-        if is_done { wide_findings.get(other) } else { listed.get(other) },
+        if is_done { itemless_findings.get(other) } else { listed.get(other) },
       )
     }
 
@@ -101,8 +101,8 @@ fn quote_column(title: Str, take quote: Export, expiring: Export) -> Column {
 
   var notes = quote.offer.schedule.notes + period_notes(before, after)
   notes.sort_by(note => note.position.order())
-  wide_rows = Set.of(wide_findings.keys())
-  wide = wide_figures(quote.wide, wide_rows)
+  wide_rows = Set.of(itemless_findings.keys())
+  wide = wide_figures(quote.itemless, wide_rows)
   Column {
     title,
     file: quote.file,
@@ -114,7 +114,7 @@ fn quote_column(title: Str, take quote: Export, expiring: Export) -> Column {
   }
 }
 
-fn wide_figures(wide: [WideTerms], compared: Set<Slot>) -> List<WideFigures> {
+fn wide_figures(wide: [Itemless], compared: Set<Slot>) -> List<WideFigures> {
   wide.filter_map(terms => {
     slots = terms.slots.intersection(compared)
     if slots.is_empty() { none } else { WideFigures { slots, figures: Figures(terms.offer) } }
@@ -130,16 +130,17 @@ fn Column.finds_missing(self, slot: Slot) -> Bool {
 spec fn is_column_for(column: Column, quote: Export, expiring: Export) -> Bool {
   column.file == quote.file and identical(column.figures.offer, quote.offer) and every slot: Slot {
     column.finds_missing(slot)
-      == (is_missing(slot, expiring.offer, quote.offer) and not is_wide_row(slot, expiring, quote))
+      == (is_missing(slot, expiring.offer, quote.offer)
+        and not is_itemless_row(slot, expiring, quote))
   }
 }
 
 // Both have the coverage policy-wide, and list no item of its kind in common. An item's own row is
 // never such a row.
-spec fn is_wide_row(slot: Slot, expiring: Export, quote: Export) -> Bool {
+spec fn is_itemless_row(slot: Slot, expiring: Export, quote: Export) -> Bool {
   slot.item.kind is :policy
-    and is_apart(expiring.wide, slot, expiring.offer.policy, quote.offer.policy)
-    and is_apart(quote.wide, slot, expiring.offer.policy, quote.offer.policy)
+    and is_apart(expiring.itemless, slot, expiring.offer.policy, quote.offer.policy)
+    and is_apart(quote.itemless, slot, expiring.offer.policy, quote.offer.policy)
 }
 
 fn Column.offer(self) -> read Offer { @figures.offer }

@@ -33,10 +33,11 @@ pub type NamedKinds = Map<Coverage, Set<Kind>>
 pub fn named_kinds(policies: [Policy]) -> NamedKinds {
   var kinds = NamedKinds()
   for policy in policies {
-    wide = Set.of(policy.clauses.filter(it => it.items is none).map(it => canonical(it.code)))
+    policy_wide =
+      Set.of(policy.clauses.filter(it => it.items is none).map(it => canonical(it.code)))
     for clause in policy.clauses {
       code = canonical(clause.code)
-      if clause.items is some(items) and wide.has(code) {
+      if clause.items is some(items) and policy_wide.has(code) {
         coverage = Coverage.unmapped(canonical(policy.insurer), code)
         kinds.get_or_insert(coverage, Set()).extend(items.map(item => item.kind))
       }

@@ -1,23 +1,23 @@
 // Compares policy-wide terms by themselves. Otherwise they'd only be compared on the items that
-// both policies list, and there may be none.
+// both policies list, and there may be none. It's done on an *itemless version* of each policy,
+// which is the policy as it would be if it listed no item of some kinds.
 import ./comparison { Finding, compare }
 import ./items { ItemKey, Kind }
 import ./offer { Offer, Role }
 import ./policy { Clause, Policy }
 import ./slots { Codes, Coverage, Slot }
 
-// `offer` is a policy as it would be if it listed no item of these kinds. `slots` has its
-// policy-wide coverages of those kinds, which are then under the policy as a whole. Its other
-// coverages may be incomplete.
-pub type WideTerms { kinds: List<Kind>, pub readonly slots: Set<Slot>, pub readonly offer: Offer }
+// `offer` lists no item of these kinds. `slots` has its policy-wide coverages of those kinds, which
+// are then under the policy as a whole. Its other coverages may be incomplete.
+pub type Itemless { kinds: List<Kind>, pub readonly slots: Set<Slot>, pub readonly offer: Offer }
   claim every slot in @slots {
     slot.item.kind is :policy and @offer.schedule.covers.has(slot)
   }
 
-pub fn wide_terms_of(listed: Offer, role: Role, codes: Codes) -> List<WideTerms> {
+pub fn itemless_versions(listed: Offer, role: Role, codes: Codes) -> List<Itemless> {
   var by_kinds = Map<List<Kind>, Set<Coverage>>()
   listed_kinds = Set.of(listed.policy.items.map((item, _) => item.kind))
-  for coverage, kinds in wide_kinds(listed.policy, codes) {
+  for coverage, kinds in policy_wide_kinds(listed.policy, codes) {
     // Terms that are already under the policy as a whole mustn't give way to those of its items.
     if kinds.has_any(listed_kinds) and listed.schedule.covers.has(whole(coverage)) { continue }
     by_kinds.get_or_insert(Kind.all.filter(kind => kinds.has(kind)), Set()).add(coverage)
@@ -25,18 +25,18 @@ pub fn wide_terms_of(listed: Offer, role: Role, codes: Codes) -> List<WideTerms>
 
   by_kinds.map((kinds, coverages) => {
     // Two kinds of item may each have their own clause, which only clash here.
-    policy = unlisted(listed.policy, kinds, coverages, codes)
+    policy = without_items(listed.policy, kinds, coverages, codes)
     offer = Offer(policy, role, codes, on_tie: :doubt)
     slots = Set.of(offer.schedule.covers.keys())
       .filter(slot => slot.item.kind is :policy and coverages.has(slot.coverage))
-    WideTerms { kinds, slots, offer }
+    Itemless { kinds, slots, offer }
   })
 }
 
 fn whole(coverage: Coverage) -> Slot { Slot { item: ItemKey.of_policy(), coverage } }
 
 // Returns the kinds of item that each coverage is given to by policy-wide clauses.
-fn wide_kinds(policy: Policy, codes: Codes) -> Map<Coverage, Set<Kind>> {
+fn policy_wide_kinds(policy: Policy, codes: Codes) -> Map<Coverage, Set<Kind>> {
   var kinds = Map<Coverage, Set<Kind>>()
   for clause in policy.clauses {
     if clause.items is not none or clause.action is not :add { continue }
@@ -50,7 +50,7 @@ fn wide_kinds(policy: Policy, codes: Codes) -> Map<Coverage, Set<Kind>> {
 
 // Returns the policy without its items of these kinds. So that it isn't all worked out again, this
 // keeps only the clauses on these coverages, and on any that may share a term with them.
-fn unlisted(policy: Policy, kinds: [Kind], coverages: Set<Coverage>, codes: Codes) -> Policy {
+fn without_items(policy: Policy, kinds: [Kind], coverages: Set<Coverage>, codes: Codes) -> Policy {
   var related = Set<Coverage>()
   for clause in policy.clauses {
     targets = codes.targets_of(clause)
@@ -70,10 +70,10 @@ fn unlisted(policy: Policy, kinds: [Kind], coverages: Set<Coverage>, codes: Code
 
 // Returns a finding for each coverage that both have policy-wide, with no item of its kind in
 // common. It's in place of any that `compare` gives for the policies as they are.
-pub fn compare_wide(
-  expiring: [WideTerms],
+pub fn compare_itemless(
+  expiring: [Itemless],
   before: Policy,
-  quote: [WideTerms],
+  quote: [Itemless],
   after: Policy,
 ) -> Map<Slot, Finding> {
   claim every slot: Slot {
@@ -110,14 +110,14 @@ pub fn compare_wide(
   findings
 }
 
-fn WideTerms.has_item_in_both(self, before: Policy, after: Policy) -> Bool {
+fn Itemless.has_item_in_both(self, before: Policy, after: Policy) -> Bool {
   before.items.any((item, _) => @kinds.has(item.kind) and after.items.has(item))
 }
 
-pub spec fn is_apart(wide: [WideTerms], slot: Slot, before: Policy, after: Policy) -> Bool {
-  any terms in wide {
-    terms.slots.has(slot) and every item, _ in before.items {
-      not (terms.kinds.has(item.kind) and after.items.has(item))
+pub spec fn is_apart(versions: [Itemless], slot: Slot, before: Policy, after: Policy) -> Bool {
+  any version in versions {
+    version.slots.has(slot) and every item, _ in before.items {
+      not (version.kinds.has(item.kind) and after.items.has(item))
     }
   }
 }
