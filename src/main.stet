@@ -7,9 +7,10 @@ import io
 import system
 import ./codes { CodeTable }
 import ./elements { ElementTree, Invalid, Node }
+import ./exports { Export }
 import ./offer { Role }
 import ./policy { Policy }
-import ./sheet { Export }
+import ./sheet
 import ./slots { Codes, named_kinds }
 
 // Compares an expiring policy's XML with renewal quotes, and prints them side by side.
@@ -83,24 +84,24 @@ fn exports_of(
   code_table: CodeTable,
 ) -> List<Export> {
   named = named_kinds(policies)
-  var exports = List<Export>()
+  var worked_out = List<Export>()
   for at, policy in take policies {
     role: Role = if at == 0 { :expiring } else { :quote }
     meanings = Codes(policy, code_table, named)
     export = Export("{files[at]}", policy, role, meanings) catch e { fail invalid_in(files[at], e) }
-    exports.push(export)
+    worked_out.push(export)
   }
 
-  exports
+  worked_out
 }
 
 fn make_sheet(options: Options) -> Text {
   var quotes = read_exports([options.expiring] + options.quotes, read_table(options.codes))
   expiring = quotes.remove(0)
-  currency = expiring.offer.policy.currency
-  if quotes.first_where(quote => quote.offer.policy.currency != currency) is some(other) {
+  currency = expiring.listed.policy.currency
+  if quotes.first_where(quote => quote.listed.policy.currency != currency) is some(other) {
     fail BadInput {
-      message: "{other.file} is in {other.offer.policy.currency}, and {expiring.file} is in {currency}",
+      message: "{other.file} is in {other.listed.policy.currency}, and {expiring.file} is in {currency}",
     }
   }
 

@@ -1,11 +1,11 @@
 // Helpers that several modules' tests share.
 import ./codes { CodeTable }
 import ./elements { ElementTree, Node }
+import ./exports { Export }
 import ./items { ItemKey }
 import ./offer { Offer, Role }
 import ./policy { Policy }
 import ./schedule { Schedule }
-import ./sheet { Export }
 import ./slots { Codes, Slot, named_kinds }
 
 // The body starts on line 2.

@@ -2,6 +2,7 @@
 part changes
 
 import ./comparison { Finding, Topic, compare, is_missing, topics_of }
+import ./exports { Comparison, Export, compare_exports, marks_the_missing }
 import ./figures { Figures, source_text, topic_label }
 import ./grid { Cell, Grid }
 import ./items { ItemKey, Kind }
@@ -15,13 +16,6 @@ import ./totals { total_cell, totals_of }
 import ./turnover { Turnover, is_added_or_dropped, meets_all_three }
 import ./verdicts { Judgment, Verdict }
 import ./itemless { Itemless, compare_itemless, is_apart, itemless_versions }
-
-pub data Export { file: Text, offer: Offer, itemless: List<Itemless> }
-
-pub fn Export.new(file: Str, take policy: Policy, role: Role, codes: Codes) -> Export {
-  offer = Offer(policy, role, codes)
-  Export { file, itemless: itemless_versions(offer, role, codes), offer }
-}
 
 // The expiring policy's column has no findings. In `wide_rows`, the policy-wide terms are compared
 // by themselves, and the figures come from `wide`.
@@ -56,7 +50,7 @@ fn columns_of(take expiring: Export, take quotes: List<Export>) -> List<Column> 
   // Each quote has a column, in the order that they were given, with what's missing from that
   // quote.
   claim result.size == (old quotes).size + 1
-    and identical(result[0].figures.offer, old expiring.offer)
+    and identical(result[0].figures.offer, old expiring.listed)
   claim every at, quote in old quotes { is_column_for(result[at + 1], quote, old expiring) }
 
   var columns = List<Column>()
@@ -70,10 +64,10 @@ fn columns_of(take expiring: Export, take quotes: List<Export>) -> List<Column> 
   columns.insert(0, Column {
     title: "Expiring",
     file: expiring.file,
-    notes: expiring.offer.schedule.notes,
+    notes: expiring.listed.schedule.notes,
     wide_rows,
     wide: wide_figures(expiring.itemless, wide_rows),
-    figures: Figures(expiring.offer),
+    figures: Figures(expiring.listed),
     findings: none,
   })
 
@@ -83,31 +77,16 @@ fn columns_of(take expiring: Export, take quotes: List<Export>) -> List<Column> 
 fn quote_column(title: Str, take quote: Export, expiring: Export) -> Column {
   claim is_column_for(result, old quote, expiring)
 
-  (before, after) = (expiring.offer.policy, quote.offer.policy)
-  var findings = compare(expiring.offer, quote.offer)
-  itemless_findings = compare_itemless(expiring.itemless, before, quote.itemless, after)
-  spec listed = findings
-  for slot, finding in itemless_findings {
-    invariant every other: Slot {
-      is_done = itemless_findings.has(other) and not _rest.has(other)
-      identical(
-        findings.get(other),
-        if is_done { itemless_findings.get(other) } else { listed.get(other) },
-      )
-    }
-
-    findings[slot] = finding
-  }
-
-  var notes = quote.offer.schedule.notes + period_notes(before, after)
+  Comparison { findings, itemless_rows } = compare_exports(expiring, quote)
+  var notes =
+    quote.listed.schedule.notes + period_notes(expiring.listed.policy, quote.listed.policy)
   notes.sort_by(note => note.position.order())
-  wide_rows = Set.of(itemless_findings.keys())
-  wide = wide_figures(quote.itemless, wide_rows)
+  wide = wide_figures(quote.itemless, itemless_rows)
   Column {
     title,
     file: quote.file,
-    figures: Figures(quote.offer),
-    wide_rows,
+    figures: Figures(quote.listed),
+    wide_rows: itemless_rows,
     wide,
     findings,
     notes,
@@ -128,19 +107,10 @@ fn Column.finds_missing(self, slot: Slot) -> Bool {
 }
 
 spec fn is_column_for(column: Column, quote: Export, expiring: Export) -> Bool {
-  column.file == quote.file and identical(column.figures.offer, quote.offer) and every slot: Slot {
-    column.finds_missing(slot)
-      == (is_missing(slot, expiring.offer, quote.offer)
-        and not is_itemless_row(slot, expiring, quote))
-  }
-}
-
-// Both have the coverage policy-wide, and list no item of its kind in common. An item's own row is
-// never such a row.
-spec fn is_itemless_row(slot: Slot, expiring: Export, quote: Export) -> Bool {
-  slot.item.kind is :policy
-    and is_apart(expiring.itemless, slot, expiring.offer.policy, quote.offer.policy)
-    and is_apart(quote.itemless, slot, expiring.offer.policy, quote.offer.policy)
+  column.file == quote.file
+    and identical(column.figures.offer, quote.listed)
+    and column.findings is some(findings)
+    and marks_the_missing(findings, expiring, quote)
 }
 
 fn Column.offer(self) -> read Offer { @figures.offer }
