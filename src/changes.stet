@@ -15,8 +15,8 @@ pub fn render_changes(
   if has_totals { add_totals(edit grid, columns) }
   for quote in columns[1..] {
     grid.add_heading("{quote.title}: {quote.file}")
-    dropped = unmatched_items("MISSING", columns, by_item, columns[0].offer(), quote.offer())
-    added = unmatched_items("new", columns, by_item, quote.offer(), columns[0].offer())
+    dropped = unmatched_items("MISSING", columns, by_item, columns[0].listed(), quote.listed())
+    added = unmatched_items("new", columns, by_item, quote.listed(), columns[0].listed())
     add_part(edit grid, "Items added or dropped", dropped + added)
 
     changes = changes_of(rows, columns[0], quote)
@@ -81,7 +81,7 @@ fn rows_of(columns: [Column], by_item: Map<ItemKey, Set<Coverage>>) -> List<Row>
 
       slot = Slot { item, coverage }
       rows.push(Row { slot, topic: none })
-      for topic in topics_under(columns, slot) { rows.push(Row { slot, topic }) }
+      for topic in topics_under(blocks_for(columns, slot)) { rows.push(Row { slot, topic }) }
     }
   }
 
@@ -90,21 +90,21 @@ fn rows_of(columns: [Column], by_item: Map<ItemKey, Set<Coverage>>) -> List<Row>
 
 spec fn has_rows_for(rows: [Row], columns: [Column], slot: Slot) -> Bool {
   rows.has(Row { slot, topic: none })
-    and every topic in topics_under(columns, slot) { rows.has(Row { slot, topic }) }
+    and every topic in topics_under(blocks_for(columns, slot)) { rows.has(Row { slot, topic }) }
 }
 
 // What a quote changes in a row, whichever item that's for.
 data Difference { verdict: Verdict, coverage: Coverage, term: (Topic, Judgment)? }
 
-fn Column.difference(self, row: Row) -> Difference? {
-  coverage = row.slot.coverage
+fn difference_at(row: Row, quote: Column) -> Difference? {
+  (block, coverage) = (quote.block(row.slot), row.slot.coverage)
   if row.topic is some(topic) {
-    judgment = try @shown_judgment(row.slot, topic)
+    judgment = try block.difference_in(topic)
     return Difference { verdict: judgment.verdict, coverage, term: (topic, judgment) }
   }
 
   // If both policies have the coverage, its terms' rows have the differences.
-  finding = try (try @findings).get(row.slot)
+  finding = try block.finding
   if not finding.judgments.is_empty() { return none }
   Difference { verdict: finding.verdict, coverage, term: none }
 }
@@ -117,13 +117,16 @@ fn Difference.heading(self) -> Text {
 
 data CellPair { expiring: Text, quote: Text }
 
-fn cell_pair(row: Row, expiring: Column, quote: Column) -> CellPair {
-  CellPair { expiring: expiring.cell_text(row), quote: quote.cell_text(row) }
+fn cell_pair(topic: Topic?, expiring: Block, quote: Block) -> CellPair {
+  CellPair {
+    expiring: cell_text(topic, expiring, expiring),
+    quote: cell_text(topic, quote, expiring),
+  }
 }
 
-fn Column.cell_text(self, row: Row) -> Text {
-  topic = row.topic else return @coverage_cell(row.slot).join(" ")
-  @figure_cell(row.slot, topic).join(" ")
+fn cell_text(topic: Topic?, block: Block, expiring: Block) -> Text {
+  term = topic else return coverage_cell(block, expiring).join(" ")
+  figure_cell(block, term).join(" ")
 }
 
 // The items that have each difference, by their cells. Every level is in the sheet's order.
@@ -132,30 +135,38 @@ type Entries = Map<Difference, Map<CellPair, Set<ItemKey>>>
 // `of_sharers` has the differences that are put down to added or dropped items.
 data Changes { of_coverage: Entries = Map(), of_sharers: Entries = Map() }
 
+// Making a Turnover visits every item, so there's one for each pair of versions that rows show.
+type Turnovers = Map<(Int, Int), Turnover>
+
+spec fn are_of(turnovers: Turnovers, expiring: Column, quote: Column) -> Bool {
+  every versions, turnover in turnovers {
+    identical(turnover.expiring, expiring.versions[versions.0].offer)
+      and identical(turnover.quote, quote.versions[versions.1].offer)
+  }
+}
+
 fn changes_of(rows: [Row], expiring: Column, quote: Column) -> Changes {
   // An item is under a difference exactly if one of its rows has it, and in the right part.
   claim lists_just(result.of_coverage, false, rows, expiring, quote)
   claim lists_just(result.of_sharers, true, rows, expiring, quote)
 
-  var changes = Changes {}, turnover = Turnover(expiring.offer(), quote.offer())
+  var changes = Changes {}, turnovers = Turnovers()
   for at, row in rows {
-    invariant identical(turnover.expiring, expiring.figures.offer)
-      and identical(turnover.quote, quote.figures.offer)
+    invariant are_of(turnovers, expiring, quote)
     invariant lists_just(changes.of_coverage, false, rows[..at], expiring, quote)
     invariant lists_just(changes.of_sharers, true, rows[..at], expiring, quote)
 
-    difference = quote.difference(row) else continue
-    if is_added_or_dropped(row.slot.item, expiring.offer(), quote.offer()) { continue }
-    is_explained = row.topic is some(topic)
-      and if quote.wide_rows.has(row.slot) {
-        var unlisted = Turnover(expiring.offer_for(row.slot), quote.offer_for(row.slot))
-        unlisted.explains(row.slot, topic)
-      } else {
-        turnover.explains(row.slot, topic)
-      }
+    difference = difference_at(row, quote) else continue
+    if is_added_or_dropped(row.slot.item, expiring.listed(), quote.listed()) { continue }
+    (was, now) = (expiring.block(row.slot), quote.block(row.slot))
+    versions = (was.version, now.version)
+    if not turnovers.has(versions) {
+      turnovers.put(versions, Turnover(was.figures.offer, now.figures.offer))
+    }
 
+    is_explained = row.topic is some(topic) and turnovers[versions].explains(row.slot, topic)
     edit entries = if is_explained { changes.of_sharers } else { changes.of_coverage }
-    enter(edit entries, difference, cell_pair(row, expiring, quote), row.slot.item)
+    enter(edit entries, difference, cell_pair(row.topic, was, now), row.slot.item)
   }
 
   changes
@@ -184,27 +195,23 @@ spec fn lists_just(
   every difference: Difference, item: ItemKey {
     lists(entries, difference, item) == any row in rows {
       row.slot.item == item
-        and quote.difference(row) == difference
+        and difference_at(row, quote) == difference
         and belongs(row, is_explained, expiring, quote)
     }
   }
 }
 
 spec fn belongs(row: Row, is_explained: Bool, expiring: Column, quote: Column) -> Bool {
-  (slot, before, after) = (row.slot, expiring.figures.offer, quote.figures.offer)
+  (slot, before, after) = (row.slot, expiring.listed(), quote.listed())
   if before.policy.items.has(slot.item) != after.policy.items.has(slot.item) { return false }
   some(topic) = row.topic else return not is_explained
-  is_explained
-    == if quote.wide_rows.has(slot) {
-      meets_all_three(slot, topic, expiring.offer_for(slot), quote.offer_for(slot))
-    } else {
-      meets_all_three(slot, topic, before, after)
-    }
+  (was, now) = (expiring.block(slot), quote.block(slot))
+  is_explained == meets_all_three(slot, topic, was.figures.offer, now.figures.offer)
 }
 
 fn entry_lines(columns: [Column], quote: Column, entries: Entries) -> List<Text> {
   in_both = count_by_kind(
-    columns[0].offer().policy.items.keys().filter(item => quote.offer().policy.items.has(item))
+    columns[0].listed().policy.items.keys().filter(item => quote.listed().policy.items.has(item))
   )
   var lines = List<Text>()
   for difference in entries.keys().sorted_by(it => (Int(it.verdict), "{it.coverage}")) {

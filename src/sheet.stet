@@ -17,19 +17,26 @@ import ./turnover { Turnover, is_added_or_dropped, meets_all_three }
 import ./verdicts { Judgment, Verdict }
 import ./itemless { Itemless, compare_itemless, is_apart, itemless_versions }
 
-// The expiring policy's column has no findings. In `wide_rows`, the policy-wide terms are compared
-// by themselves, and the figures come from `wide`.
+// The expiring policy's column has no findings. The first of `versions` is the policy as it's
+// listed, and the rest are itemless. `itemless_rows` says which of those each such row shows.
 type Column {
   title: Text,
   file: Text,
-  figures: Figures,
-  wide_rows: Set<Slot>,
-  wide: List<WideFigures>,
-  findings: Map<Slot, Finding>?,
   notes: List<Note>,
+  findings: Map<Slot, Finding>?,
+  versions: List<Figures>,
+  itemless_rows: Map<Slot, Int>,
 }
 
-type WideFigures { slots: Set<Slot>, figures: Figures }
+// What one column has in the rows of one coverage. `figures` is the version of its policy that
+// those rows show, and `version` is its place in the column.
+data Block {
+  slot: read Slot,
+  role: Role,
+  version: Int,
+  figures: read Figures,
+  finding: read Finding?,
+}
 
 pub fn render(take expiring: Export, take quotes: List<Export>, has_totals: Bool = false) -> Text {
   columns = columns_of(expiring, quotes)
@@ -49,8 +56,7 @@ pub fn render(take expiring: Export, take quotes: List<Export>, has_totals: Bool
 fn columns_of(take expiring: Export, take quotes: List<Export>) -> List<Column> {
   // Each quote has a column, in the order that they were given, with what's missing from that
   // quote.
-  claim result.size == (old quotes).size + 1
-    and identical(result[0].figures.offer, old expiring.listed)
+  claim result.size == (old quotes).size + 1 and identical(result[0].listed(), old expiring.listed)
   claim every at, quote in old quotes { is_column_for(result[at + 1], quote, old expiring) }
 
   var columns = List<Column>()
@@ -60,17 +66,10 @@ fn columns_of(take expiring: Export, take quotes: List<Export>) -> List<Column> 
     columns.push(quote_column("Quote {at + 1}", quote, expiring))
   }
 
-  wide_rows = Set.of(columns.flat_map(column => column.wide_rows.keys()))
-  columns.insert(0, Column {
-    title: "Expiring",
-    file: expiring.file,
-    notes: expiring.listed.schedule.notes,
-    wide_rows,
-    wide: wide_figures(expiring.itemless, wide_rows),
-    figures: Figures(expiring.listed),
-    findings: none,
-  })
-
+  // The expiring policy shows an itemless version in any row where some quote is compared with it.
+  itemless_rows = Set.of(columns.flat_map(column => column.itemless_rows.keys()))
+  notes = copy expiring.listed.schedule.notes
+  columns.insert(0, Column("Expiring", expiring, itemless_rows, notes, findings: none))
   columns
 }
 
@@ -78,52 +77,62 @@ fn quote_column(title: Str, take quote: Export, expiring: Export) -> Column {
   claim is_column_for(result, old quote, expiring)
 
   Comparison { findings, itemless_rows } = compare_exports(expiring, quote)
-  var notes =
-    quote.listed.schedule.notes + period_notes(expiring.listed.policy, quote.listed.policy)
-  notes.sort_by(note => note.position.order())
-  wide = wide_figures(quote.itemless, itemless_rows)
-  Column {
-    title,
-    file: quote.file,
-    figures: Figures(quote.listed),
-    wide_rows: itemless_rows,
-    wide,
-    findings,
-    notes,
-  }
+  notes = quote.listed.schedule.notes + period_notes(expiring.listed.policy, quote.listed.policy)
+  Column(title, quote, itemless_rows, notes, findings)
 }
 
-fn wide_figures(wide: [Itemless], compared: Set<Slot>) -> List<WideFigures> {
-  wide.filter_map(terms => {
-    slots = terms.slots.intersection(compared)
-    if slots.is_empty() { none } else { WideFigures { slots, figures: Figures(terms.offer) } }
+fn Column.new(
+  title: Str,
+  take export: Export,
+  itemless_rows: Set<Slot>,
+  take notes: List<Note>,
+  take findings: Map<Slot, Finding>?,
+) -> Column {
+  claim result.file == old export.file and identical(result.listed(), old export.listed)
+  claim identical(result.findings, old findings)
+
+  export.itemless.retain(version => version.slots.has_any(itemless_rows))
+  places = Map.of(itemless_rows.keys(), slot => {
+    at = export.itemless.find_where(it => it.slots.has(slot)) else panic("a version has the row")
+    (copy slot, at + 1)
   })
-}
 
-fn Column.finds_missing(self, slot: Slot) -> Bool {
-  @findings is some(findings)
-    and findings.get(slot) is some(finding)
-    and finding.verdict is :missing
+  var versions: List<Figures> = [Figures(take export.listed)]
+  for version in take export.itemless { versions.push(Figures(version.offer)) }
+  notes.sort_by(note => note.position.order())
+  Column { title, file: export.file, notes, findings, versions, itemless_rows: places }
 }
 
 spec fn is_column_for(column: Column, quote: Export, expiring: Export) -> Bool {
   column.file == quote.file
-    and identical(column.figures.offer, quote.listed)
+    and identical(column.listed(), quote.listed)
     and column.findings is some(findings)
     and marks_the_missing(findings, expiring, quote)
 }
 
-fn Column.offer(self) -> read Offer { @figures.offer }
+// This is for what's said of a whole policy. A coverage's rows get all they show from a `block`.
+fn Column.listed(self) -> read Offer { @versions[0].offer }
 
-fn Column.figures_for(self, slot: Slot) -> read Figures {
-  if @wide.first_where(it => it.slots.has(slot)) is some(found) { found.figures } else { @figures }
+fn Column.block(self, slot: Slot) -> Block {
+  version = @itemless_rows.get(slot) else 0
+  figures = @versions[version]
+  findings = @findings else return Block { slot, role: :expiring, version, figures, finding: none }
+  Block { slot, role: :quote, version, figures, finding: findings.get(slot) }
 }
 
-fn Column.offer_for(self, slot: Slot) -> read Offer { @figures_for(slot).offer }
+fn blocks_for(columns: [Column], slot: Slot) -> List<Block> {
+  columns.map(column => column.block(slot))
+}
 
-// Returns none if the policy lacks the coverage, even if it has policy-wide terms for it.
-fn Column.cover(self, slot: Slot) -> read Cover? {
-  if @finds_missing(slot) { none } else { @offer_for(slot).schedule.covers.get(slot) }
+// A coverage that's missing may still have a cover, which has only policy-wide terms.
+fn Block.cover(self) -> read Cover? { @figures.offer.schedule.covers.get(@slot) }
+
+fn Block.is_missing(self) -> Bool { @finding is some(finding) and finding.verdict is :missing }
+
+// Returns none if the term is the same, or isn't compared.
+fn Block.difference_in(self, topic: Topic) -> Judgment? {
+  judgment = try (try @finding).judgments.get(topic)
+  if judgment is :equal { none } else { judgment }
 }
 
 fn add_titles(edit grid: Grid, columns: [Column]) {
@@ -137,7 +146,7 @@ table View | legend: Str {
 
 fn add_summary(edit grid: Grid, columns: [Column], view: View) {
   grid.add_line("RENEWAL COVERAGE COMPARISON")
-  grid.add_line("Amounts are in {columns[0].offer().policy.currency}. {view.legend}")
+  grid.add_line("Amounts are in {columns[0].listed().policy.currency}. {view.legend}")
   grid.add_line("")
   add_titles(edit grid, columns)
   grid.add_row("File", columns.map(column => [column.file]))
@@ -151,18 +160,18 @@ fn add_summary(edit grid: Grid, columns: [Column], view: View) {
 }
 
 fn Column.insurer_cell(self) -> Cell {
-  policy = @offer().policy
+  policy = @listed().policy
   [if policy.number is some(number) { "{policy.insurer}, {number}" } else { policy.insurer }]
 }
 
 fn Column.premium_cell(self) -> Cell {
-  policy = @offer().policy
+  policy = @listed().policy
   amount = policy.premium.map(premium => money_text(premium)) else "not stated"
   [amount, "for {policy.effective} to {policy.expires}", "[{policy.position}]"]
 }
 
 fn Column.tally_cell(self) -> Cell {
-  findings = @findings else return ["{@offer().schedule.covers.size} in force"]
+  findings = @findings else return ["{@listed().schedule.covers.size} in force"]
   Verdict.all.filter_map(verdict => {
     count = findings.count((_, finding) => finding.verdict == verdict)
     if count > 0 { "{count} {verdict.label}" } else { none }
@@ -170,7 +179,7 @@ fn Column.tally_cell(self) -> Cell {
 }
 
 fn add_totals(edit grid: Grid, columns: [Column]) {
-  by_column = columns.map(column => totals_of(column.offer()))
+  by_column = columns.map(column => totals_of(column.listed()))
   coverages = Set.of(by_column.flat_map(totals => totals.keys()))
   grid.add_heading("Total limits")
   if coverages.is_empty() { grid.add_line("None.") } else { add_titles(edit grid, columns) }
@@ -184,22 +193,24 @@ fn add_totals(edit grid: Grid, columns: [Column]) {
 fn coverages_by_item(columns: [Column]) -> Map<ItemKey, Set<Coverage>> {
   // Every coverage of every policy gets a row.
   claim every column in columns {
-    every slot, _ in column.figures.offer.schedule.covers { has_row(result, slot) }
+    every slot, _ in column.listed().schedule.covers { has_row(result, slot) }
   }
 
   // So do the policy-wide terms that any quote is compared on.
-  claim every slot in columns[0].wide_rows { has_row(result, slot) }
+  claim every slot, _ in columns[0].itemless_rows { has_row(result, slot) }
 
   var by_item = Map<ItemKey, Set<Coverage>>()
   for column in columns {
-    for item, _ in column.offer().policy.items { by_item[item] = Set() }
+    for item, _ in column.listed().policy.items { by_item[item] = Set() }
   }
 
-  for slot in columns[0].wide_rows { by_item.get_or_insert(slot.item, Set()).add(slot.coverage) }
+  for slot, _ in columns[0].itemless_rows {
+    by_item.get_or_insert(slot.item, Set()).add(slot.coverage)
+  }
 
   for column in columns {
     spec earlier = by_item
-    covers = column.figures.offer.schedule.covers
+    covers = column.listed().schedule.covers
     for slot, _ in covers {
       invariant every other: Slot {
         if has_row(earlier, other) or (covers.has(other) and not _rest.has(other)) {
@@ -224,7 +235,9 @@ fn by_name(coverages: Set<Coverage>) -> List<Coverage> {
 
 fn item_label(columns: [Column], key: ItemKey) -> Text {
   if key.kind is :policy { return "The policy as a whole" }
-  columns.filter_map(column => column.offer().policy.items.get(key).map(item => copy item.label))[0]
+  columns.filter_map(
+    column => column.listed().policy.items.get(key).map(item => copy item.label)
+  )[0]
 }
 
 fn add_item(edit grid: Grid, columns: [Column], key: ItemKey) {
@@ -236,34 +249,26 @@ fn add_item(edit grid: Grid, columns: [Column], key: ItemKey) {
 }
 
 fn Column.value_cell(self, key: ItemKey) -> Cell {
-  item = @offer().policy.items.get(key) else return ["{key.kind.name} NOT LISTED"]
+  item = @listed().policy.items.get(key) else return ["{key.kind.name} NOT LISTED"]
   [item.value.map(value => money_text(value)) else "not stated", "[{item.position}]"]
 }
 
 fn add_coverage(edit grid: Grid, columns: [Column], slot: Slot) {
+  blocks = blocks_for(columns, slot)
   grid.add_line("")
-
-  // Every quote is judged on what the expiring policy has, except in a row of policy-wide terms.
-  is_covered = columns[0].cover(slot) is not none
-  grid.add_row("{slot.coverage}", columns.map(column => {
-    is_unjudged = column.findings is some(findings) and not findings.has(slot)
-    if is_covered and is_unjudged { ["-"] } else { column.coverage_cell(slot) }
-  }))
-
-  for topic in topics_under(columns, slot) {
-    cells = columns.map(column => column.term_cell(slot, topic))
-    grid.add_row(topic_label(topic), cells, indent: "  ")
+  grid.add_row("{slot.coverage}", blocks.map(block => coverage_cell(block, blocks[0])))
+  for topic in topics_under(blocks) {
+    grid.add_row(topic_label(topic), blocks.map(block => term_cell(block, topic)), indent: "  ")
   }
 }
 
-fn topics_under(columns: [Column], slot: Slot) -> List<Topic> {
+fn topics_under(blocks: [Block]) -> List<Topic> {
   var topics = Set<Topic>()
-  for column in columns {
-    if column.offer_for(slot).schedule.covers.get(slot) is some(cover) {
-      // A doubt isn't shown for a coverage that the quote lacks.
-      is_lacking = column.finds_missing(slot)
-      topics.extend(topics_of(cover).filter(topic => not (is_lacking and topic is :doubt)))
-    }
+  for block in blocks {
+    cover = block.cover() else continue
+
+    // A doubt isn't shown for a coverage that the quote lacks.
+    topics.extend(topics_of(cover).filter(topic => not (block.is_missing() and topic is :doubt)))
   }
 
   topics.keys().sorted_by(topic => row_order(topic))
@@ -277,54 +282,51 @@ table row_order(topic: Topic) -> (Int, Int) {
   :doubt        => (4, 0)
 }
 
-fn Column.coverage_cell(self, slot: Slot) -> Cell {
-  claim result.first() is some(first) and first.starts_with("MISSING") == @finds_missing(slot)
+// In the expiring policy's own column, `block` is `expiring`.
+fn coverage_cell(block: Block, expiring: Block) -> Cell {
+  claim result.first() is some(first) and first.starts_with("MISSING") == block.is_missing()
 
-  schedule = @offer_for(slot).schedule
-  status = @status(slot)
-  if schedule.covers.get(slot) is some(cover) {
-    reason = if @finds_missing(slot) { " (no limit)" } else { "" }
+  status = status_of(block, expiring) else return ["-"]
+  if block.cover() is some(cover) {
+    reason = if block.is_missing() { " (no limit)" } else { "" }
     return ["{status}{reason}", source_text(cover.source)]
   }
 
-  removal = schedule.removals.get(slot) else return [status]
+  removal = block.figures.offer.schedule.removals.get(block.slot) else return [status]
   ["{status} (removed)", source_text(removal)]
 }
 
-fn Column.status(self, slot: Slot) -> Text {
-  findings = @findings else {
-    return if @offer_for(slot).schedule.covers.has(slot) { "covered" } else { "not covered" }
+// Returns none if a quote has nothing to judge, since the row is there to compare another quote's
+// policy-wide terms.
+fn status_of(block: Block, expiring: Block) -> Text? {
+  if block.finding is some(finding) { return finding.verdict.label }
+  match (block.role, expiring.cover()) {
+    (:expiring, some(_)) => "covered"
+    (:expiring, none) => "not covered"
+    (:quote, some(_)) => none
+    (:quote, none) => "missing, as it is now"
   }
-
-  // With no finding, it's only another quote that has the coverage.
-  findings.get(slot)?.verdict.label else "missing, as it is now"
 }
 
-fn Column.term_cell(self, slot: Slot, topic: Topic) -> Cell {
-  var cell = @figure_cell(slot, topic)
-  if @shown_judgment(slot, topic) is some(judgment) {
+fn term_cell(block: Block, topic: Topic) -> Cell {
+  var cell = figure_cell(block, topic)
+  if block.difference_in(topic) is some(judgment) {
     cell.push("{judgment.verdict.label}: {judgment.reason}")
   }
 
   cell
 }
 
-fn Column.figure_cell(self, slot: Slot, topic: Topic) -> Cell {
-  cover = @cover(slot) else return ["-"]
-  @figures_for(slot).cell(slot, cover, topic) else ["not stated"]
-}
-
-// Returns none if the term is the same, or isn't compared.
-fn Column.shown_judgment(self, slot: Slot, topic: Topic) -> Judgment? {
-  finding = try (try @findings).get(slot)
-  judgment = try finding.judgments.get(topic)
-  if judgment is :equal { none } else { judgment }
+fn figure_cell(block: Block, topic: Topic) -> Cell {
+  if block.is_missing() { return ["-"] }
+  cover = block.cover() else return ["-"]
+  block.figures.cell(block.slot, cover, topic) else ["not stated"]
 }
 
 fn add_shared_limits(edit grid: Grid, columns: [Column]) {
   var lines = List<Text>()
   for column in columns {
-    for fund, sharers in column.offer().sharers {
+    for fund, sharers in column.listed().sharers {
       items = Set.of(sharers.map(slot => copy slot.item))
       if items.size < 2 { continue }
       lines.push(
