@@ -140,8 +140,8 @@ type Turnovers = Map<(Int, Int), Turnover>
 
 spec fn are_of(turnovers: Turnovers, expiring: Column, quote: Column) -> Bool {
   every versions, turnover in turnovers {
-    identical(turnover.expiring, expiring.versions[versions.0].offer)
-      and identical(turnover.quote, quote.versions[versions.1].offer)
+    identical(turnover.expiring, expiring.version(versions.0))
+      and identical(turnover.quote, quote.version(versions.1))
   }
 }
 

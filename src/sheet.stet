@@ -1,42 +1,21 @@
 // The side-by-side sheet: a summary, a section for each item, and what's left to check by hand.
 part changes
 
-import ./comparison { Finding, Topic, compare, is_missing, topics_of }
-import ./exports { Comparison, Export, compare_exports, marks_the_missing }
-import ./figures { Figures, source_text, topic_label }
+import ./columns {
+  Block, Column, blocks_for, by_name, columns_of, coverages_by_item, has_row, item_label,
+  topics_under,
+}
+import ./comparison { Topic }
+import ./exports { Export }
+import ./figures { source_text, topic_label }
 import ./grid { Cell, Grid }
 import ./items { ItemKey, Kind }
 import ./money { money_text }
-import ./offer { Offer, Role }
-import ./periods { period_notes }
-import ./policy { Note, Policy }
-import ./schedule { Cover }
-import ./slots { Codes, Coverage, Slot }
+import ./offer { Offer }
+import ./slots { Coverage, Slot }
 import ./totals { total_cell, totals_of }
 import ./turnover { Turnover, is_added_or_dropped, meets_all_three }
 import ./verdicts { Judgment, Verdict }
-import ./itemless { Itemless, compare_itemless, is_apart, itemless_versions }
-
-// The expiring policy's column has no findings. The first of `versions` is the policy as it's
-// listed, and the rest are itemless. `itemless_rows` says which of those each such row shows.
-type Column {
-  title: Text,
-  file: Text,
-  notes: List<Note>,
-  findings: Map<Slot, Finding>?,
-  versions: List<Figures>,
-  itemless_rows: Map<Slot, Int>,
-}
-
-// What one column has in the rows of one coverage. `figures` is the version of its policy that
-// those rows show, and `version` is its place in the column.
-data Block {
-  slot: read Slot,
-  role: Role,
-  version: Int,
-  figures: read Figures,
-  finding: read Finding?,
-}
 
 pub fn render(take expiring: Export, take quotes: List<Export>, has_totals: Bool = false) -> Text {
   columns = columns_of(expiring, quotes)
@@ -51,88 +30,6 @@ pub fn render(take expiring: Export, take quotes: List<Export>, has_totals: Bool
   add_shared_limits(edit grid, columns)
   add_notes(edit grid, columns)
   grid.text
-}
-
-fn columns_of(take expiring: Export, take quotes: List<Export>) -> List<Column> {
-  // Each quote has a column, in the order that they were given, with what's missing from that
-  // quote.
-  claim result.size == (old quotes).size + 1 and identical(result[0].listed(), old expiring.listed)
-  claim every at, quote in old quotes { is_column_for(result[at + 1], quote, old expiring) }
-
-  var columns = List<Column>()
-  for at, quote in take quotes {
-    invariant columns.size == at
-
-    columns.push(quote_column("Quote {at + 1}", quote, expiring))
-  }
-
-  // The expiring policy shows an itemless version in any row where some quote is compared with it.
-  itemless_rows = Set.of(columns.flat_map(column => column.itemless_rows.keys()))
-  notes = copy expiring.listed.schedule.notes
-  columns.insert(0, Column("Expiring", expiring, itemless_rows, notes, findings: none))
-  columns
-}
-
-fn quote_column(title: Str, take quote: Export, expiring: Export) -> Column {
-  claim is_column_for(result, old quote, expiring)
-
-  Comparison { findings, itemless_rows } = compare_exports(expiring, quote)
-  notes = quote.listed.schedule.notes + period_notes(expiring.listed.policy, quote.listed.policy)
-  Column(title, quote, itemless_rows, notes, findings)
-}
-
-fn Column.new(
-  title: Str,
-  take export: Export,
-  itemless_rows: Set<Slot>,
-  take notes: List<Note>,
-  take findings: Map<Slot, Finding>?,
-) -> Column {
-  claim result.file == old export.file and identical(result.listed(), old export.listed)
-  claim identical(result.findings, old findings)
-
-  export.itemless.retain(version => version.slots.has_any(itemless_rows))
-  places = Map.of(itemless_rows.keys(), slot => {
-    at = export.itemless.find_where(it => it.slots.has(slot)) else panic("a version has the row")
-    (copy slot, at + 1)
-  })
-
-  var versions: List<Figures> = [Figures(take export.listed)]
-  for version in take export.itemless { versions.push(Figures(version.offer)) }
-  notes.sort_by(note => note.position.order())
-  Column { title, file: export.file, notes, findings, versions, itemless_rows: places }
-}
-
-spec fn is_column_for(column: Column, quote: Export, expiring: Export) -> Bool {
-  column.file == quote.file
-    and identical(column.listed(), quote.listed)
-    and column.findings is some(findings)
-    and marks_the_missing(findings, expiring, quote)
-}
-
-// This is for what's said of a whole policy. A coverage's rows get all they show from a `block`.
-fn Column.listed(self) -> read Offer { @versions[0].offer }
-
-fn Column.block(self, slot: Slot) -> Block {
-  version = @itemless_rows.get(slot) else 0
-  figures = @versions[version]
-  findings = @findings else return Block { slot, role: :expiring, version, figures, finding: none }
-  Block { slot, role: :quote, version, figures, finding: findings.get(slot) }
-}
-
-fn blocks_for(columns: [Column], slot: Slot) -> List<Block> {
-  columns.map(column => column.block(slot))
-}
-
-// A coverage that's missing may still have a cover, which has only policy-wide terms.
-fn Block.cover(self) -> read Cover? { @figures.offer.schedule.covers.get(@slot) }
-
-fn Block.is_missing(self) -> Bool { @finding is some(finding) and finding.verdict is :missing }
-
-// Returns none if the term is the same, or isn't compared.
-fn Block.difference_in(self, topic: Topic) -> Judgment? {
-  judgment = try (try @finding).judgments.get(topic)
-  if judgment is :equal { none } else { judgment }
 }
 
 fn add_titles(edit grid: Grid, columns: [Column]) {
@@ -150,28 +47,28 @@ fn add_summary(edit grid: Grid, columns: [Column], view: View) {
   grid.add_line("")
   add_titles(edit grid, columns)
   grid.add_row("File", columns.map(column => [column.file]))
-  grid.add_row("Insurer", columns.map(column => column.insurer_cell()))
-  grid.add_row("Premium", columns.map(column => column.premium_cell()))
+  grid.add_row("Insurer", columns.map(column => insurer_cell(column)))
+  grid.add_row("Premium", columns.map(column => premium_cell(column)))
   if view is :sheet {
-    grid.add_row("Coverages", columns.map(column => column.tally_cell()))
+    grid.add_row("Coverages", columns.map(column => tally_cell(column)))
   }
 
   grid.add_row("To check by hand", columns.map(column => ["{column.notes.size}"]))
 }
 
-fn Column.insurer_cell(self) -> Cell {
-  policy = @listed().policy
+fn insurer_cell(column: Column) -> Cell {
+  policy = column.listed().policy
   [if policy.number is some(number) { "{policy.insurer}, {number}" } else { policy.insurer }]
 }
 
-fn Column.premium_cell(self) -> Cell {
-  policy = @listed().policy
+fn premium_cell(column: Column) -> Cell {
+  policy = column.listed().policy
   amount = policy.premium.map(premium => money_text(premium)) else "not stated"
   [amount, "for {policy.effective} to {policy.expires}", "[{policy.position}]"]
 }
 
-fn Column.tally_cell(self) -> Cell {
-  findings = @findings else return ["{@listed().schedule.covers.size} in force"]
+fn tally_cell(column: Column) -> Cell {
+  findings = column.findings else return ["{column.listed().schedule.covers.size} in force"]
   Verdict.all.filter_map(verdict => {
     count = findings.count((_, finding) => finding.verdict == verdict)
     if count > 0 { "{count} {verdict.label}" } else { none }
@@ -188,68 +85,16 @@ fn add_totals(edit grid: Grid, columns: [Column]) {
   }
 }
 
-// Items are in the expiring policy's order, followed by any that a quote adds, and the policy
-// itself.
-fn coverages_by_item(columns: [Column]) -> Map<ItemKey, Set<Coverage>> {
-  // Every coverage of every policy gets a row.
-  claim every column in columns {
-    every slot, _ in column.listed().schedule.covers { has_row(result, slot) }
-  }
-
-  // So do the policy-wide terms that any quote is compared on.
-  claim every slot, _ in columns[0].itemless_rows { has_row(result, slot) }
-
-  var by_item = Map<ItemKey, Set<Coverage>>()
-  for column in columns {
-    for item, _ in column.listed().policy.items { by_item[item] = Set() }
-  }
-
-  for slot, _ in columns[0].itemless_rows {
-    by_item.get_or_insert(slot.item, Set()).add(slot.coverage)
-  }
-
-  for column in columns {
-    spec earlier = by_item
-    covers = column.listed().schedule.covers
-    for slot, _ in covers {
-      invariant every other: Slot {
-        if has_row(earlier, other) or (covers.has(other) and not _rest.has(other)) {
-          has_row(by_item, other)
-        }
-      }
-
-      by_item.get_or_insert(slot.item, Set()).add(slot.coverage)
-    }
-  }
-
-  by_item
-}
-
-spec fn has_row(by_item: Map<ItemKey, Set<Coverage>>, slot: Slot) -> Bool {
-  by_item.get(slot.item) is some(coverages) and coverages.has(slot.coverage)
-}
-
-fn by_name(coverages: Set<Coverage>) -> List<Coverage> {
-  coverages.keys().sorted_by(coverage => "{coverage}")
-}
-
-fn item_label(columns: [Column], key: ItemKey) -> Text {
-  if key.kind is :policy { return "The policy as a whole" }
-  columns.filter_map(
-    column => column.listed().policy.items.get(key).map(item => copy item.label)
-  )[0]
-}
-
 fn add_item(edit grid: Grid, columns: [Column], key: ItemKey) {
   grid.add_heading(item_label(columns, key))
   add_titles(edit grid, columns)
   if key.kind is not :policy {
-    grid.add_row("Value", columns.map(column => column.value_cell(key)))
+    grid.add_row("Value", columns.map(column => value_cell(column, key)))
   }
 }
 
-fn Column.value_cell(self, key: ItemKey) -> Cell {
-  item = @listed().policy.items.get(key) else return ["{key.kind.name} NOT LISTED"]
+fn value_cell(column: Column, key: ItemKey) -> Cell {
+  item = column.listed().policy.items.get(key) else return ["{key.kind.name} NOT LISTED"]
   [item.value.map(value => money_text(value)) else "not stated", "[{item.position}]"]
 }
 
@@ -260,26 +105,6 @@ fn add_coverage(edit grid: Grid, columns: [Column], slot: Slot) {
   for topic in topics_under(blocks) {
     grid.add_row(topic_label(topic), blocks.map(block => term_cell(block, topic)), indent: "  ")
   }
-}
-
-fn topics_under(blocks: [Block]) -> List<Topic> {
-  var topics = Set<Topic>()
-  for block in blocks {
-    cover = block.cover() else continue
-
-    // A doubt isn't shown for a coverage that the quote lacks.
-    topics.extend(topics_of(cover).filter(topic => not (block.is_missing() and topic is :doubt)))
-  }
-
-  topics.keys().sorted_by(topic => row_order(topic))
-}
-
-table row_order(topic: Topic) -> (Int, Int) {
-  :limit(basis) => (0, Int(basis))
-  :deductible   => (1, 0)
-  :valuation    => (2, 0)
-  :wording(_)   => (3, 0)
-  :doubt        => (4, 0)
 }
 
 // In the expiring policy's own column, `block` is `expiring`.

@@ -1,5 +1,6 @@
 import time { Date }
 import ./elements { single_spaced }
+import ./offer { Role }
 import ./samples { codes_of, export_of, fleet, parsed }
 
 // Returns the sheet's lines, without their padding.
