@@ -1,16 +1,18 @@
 // The side-by-side sheet: a summary, a section for each item, and what's left to check by hand.
 part changes
 
+import ./cells {
+  coverage_cell, figure_cell, insurer_cell, premium_cell, tally_cell, term_cell, value_cell,
+}
 import ./columns {
   Block, Column, blocks_for, by_name, columns_of, coverages_by_item, has_row, item_label,
   topics_under,
 }
 import ./comparison { Topic }
 import ./exports { Export }
-import ./figures { source_text, topic_label }
-import ./grid { Cell, Grid }
+import ./figures { topic_label }
+import ./grid { Grid }
 import ./items { ItemKey, Kind }
-import ./money { money_text }
 import ./offer { Offer }
 import ./slots { Coverage, Slot }
 import ./totals { total_cell, totals_of }
@@ -56,25 +58,6 @@ fn add_summary(edit grid: Grid, columns: [Column], view: View) {
   grid.add_row("To check by hand", columns.map(column => ["{column.notes.size}"]))
 }
 
-fn insurer_cell(column: Column) -> Cell {
-  policy = column.listed().policy
-  [if policy.number is some(number) { "{policy.insurer}, {number}" } else { policy.insurer }]
-}
-
-fn premium_cell(column: Column) -> Cell {
-  policy = column.listed().policy
-  amount = policy.premium.map(premium => money_text(premium)) else "not stated"
-  [amount, "for {policy.effective} to {policy.expires}", "[{policy.position}]"]
-}
-
-fn tally_cell(column: Column) -> Cell {
-  findings = column.findings else return ["{column.listed().schedule.covers.size} in force"]
-  Verdict.all.filter_map(verdict => {
-    count = findings.count((_, finding) => finding.verdict == verdict)
-    if count > 0 { "{count} {verdict.label}" } else { none }
-  })
-}
-
 fn add_totals(edit grid: Grid, columns: [Column]) {
   by_column = columns.map(column => totals_of(column.listed()))
   coverages = Set.of(by_column.flat_map(totals => totals.keys()))
@@ -93,11 +76,6 @@ fn add_item(edit grid: Grid, columns: [Column], key: ItemKey) {
   }
 }
 
-fn value_cell(column: Column, key: ItemKey) -> Cell {
-  item = column.listed().policy.items.get(key) else return ["{key.kind.name} NOT LISTED"]
-  [item.value.map(value => money_text(value)) else "not stated", "[{item.position}]"]
-}
-
 fn add_coverage(edit grid: Grid, columns: [Column], slot: Slot) {
   blocks = blocks_for(columns, slot)
   grid.add_line("")
@@ -105,47 +83,6 @@ fn add_coverage(edit grid: Grid, columns: [Column], slot: Slot) {
   for topic in topics_under(blocks) {
     grid.add_row(topic_label(topic), blocks.map(block => term_cell(block, topic)), indent: "  ")
   }
-}
-
-// In the expiring policy's own column, `block` is `expiring`.
-fn coverage_cell(block: Block, expiring: Block) -> Cell {
-  claim result.first() is some(first) and first.starts_with("MISSING") == block.is_missing()
-
-  status = status_of(block, expiring) else return ["-"]
-  if block.cover() is some(cover) {
-    reason = if block.is_missing() { " (no limit)" } else { "" }
-    return ["{status}{reason}", source_text(cover.source)]
-  }
-
-  removal = block.figures.offer.schedule.removals.get(block.slot) else return [status]
-  ["{status} (removed)", source_text(removal)]
-}
-
-// Returns none if a quote has nothing to judge, since the row is there to compare another quote's
-// policy-wide terms.
-fn status_of(block: Block, expiring: Block) -> Text? {
-  if block.finding is some(finding) { return finding.verdict.label }
-  match (block.role, expiring.cover()) {
-    (:expiring, some(_)) => "covered"
-    (:expiring, none) => "not covered"
-    (:quote, some(_)) => none
-    (:quote, none) => "missing, as it is now"
-  }
-}
-
-fn term_cell(block: Block, topic: Topic) -> Cell {
-  var cell = figure_cell(block, topic)
-  if block.difference_in(topic) is some(judgment) {
-    cell.push("{judgment.verdict.label}: {judgment.reason}")
-  }
-
-  cell
-}
-
-fn figure_cell(block: Block, topic: Topic) -> Cell {
-  if block.is_missing() { return ["-"] }
-  cover = block.cover() else return ["-"]
-  block.figures.cell(block.slot, cover, topic) else ["not stated"]
 }
 
 fn add_shared_limits(edit grid: Grid, columns: [Column]) {
