@@ -1,18 +1,21 @@
 // The short list that --changes prints in place of the sheet. It's made from the sheet's own rows
 // and cells, so that the two agree.
-part of sheet
+import ./cells { coverage_cell, figure_cell }
+import ./columns {
+  Block, Column, blocks_for, by_name, coverages_by_item, has_row, item_label, topics_under,
+}
+import ./comparison { Topic }
+import ./figures { topic_label }
+import ./grid { Grid }
+import ./items { ItemKey, Kind }
+import ./offer { Offer }
+import ./slots { Coverage, Slot }
+import ./turnover { Turnover, is_added_or_dropped, meets_all_three }
+import ./verdicts { Judgment, Verdict }
 
-pub fn render_changes(
-  take expiring: Export,
-  take quotes: List<Export>,
-  has_totals: Bool = false,
-) -> Text {
-  columns = columns_of(expiring, quotes)
+pub fn add_changes(edit grid: Grid, columns: [Column]) {
   by_item = coverages_by_item(columns)
   rows = rows_of(columns, by_item)
-  var grid = Grid()
-  add_summary(edit grid, columns, :changes)
-  if has_totals { add_totals(edit grid, columns) }
   for quote in columns[1..] {
     grid.add_heading("{quote.title}: {quote.file}")
     dropped = unmatched_items("MISSING", columns, by_item, columns[0].listed(), quote.listed())
@@ -25,13 +28,10 @@ pub fn render_changes(
     reshared = entry_lines(columns, quote, changes.of_sharers)
     add_part(edit grid, "Shared differently because of those items", reshared)
   }
-
-  add_notes(edit grid, columns)
-  grid.text
 }
 
 fn add_part(edit grid: Grid, heading: Str, lines: [Text]) {
-  add_list(edit grid, heading, lines, rule: "-")
+  grid.add_list(heading, lines, rule: "-")
 }
 
 // Returns two lines for each item that `offer` lists and `other` doesn't.

@@ -1,40 +1,32 @@
-import ./samples { export_of, fleet }
-
-// Returns the lines below the heading of the last quote.
-fn listed(expiring: Str, quotes: [Str], rows: Str = "") -> List<Text> {
-  list = render_changes(
-    export_of(expiring, :expiring, rows),
-    quotes.map(quote => export_of(quote, :quote, rows)),
-  )
-  lines = list.lines().map(line => copy line)
-  at = lines.find("Quote {quotes.size}: new") else panic("each quote has a heading")
-  lines[at + 2..].filter(line => not line.is_empty() and not line.starts_with("--"))
-}
+import ./samples { change_lines, fleet }
 
 test "dropped items come before new ones, each with the coverages that it has there" {
   coverages = "\n<Coverage code='FLOOD'/><Coverage code='BLDG'/>"
-  expect listed("<Vehicle vin='V'/>{coverages}", ["\n<Building address='A'/>{coverages}"])[..5] == [
-    "Items added or dropped",
-    "MISSING: Vehicle V [line 2]",
-    "  no coverage",
-    "new: Building 1 at A [line 3]",
-    "  Building; Flood",
-  ]
+  expect change_lines("<Vehicle vin='V'/>{coverages}", [
+    "\n<Building address='A'/>{coverages}",
+  ])[..5]
+    == [
+      "Items added or dropped",
+      "MISSING: Vehicle V [line 2]",
+      "  no coverage",
+      "new: Building 1 at A [line 3]",
+      "  Building; Flood",
+    ]
 }
 
 test "items that two quotes add are named and ordered as on the sheet, with their own sources" {
   first = "<Vehicle vin='V'><Coverage code='COLL'/></Vehicle>\n<Vehicle vin='W'/>"
-  expect listed("", [first, "<Vehicle vin='w'/>\n<Vehicle vin='v'/>"])[1..5]
+  expect change_lines("", [first, "<Vehicle vin='w'/>\n<Vehicle vin='v'/>"])[1..5]
     == ["new: Vehicle V [line 3]", "  no coverage", "new: Vehicle W [line 2]", "  no coverage"]
 }
 
 test "a coverage that only another quote has is no change" {
-  expect listed(fleet, [fleet + "<Coverage code='FLOOD'/>", fleet])
+  expect change_lines(fleet, [fleet + "<Coverage code='FLOOD'/>", fleet])
     == ["Changes of coverage", "None."]
 }
 
 test "one line stands for all of a kind, unless there's only one" {
-  expect listed("{fleet}\n<Coverage code='FLOOD'/>\n<Coverage code='COLL'/>", [fleet]) == [
+  expect change_lines("{fleet}\n<Coverage code='FLOOD'/>\n<Coverage code='COLL'/>", [fleet]) == [
     "Changes of coverage",
     "MISSING: Collision",
     "  covered [line 4, policy-wide] -> MISSING",
@@ -46,7 +38,7 @@ test "one line stands for all of a kind, unless there's only one" {
 }
 
 test "a limit that neither policy states is listed" {
-  expect listed("<Coverage code='GL'/>", ["<Coverage code='GL'/>"])[1..] == [
+  expect change_lines("<Coverage code='GL'/>", ["<Coverage code='GL'/>"])[1..] == [
     "INCOMPARABLE: Liability, Limit per occurrence (not stated in both)",
     "  not stated -> not stated",
     "    The policy as a whole",
@@ -57,7 +49,7 @@ test "a policy-wide cut is listed when no item of its kind is in both policies" 
   (code, item) = each(("COLL", "<Vehicle vin='1'/>"), ("FLOOD", "<Building address='1'/>"))
   (before, after) = each((item, ""), (item, item.replace("1", "2")), ("", item))
   clause = "\n<Coverage code='{code}'>\n<Limit amount='900'/></Coverage>"
-  expect listed(before + clause, [after + clause.replace("900", "90")]).last_items(4) == [
+  expect change_lines(before + clause, [after + clause.replace("900", "90")]).last_items(4) == [
     "Changes of coverage",
     "NARROWER: {if code == "COLL" { "Collision" } else { "Flood" }}, "
       + "Limit per occurrence (lower limit)",
@@ -69,7 +61,7 @@ test "a policy-wide cut is listed when no item of its kind is in both policies" 
 test "without its vehicles, a limit is still shared with the buildings" {
   clause = "\n<Coverage code='COLL'>\n<Limit amount='900'/></Coverage>"
   quote = fleet.replace(`"V"`, `"T"`) + "<Building address='C'/>" + clause
-  list = listed(fleet + clause, [quote], "\nAcme,COLL,Building,building")
+  list = change_lines(fleet + clause, [quote], "\nAcme,COLL,Building,building")
   expect list.has("None.")
     and list.last_items(6)[..3] == [
       "NARROWER: Collision, Limit per occurrence (shared more widely)",
@@ -98,9 +90,9 @@ test "whatever items come and go, a policy-wide limit is listed just if it chang
 ) {
   code = each("FLOOD", "BLANKET", "COLL", "GL")
   clause = "<Coverage code='{code}'><Limit amount='900' applies='each'/></Coverage>"
-  expect listed(before.xml() + clause, [after.xml() + clause]).last() == "None."
+  expect change_lines(before.xml() + clause, [after.xml() + clause]).last() == "None."
 
-  cut = listed(before.xml() + clause, [after.xml() + clause.replace("900", "90")])
+  cut = change_lines(before.xml() + clause, [after.xml() + clause.replace("900", "90")])
   headings = cut[(try cut.find("Changes of coverage")) + 1..].filter(it => not it.starts_with(" "))
   expect headings.size == if code == "BLANKET" { 2 } else { 1 }
   expect headings.all(it => it.starts_with("NARROWER") and it.ends_with("(lower limit)"))

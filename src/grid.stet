@@ -26,6 +26,12 @@ pub fn Grid.add_heading(edit self, heading: Str, rule: Str = "=") {
   @add_line(rule.repeat(unicode.display_width(heading)))
 }
 
+// A list with no lines gets no heading.
+pub fn Grid.add_list(edit self, heading: Str, lines: [Text], rule: Str = "=") {
+  if not lines.is_empty() { @add_heading(heading, rule) }
+  for line in lines { @add_line(line) }
+}
+
 pub fn Grid.add_row(edit self, label: Str, cells: [Cell], indent: Str = "") {
   labels = wrapped(label, label_width - indent.size).map(line => "{indent}{line}")
   columns = cells.map(cell => cell.flat_map(paragraph => wrapped(paragraph, cell_width)))

@@ -10,7 +10,7 @@ import ./elements { ElementTree, Invalid, Node }
 import ./exports { Export }
 import ./offer { Role }
 import ./policy { Policy }
-import ./sheet
+import ./report { View, render }
 import ./slots { Codes, named_kinds }
 
 // Compares an expiring policy's XML with renewal quotes, and prints them side by side.
@@ -95,7 +95,7 @@ fn exports_of(
   worked_out
 }
 
-fn make_sheet(options: Options) -> Text {
+fn make_report(options: Options) -> Text {
   var quotes = read_exports([options.expiring] + options.quotes, read_table(options.codes))
   expiring = quotes.remove(0)
   currency = expiring.listed.policy.currency
@@ -105,16 +105,13 @@ fn make_sheet(options: Options) -> Text {
     }
   }
 
-  if options.changes {
-    sheet.render_changes(expiring, quotes, has_totals: options.totals)
-  } else {
-    sheet.render(expiring, quotes, has_totals: options.totals)
-  }
+  view: View = if options.changes { :changes } else { :sheet }
+  render(expiring, quotes, view, has_totals: options.totals)
 }
 
 fn main() -> u8 {
   options = cli.read<Options>("renewal-compare") catch e { return cli.report(e) }
-  text = make_sheet(options) catch e {
+  text = make_report(options) catch e {
     return io.report(2, "renewal-compare: {system.unquoted_line(e.message)}")
   }
 

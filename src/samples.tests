@@ -1,10 +1,11 @@
 // Helpers that several modules' tests share.
 import ./codes { CodeTable }
-import ./elements { ElementTree, Node }
+import ./elements { ElementTree, Node, single_spaced }
 import ./exports { Export }
 import ./items { ItemKey }
 import ./offer { Offer, Role }
 import ./policy { Policy }
+import ./report { View, render }
 import ./schedule { Schedule }
 import ./slots { Codes, Slot, named_kinds }
 
@@ -55,7 +56,27 @@ pub fn offer_of(body: Str, role: Role, insurer: Str = "Acme") -> Offer {
   Offer(policy, role, codes_of(policy))
 }
 
-pub fn export_of(body: Str, role: Role, rows: Str = "") -> Export {
+fn export_of(body: Str, role: Role, rows: Str = "") -> Export {
   policy = parsed(export(body))
   Export(if role is :expiring { "old" } else { "new" }, policy, role, codes_of(policy, rows))
+}
+
+fn report_of(view: View, expiring: Str, quotes: [Str], rows: Str) -> Text {
+  render(
+    export_of(expiring, :expiring, rows),
+    quotes.map(quote => export_of(quote, :quote, rows)),
+    view,
+  )
+}
+
+// Returns the sheet's lines, without their padding.
+pub fn sheet_lines(expiring: Str, quotes: [Str], rows: Str = "") -> List<Text> {
+  report_of(:sheet, expiring, quotes, rows).lines().map(line => single_spaced(line))
+}
+
+// Returns the lines of the list of changes that are below the heading of the last quote.
+pub fn change_lines(expiring: Str, quotes: [Str], rows: Str = "") -> List<Text> {
+  lines = report_of(:changes, expiring, quotes, rows).lines().map(line => copy line)
+  at = lines.find("Quote {quotes.size}: new") else panic("each quote has a heading")
+  lines[at + 2..].filter(line => not line.is_empty() and not line.starts_with("--"))
 }

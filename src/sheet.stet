@@ -1,71 +1,22 @@
-// The side-by-side sheet: a summary, a section for each item, and what's left to check by hand.
-part changes
-
-import ./cells {
-  coverage_cell, figure_cell, insurer_cell, premium_cell, tally_cell, term_cell, value_cell,
-}
-import ./columns {
-  Block, Column, blocks_for, by_name, columns_of, coverages_by_item, has_row, item_label,
-  topics_under,
-}
-import ./comparison { Topic }
-import ./exports { Export }
+// The body of the side-by-side sheet: a section for each item, and who shares each shared limit.
+import ./cells { coverage_cell, term_cell, value_cell }
+import ./columns { Column, blocks_for, by_name, coverages_by_item, item_label, topics_under }
 import ./figures { topic_label }
 import ./grid { Grid }
-import ./items { ItemKey, Kind }
-import ./offer { Offer }
-import ./slots { Coverage, Slot }
-import ./totals { total_cell, totals_of }
-import ./turnover { Turnover, is_added_or_dropped, meets_all_three }
-import ./verdicts { Judgment, Verdict }
+import ./items { ItemKey }
+import ./slots { Slot }
 
-pub fn render(take expiring: Export, take quotes: List<Export>, has_totals: Bool = false) -> Text {
-  columns = columns_of(expiring, quotes)
-  var grid = Grid()
-  add_summary(edit grid, columns, :sheet)
-  if has_totals { add_totals(edit grid, columns) }
+pub fn add_sheet(edit grid: Grid, columns: [Column]) {
   for item, coverages in coverages_by_item(columns) {
     add_item(edit grid, columns, item)
     for coverage in by_name(coverages) { add_coverage(edit grid, columns, Slot { item, coverage }) }
   }
 
   add_shared_limits(edit grid, columns)
-  add_notes(edit grid, columns)
-  grid.text
 }
 
-fn add_titles(edit grid: Grid, columns: [Column]) {
+pub fn add_titles(edit grid: Grid, columns: [Column]) {
   grid.add_row("", columns.map(column => [column.title]))
-}
-
-table View | legend: Str {
-  sheet    | "Each [source] is in its column's file."
-  changes  | "Each change reads expiring -> quote."
-}
-
-fn add_summary(edit grid: Grid, columns: [Column], view: View) {
-  grid.add_line("RENEWAL COVERAGE COMPARISON")
-  grid.add_line("Amounts are in {columns[0].listed().policy.currency}. {view.legend}")
-  grid.add_line("")
-  add_titles(edit grid, columns)
-  grid.add_row("File", columns.map(column => [column.file]))
-  grid.add_row("Insurer", columns.map(column => insurer_cell(column)))
-  grid.add_row("Premium", columns.map(column => premium_cell(column)))
-  if view is :sheet {
-    grid.add_row("Coverages", columns.map(column => tally_cell(column)))
-  }
-
-  grid.add_row("To check by hand", columns.map(column => ["{column.notes.size}"]))
-}
-
-fn add_totals(edit grid: Grid, columns: [Column]) {
-  by_column = columns.map(column => totals_of(column.listed()))
-  coverages = Set.of(by_column.flat_map(totals => totals.keys()))
-  grid.add_heading("Total limits")
-  if coverages.is_empty() { grid.add_line("None.") } else { add_titles(edit grid, columns) }
-  for coverage in by_name(coverages) {
-    grid.add_row("{coverage}", by_column.map(totals => total_cell(coverage, totals, by_column[0])))
-  }
 }
 
 fn add_item(edit grid: Grid, columns: [Column], key: ItemKey) {
@@ -98,18 +49,5 @@ fn add_shared_limits(edit grid: Grid, columns: [Column]) {
     }
   }
 
-  add_list(edit grid, "Shared limits", lines)
-}
-
-fn add_notes(edit grid: Grid, columns: [Column]) {
-  lines = columns.flat_map(column => {
-    column.notes.map(note => "{column.title}, {note.position}: {note.message}")
-  })
-
-  add_list(edit grid, "To check by hand", lines)
-}
-
-fn add_list(edit grid: Grid, heading: Str, lines: [Text], rule: Str = "=") {
-  if not lines.is_empty() { grid.add_heading(heading, rule) }
-  for line in lines { grid.add_line(line) }
+  grid.add_list("Shared limits", lines)
 }

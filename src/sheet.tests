@@ -1,21 +1,9 @@
-import time { Date }
-import ./elements { single_spaced }
-import ./offer { Role }
-import ./samples { codes_of, export_of, fleet, parsed }
-
-// Returns the sheet's lines, without their padding.
-fn lines(expiring: Str, quotes: [Str], rows: Str = "") -> List<Text> {
-  sheet = render(
-    export_of(expiring, :expiring, rows),
-    quotes.map(quote => export_of(quote, :quote, rows)),
-  )
-  sheet.lines().map(line => single_spaced(line))
-}
+import ./samples { fleet, sheet_lines }
 
 const flood = `<Coverage code="FLOOD"><Limit amount="100"/></Coverage>`
 
 test "a quote with nothing in it shows every coverage as missing" {
-  sheet = lines(fleet + flood + `<Coverage code="GL"/>`, [""])
+  sheet = sheet_lines(fleet + flood + `<Coverage code="GL"/>`, [""])
   expect sheet.has("Coverages 3 in force 3 MISSING")
   expect sheet.count(line => line == "Flood covered MISSING") == 2
   expect sheet.has("Liability covered MISSING") and sheet.has("Value 1,000 building NOT LISTED")
@@ -24,18 +12,20 @@ test "a quote with nothing in it shows every coverage as missing" {
 
 test "a removal names its endorsement" {
   removal = `<Endorsement form="X 1"><Remove code="FLOOD" items="b"/></Endorsement>`
-  sheet = lines(fleet + flood, ["{fleet}{flood}\n{removal}"])
+  sheet = sheet_lines(fleet + flood, ["{fleet}{flood}\n{removal}"])
   at = try sheet.find("Flood covered MISSING (removed)")
   expect sheet[at + 1].contains("[line 3, column 25, endorsement")
 }
 
 test "a coverage that one quote adds is missing from another" {
-  expect lines(fleet, [fleet + flood, fleet]).has("Flood not covered added missing, as it is now")
+  expect sheet_lines(fleet, [fleet + flood, fleet])
+    .has("Flood not covered added missing, as it is now")
 }
 
 test "those who share a limit are listed, and so are the notes" {
-  sheet =
-    lines(fleet, ["{fleet}\n<Coverage code='FLOOD'>\n<Limit amount='1'/></Coverage>\n<Agent/>"])
+  sheet = sheet_lines(fleet, [
+    "{fleet}\n<Coverage code='FLOOD'>\n<Limit amount='1'/></Coverage>\n<Agent/>",
+  ])
   expect sheet.last_items(9) == [
     "Shared limits",
     "=============",
@@ -51,7 +41,7 @@ test "those who share a limit are listed, and so are the notes" {
 
 test "a shared limit doesn't vanish when its buildings state their own" {
   own = ["A", "B"].map(address => "<Building address='{address}'>{flood}</Building>").join("")
-  sheet = lines(own, ["{own}\n<Coverage code='FLOOD'>\n<Limit amount='60'/></Coverage>"])
+  sheet = sheet_lines(own, ["{own}\n<Coverage code='FLOOD'>\n<Limit amount='60'/></Coverage>"])
   expect sheet.last_items(1) == [
     "Quote 1, line 4: This shared limit isn't shown for 2 buildings, where another is stated. "
       + "It may apply there too.",
@@ -66,7 +56,7 @@ const both = only_a + deductible + `<Coverage code="FLOOD" items="b"><Limit amou
 fn endorsed(clauses: Str) -> Text { "\n<Endorsement form='E'>\n{clauses}</Endorsement>" }
 
 test "a building that's left with policy-wide terms and no limit is missing" {
-  sheet = lines(both, ["{only_a}\n{deductible}"])
+  sheet = sheet_lines(both, ["{only_a}\n{deductible}"])
   at = try sheet.find("Flood covered MISSING (no limit)")
   expect sheet[at + 1].ends_with("[line 3, policy-wide]")
   expect sheet.has("Limit per occurrence 9 -") and sheet.has("Deductible 5 -")
@@ -85,7 +75,7 @@ test "a building with no limit is missing unless a clause that's in force names 
       "MISSING (no limit)",
     ),
   )
-  sheet = lines(both, [only_a + deductible + clauses])
+  sheet = sheet_lines(both, [only_a + deductible + clauses])
   expect sheet.last_where(line => line.starts_with("Flood ")) == "Flood covered {verdict}"
 }
 
@@ -96,7 +86,7 @@ const blank = `<Change code="FLOOD"/>`
 
 // Returns the verdicts on the flood coverage of A and B.
 fn flood_verdicts(expiring: Str, quote: Str) -> List<Text> {
-  lines(expiring, [quote])
+  sheet_lines(expiring, [quote])
     .filter_map(line => line.strip_prefix("Flood covered ").map(it => copy it))
 }
 
@@ -114,12 +104,15 @@ test "a coverage that either export leaves open isn't called the same" {
 
 test "a doubt is shown, and not judged, unless both policies have the coverage" {
   open = fleet + for_each + endorsed(blank)
-  expect lines(fleet, [open]).has("In doubt - yes") and lines(open, [fleet]).has("In doubt yes -")
-  expect not (lines(fleet, [open]) + lines(open, [fleet])).any(it => it.contains("INCOMPARABLE"))
+  expect sheet_lines(fleet, [open]).has("In doubt - yes")
+    and sheet_lines(open, [fleet]).has("In doubt yes -")
+  expect not (sheet_lines(fleet, [open]) + sheet_lines(open, [fleet])).any(
+    it => it.contains("INCOMPARABLE")
+  )
 }
 
 test "a building with no limit is missing, and not in doubt" {
-  sheet = lines(both, [only_a + deductible + endorsed(blank)])
+  sheet = sheet_lines(both, [only_a + deductible + endorsed(blank)])
   expect sheet.has("Flood covered MISSING (no limit)")
   expect sheet.filter(line => line.starts_with("In doubt")) == ["In doubt no yes"]
 }
@@ -136,12 +129,12 @@ fn whole_rows(sheet: [Text]) -> List<Text> {
 
 test "a first van leaves an unchanged clause the same, and one that's gone missing" {
   removed = van + collision + endorsed("<Remove code='COLL'/>")
-  expect whole_rows(lines(collision, [van + collision, van, removed]))
+  expect whole_rows(sheet_lines(collision, [van + collision, van, removed]))
     == ["Collision covered same MISSING MISSING", "Limit per occurrence 900 900 - -"]
 }
 
 test "a quote has a dash in a row that only compares another's policy-wide terms" {
-  sheet = lines(van + collision, [truck + collision, van + collision, van, truck])
+  sheet = sheet_lines(van + collision, [truck + collision, van + collision, van, truck])
   expect whole_rows(sheet) == ["Collision covered same - - -", "Limit per occurrence 900 900 - - -"]
   expect sheet.has("Collision covered MISSING same MISSING MISSING")
 }
@@ -150,7 +143,7 @@ test "policy-wide terms are compared after policy-wide endorsements, and without
   cut = "<Change code='COLL'><Limit amount='90'/></Change>"
   quotes =
     [cut, cut.replace("code=", "items='v' code=")].map(it => truck + collision + endorsed(it))
-  expect whole_rows(lines(van + collision, [quotes[0], quotes[1]])) == [
+  expect whole_rows(sheet_lines(van + collision, [quotes[0], quotes[1]])) == [
     "Collision covered NARROWER same",
     "Limit per occurrence 900 90 900",
     "NARROWER: lower limit",
@@ -160,72 +153,19 @@ test "policy-wide terms are compared after policy-wide endorsements, and without
 test "a coverage of two kinds is compared by itself only if neither has an item in common" {
   (rows, building) = ("\nAcme,COLL,Collision,building", "<Building address='A'/>")
   quotes = [truck + collision, building + truck + collision]
-  sheet = lines(building + van + collision, [quotes[0], quotes[1]], rows)
+  sheet = sheet_lines(building + van + collision, [quotes[0], quotes[1]], rows)
   expect whole_rows(sheet)[0] == "Collision covered same -"
 }
 
 test "two kinds' clauses that clash only without their items are in doubt, and aren't refused" {
   expiring = "<Building address='A'/>" + van + collision + collision.replace("COLL", "CRASH")
   quote = expiring.replace("'A'", "'B'").replace(van, truck)
-  rows = whole_rows(lines(expiring, [quote], "\nAcme,CRASH,Collision,building"))
+  rows = whole_rows(sheet_lines(expiring, [quote], "\nAcme,CRASH,Collision,building"))
   expect rows[0] == "Collision covered INCOMPARABLE" and rows.has("In doubt yes yes")
 }
 
 test "a coverage of the policy itself is still missing if a quote has it only for vehicles" {
   expiring = van + collision + collision.replace("COLL", "HIRED").replace("900", "5")
-  expect whole_rows(lines(expiring, [truck + collision], "\nAcme,HIRED,Collision,policy"))
+  expect whole_rows(sheet_lines(expiring, [truck + collision], "\nAcme,HIRED,Collision,policy"))
     == ["Collision covered MISSING", "Limit per occurrence 5 -"]
-}
-
-// Its one coverage is on line 1, and an element that's listed to check by hand is on line 2.
-fn dated(role: Role, effective: Date, expires: Date) -> Export {
-  xml = "<Policy insurer='Acme' currency='USD' effective='{effective}' expires='{expires}'>"
-    + "<Coverage code='GL'><Limit amount='1'/></Coverage>\n<Agent/></Policy>"
-  policy = parsed(xml)
-  Export(role.name, policy, role, codes_of(policy))
-}
-
-test "a late and short quote is listed, in the order of the file, and keeps its verdicts" {
-  expiring = dated(:expiring, try Date.of(2026, 2, 1), try Date.of(2027, 2, 1))
-  quote = dated(:quote, try Date.of(2027, 3, 1), try Date.of(2027, 9, 1))
-  sheet = render(expiring, [quote]).lines().map(line => single_spaced(line))
-  expect sheet.last_items(4) == [
-    "Expiring, line 2: <Agent> wasn't read.",
-    "Quote 1, line 1: It starts on 2027-03-01, after the expiring policy ends on 2027-02-01.",
-    "Quote 1, line 1: It runs for 184 days, and the expiring policy for 365.",
-    "Quote 1, line 2: <Agent> wasn't read.",
-  ]
-  expect sheet.has("To check by hand 1 3") and sheet.has("Coverages 1 in force 1 same")
-}
-
-type Shift = Int where -6 <= it <= 6
-type Day = Int where 0 <= it <= 1500
-
-// The model counts the days that each policy covers, one by one.
-test "a quote is listed just if it leaves a day uninsured, or covers over three days fewer" (
-  first_day: Day,
-  length: Day,
-  delay: Shift,
-  extra: Shift,
-) {
-  start = try (try Date.of(2026, 1, 1)).plus_days(first_day)
-  end = try start.plus_days(7 + length)
-  quote_start = try end.plus_days(delay)
-  quote_end = try quote_start.plus_days(7 + length + extra)
-  before = start.through(end).filter(day => day != end)
-  after = quote_start.through(quote_end).filter(day => day != quote_end)
-
-  var expected = List<Text>()
-  if start.through(quote_start).any(day => not before.has(day) and not after.has(day)) {
-    expected.push("It starts on {quote_start}, after the expiring policy ends on {end}.")
-  }
-
-  if after.size + 3 < before.size {
-    days = if after.size == 1 { "day" } else { "days" }
-    expected.push("It runs for {after.size} {days}, and the expiring policy for {before.size}.")
-  }
-
-  sheet = render(dated(:expiring, start, end), [dated(:quote, quote_start, quote_end)])
-  expect sheet.lines().filter_map(line => line.strip_prefix("Quote 1, line 1: ").map(it => copy it))
-    == expected
 }
