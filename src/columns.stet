@@ -1,13 +1,13 @@
 // What the sheet and the list of changes are both made from: a column for each export, and the rows
 // that those columns need.
 import ./comparison { Finding, Topic, topics_of }
+import ./covers { Cover }
 import ./exports { Comparison, Export, compare_exports, marks_the_missing }
 import ./figures { Figures }
 import ./items { ItemKey }
 import ./offer { Offer, Role }
 import ./periods { period_notes }
 import ./policy { Note }
-import ./schedule { Cover }
 import ./slots { Coverage, Slot }
 import ./verdicts { Judgment }
 

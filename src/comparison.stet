@@ -1,11 +1,11 @@
 // Compares every coverage of the expiring policy with a quote's.
 part comparison_rules
 
+import ./covers { Cover }
 import ./deductibles { amount_of, judge_deductibles }
+import ./funds { FundId, fund_of }
 import ./money { Money }
 import ./offer { Offer }
-import ./schedule { Cover }
-import ./sharing { FundId, fund_of }
 import ./slots { Coverage, Slot }
 import ./terms { Basis, Limit, Terms, Wording }
 import ./verdicts { Judgment, Verdict, is_at_least, judge_limits }

@@ -1,11 +1,11 @@
 // Puts a coverage's terms into words, each with its source.
 import ./comparison { Topic }
+import ./covers { Cover }
 import ./deductibles { amount_of, base_of }
+import ./funds { FundId, fund_of }
 import ./grid { Cell }
 import ./money { money_text, percent_text }
 import ./offer { Offer }
-import ./schedule { Cover }
-import ./sharing { FundId, fund_of }
 import ./slots { Slot, describe }
 import ./terms { Base, Deductible, Limit, Source, Terms, Wording }
 

@@ -1,11 +1,11 @@
 // One policy with its coverage worked out, ready to be compared and shown.
 import ./deductibles { Known }
+import ./funds { FundId, fund_of }
 import ./money { Money }
 import ./policy { Policy }
 import ./schedule { OnTie, Schedule }
 import ./sharing {
-  FundId, Holders, Sharers, draws_on, find_holders, find_sharers, fund_of, holds, is_among,
-  is_holder,
+  Holders, Sharers, draws_on, find_holders, find_sharers, holds, is_among, is_holder,
 }
 import ./slots { Codes, Slot }
 import ./terms { Limit, Wording }

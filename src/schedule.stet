@@ -1,24 +1,15 @@
 // Works out the terms that really apply to each item, by applying a policy's clauses in order.
 import time { Date }
+import ./covers { Cover, Covers, is_overridden }
 import ./elements { Invalid, Position }
+import ./funds { FundId, fund_of }
 import ./policy { Clause, Note, Policy }
-import ./sharing { FundId, fund_of }
 import ./slots { Codes, Slot, describe }
 import ./terms { Basis, Limit, Source, Terms, Wording, later_endorsement }
 
-// `source` is the clause that first gave the coverage. `is_item_named` is false while only
-// policy-wide clauses have given or changed it. `doubts` has each clause or limit that leaves it
-// open whether `terms` are the ones that apply.
-pub data Cover {
-  terms: Terms,
-  source: Source,
-  is_item_named: Bool = false,
-  doubts: Set<Source> = Set(),
-}
-
 // `removals` has the endorsement that last took each coverage away.
 pub data Schedule {
-  covers: Map<Slot, Cover> = Map(),
+  covers: Covers = Map(),
   removals: Map<Slot, Source> = Map(),
   notes: List<Note> = [],
 }
@@ -135,38 +126,21 @@ fn Schedule.apply(edit self, clause: Clause, reached: Set<Slot>) {
   @put_in_doubt(reached, clause.source)
 }
 
-spec fn is_overridden(terms: Terms, earlier: Terms, later: Terms) -> Bool {
-  terms.deductible == (later.deductible else earlier.deductible)
-    and terms.valuation == (later.valuation else earlier.valuation)
-    and terms.wordings == earlier.wordings + later.wordings
-    and every basis: Basis {
-      terms.limits.get(basis) == (later.limits.get(basis) else earlier.limits.get(basis))
-    }
-}
-
-fn Cover.amend(edit self, clause: Clause) {
-  claim is_overridden(@terms, old @terms, clause.terms)
-  claim @is_item_named == (old @is_item_named or clause.items is not none)
-
-  @terms.override_with(clause.terms)
-  if clause.items is not none { @is_item_named = true }
-}
-
 // Endorsements have an order, but nothing says which of two other clauses of one kind should win.
 fn Schedule.check_ties(edit self, clause: Clause, reached: Set<Slot>, on_tie: OnTie) {
   for slot in reached {
     edit cover = @covers.get(slot) else continue
     stated = clause.terms
     for basis, limit in stated.limits {
-      cover.check_tie(cover.terms.limits.get(basis)?.source, limit.source, on_tie)
+      check_tie(edit cover, cover.terms.limits.get(basis)?.source, limit.source, on_tie)
     }
 
-    cover.check_tie(cover.terms.deductible?.source, stated.deductible?.source, on_tie)
-    cover.check_tie(cover.terms.valuation?.source, stated.valuation?.source, on_tie)
+    check_tie(edit cover, cover.terms.deductible?.source, stated.deductible?.source, on_tie)
+    check_tie(edit cover, cover.terms.valuation?.source, stated.valuation?.source, on_tie)
   }
 }
 
-fn Cover.check_tie(edit self, earlier: Source?, later: Source?, on_tie: OnTie) {
+fn check_tie(edit cover: Cover, earlier: Source?, later: Source?, on_tie: OnTie) {
   (some(rival), some(source)) = (earlier, later) else return
   if rival.origin != source.origin { return }
   if on_tie is :refuse {
@@ -175,7 +149,7 @@ fn Cover.check_tie(edit self, earlier: Source?, later: Source?, on_tie: OnTie) {
     fail Invalid { position: source.position, message }
   }
 
-  @doubts.add(rival)
+  cover.doubts.add(rival)
 }
 
 // An item's own limit is shown in place of a shared one, but the insurer may mean it to be inside

@@ -1,16 +1,9 @@
 // Finds who shares each limit. This comes after the endorsements, since one can take an item out of
 // a shared limit or put it in.
-import ./items { ItemKey }
-import ./schedule { Cover }
+import ./covers { Covers }
+import ./funds { FundId, fund_of }
 import ./slots { Slot }
 import ./terms { Basis, Limit, Wording }
-
-// A fund is one amount of money. A <Limit> makes one fund, or one for each item if it says so.
-pub data FundId { limit: Limit, item: ItemKey? }
-
-pub fn fund_of(slot: Slot, limit: Limit) -> FundId {
-  FundId { limit, item: if limit.is_for_each { slot.item } else { none } }
-}
 
 // The slots that draw on each fund.
 pub type Sharers = Map<FundId, Set<Slot>>
@@ -19,12 +12,12 @@ pub spec fn is_among(sharers: Sharers, fund: FundId, slot: Slot) -> Bool {
   sharers.get(fund) is some(slots) and slots.has(slot)
 }
 
-pub spec fn draws_on(covers: Map<Slot, Cover>, fund: FundId, slot: Slot) -> Bool {
+pub spec fn draws_on(covers: Covers, fund: FundId, slot: Slot) -> Bool {
   covers.get(slot) is some(cover)
     and any _, limit in cover.terms.limits { fund_of(slot, limit) == fund }
 }
 
-pub fn find_sharers(covers: Map<Slot, Cover>) -> Sharers {
+pub fn find_sharers(covers: Covers) -> Sharers {
   // A limit's sharers are all those that draw on it, and no others.
   claim every slot, cover in covers {
     every _, limit in cover.terms.limits { is_among(result, fund_of(slot, limit), slot) }
@@ -84,11 +77,11 @@ pub spec fn is_holder(holders: Holders, wording: Wording, slot: Slot) -> Bool {
   holders.get(wording) is some(slots) and slots.has(slot)
 }
 
-pub spec fn holds(covers: Map<Slot, Cover>, wording: Wording, slot: Slot) -> Bool {
+pub spec fn holds(covers: Covers, wording: Wording, slot: Slot) -> Bool {
   covers.get(slot) is some(cover) and cover.terms.wordings.has(wording)
 }
 
-pub fn find_holders(covers: Map<Slot, Cover>) -> Holders {
+pub fn find_holders(covers: Covers) -> Holders {
   claim every wording: Wording, slot: Slot {
     is_holder(result, wording, slot) == holds(covers, wording, slot)
   }

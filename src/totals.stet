@@ -1,10 +1,10 @@
 // Adds up the buildings' limits per occurrence, for each coverage of one policy.
 import ./figures { source_text }
+import ./funds { FundId, fund_of }
 import ./grid { Cell }
 import ./items { ItemKey }
 import ./money { cents_text }
 import ./offer { Offer }
-import ./sharing { FundId, fund_of }
 import ./slots { Coverage, Slot }
 import ./terms { Limit }
 

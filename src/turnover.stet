@@ -2,9 +2,9 @@
 part turnover_rules
 
 import ./comparison { Topic }
+import ./funds { FundId, fund_of }
 import ./items { ItemKey }
 import ./offer { Offer }
-import ./sharing { FundId, fund_of }
 import ./slots { Slot }
 import ./terms { Terms, Wording }
 
