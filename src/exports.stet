@@ -3,13 +3,15 @@ import ./comparison { Finding, compare, is_missing }
 import ./itemless { Itemless, compare_itemless, is_apart, itemless_versions }
 import ./offer { Offer, Role }
 import ./policy { Policy }
+import ./schedule { Schedule }
 import ./slots { Codes, Slot }
 
 // `listed` is the policy with the items that it lists.
 pub data Export { file: Text, listed: Offer, itemless: List<Itemless> }
 
 pub fn Export.new(file: Str, take policy: Policy, role: Role, codes: Codes) -> Export {
-  listed = Offer(policy, role, codes)
+  schedule = Schedule.on(role.day_in(policy), policy, codes)
+  listed = Offer(policy, schedule)
   Export { file, itemless: itemless_versions(listed, role, codes), listed }
 }
 

@@ -5,6 +5,7 @@ import ./comparison { Finding, compare }
 import ./items { ItemKey, Kind }
 import ./offer { Offer, Role }
 import ./policy { Clause, Policy }
+import ./schedule { Schedule }
 import ./slots { Codes, Coverage, Slot }
 
 // `offer` lists no item of these kinds. `slots` has its policy-wide coverages of those kinds, which
@@ -24,9 +25,11 @@ pub fn itemless_versions(listed: Offer, role: Role, codes: Codes) -> List<Itemle
   }
 
   by_kinds.map((kinds, coverages) => {
-    // Two kinds of item may each have their own clause, which only clash here.
     policy = without_items(listed.policy, kinds, coverages, codes)
-    offer = Offer(policy, role, codes, on_tie: :doubt)
+
+    // Two kinds of item may each have their own clause, which only clash here.
+    schedule = Schedule.on(role.day_in(policy), policy, codes, on_tie: :doubt)
+    offer = Offer(policy, schedule)
     slots = Set.of(offer.schedule.covers.keys())
       .filter(slot => slot.item.kind is :policy and coverages.has(slot.coverage))
     Itemless { kinds, slots, offer }

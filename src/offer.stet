@@ -1,13 +1,14 @@
 // One policy with its coverage worked out, ready to be compared and shown.
+import time { Date }
 import ./deductibles { Known }
 import ./funds { FundId, fund_of }
 import ./money { Money }
 import ./policy { Policy }
-import ./schedule { OnTie, Schedule }
+import ./schedule { Schedule }
 import ./sharing {
   Holders, Sharers, draws_on, find_holders, find_sharers, holds, is_among, is_holder,
 }
-import ./slots { Codes, Slot }
+import ./slots { Slot }
 import ./terms { Limit, Wording }
 import ./verdicts { Allowance }
 
@@ -27,13 +28,14 @@ pub type Offer {
 // The expiring policy counts as it stands at its end, and a quote as it would at its start.
 pub type Role = expiring | quote
 
-pub fn Offer.new(take policy: Policy, role: Role, codes: Codes, on_tie: OnTie = :refuse) -> Offer {
-  day = match role {
+pub fn Role.day_in(self, policy: Policy) -> Date {
+  match self {
     :expiring => policy.expires
     :quote => policy.effective
   }
+}
 
-  schedule = Schedule.on(day, policy, codes, on_tie)
+pub fn Offer.new(take policy: Policy, take schedule: Schedule) -> Offer {
   sharers = find_sharers(schedule.covers)
   holders = find_holders(schedule.covers)
   Offer { policy, schedule, sharers, holders }

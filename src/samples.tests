@@ -53,7 +53,7 @@ pub fn flood_at(address: Str) -> Slot {
 
 pub fn offer_of(body: Str, role: Role, insurer: Str = "Acme") -> Offer {
   policy = parsed(export(body, insurer))
-  Offer(policy, role, codes_of(policy))
+  Offer(policy, Schedule.on(role.day_in(policy), policy, codes_of(policy)))
 }
 
 fn export_of(body: Str, role: Role, rows: Str = "") -> Export {

@@ -1,11 +1,12 @@
 // Works out the terms that really apply to each item, by applying a policy's clauses in order.
 import time { Date }
 import ./covers { Cover, Covers, is_overridden }
-import ./elements { Invalid, Position }
+import ./elements { Position }
 import ./funds { FundId, fund_of }
 import ./policy { Clause, Note, Policy }
 import ./slots { Codes, Slot, describe }
 import ./terms { Basis, Limit, Source, Terms, Wording, later_endorsement }
+import ./ties { find_ties }
 
 // `removals` has the endorsement that last took each coverage away.
 pub data Schedule {
@@ -23,7 +24,11 @@ pub fn Schedule.on(day: Date, policy: Policy, codes: Codes, on_tie: OnTie = :ref
   coverages = policy.clauses.filter(clause => clause.source.origin is not :endorsement(_))
   for clause in coverages {
     reached = codes.slots_of(clause, policy)
-    schedule.check_ties(clause, reached, on_tie)
+    for tie in find_ties(schedule.covers, clause, reached) {
+      if on_tie is :refuse { fail tie.refusal() }
+      schedule.covers[tie.slot].doubts.add(tie.earlier)
+    }
+
     schedule.apply(clause, reached)
   }
 
@@ -124,32 +129,6 @@ fn Schedule.apply(edit self, clause: Clause, reached: Set<Slot>) {
   message = "An endorsement {clause.action.name}s {clause.code}, and doesn't say what that changes."
   @notes.push(Note { position: clause.source.position, message })
   @put_in_doubt(reached, clause.source)
-}
-
-// Endorsements have an order, but nothing says which of two other clauses of one kind should win.
-fn Schedule.check_ties(edit self, clause: Clause, reached: Set<Slot>, on_tie: OnTie) {
-  for slot in reached {
-    edit cover = @covers.get(slot) else continue
-    stated = clause.terms
-    for basis, limit in stated.limits {
-      check_tie(edit cover, cover.terms.limits.get(basis)?.source, limit.source, on_tie)
-    }
-
-    check_tie(edit cover, cover.terms.deductible?.source, stated.deductible?.source, on_tie)
-    check_tie(edit cover, cover.terms.valuation?.source, stated.valuation?.source, on_tie)
-  }
-}
-
-fn check_tie(edit cover: Cover, earlier: Source?, later: Source?, on_tie: OnTie) {
-  (some(rival), some(source)) = (earlier, later) else return
-  if rival.origin != source.origin { return }
-  if on_tie is :refuse {
-    message =
-      "this term and the one at {rival.position} both apply, and neither overrides the other"
-    fail Invalid { position: source.position, message }
-  }
-
-  cover.doubts.add(rival)
 }
 
 // An item's own limit is shown in place of a shared one, but the insurer may mean it to be inside

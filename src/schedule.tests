@@ -1,3 +1,4 @@
+import ./elements { Invalid }
 import ./money { Money }
 import ./samples { codes_of, export, fleet, flood_at, parsed, schedule_of }
 
