@@ -1,6 +1,7 @@
 // The short list that --changes prints in place of the sheet. It's made from the sheet's own rows
 // and cells, so that the two agree.
 import ./cells { coverage_cell, figure_cell }
+import ./codes { Coverage }
 import ./columns {
   Block, Column, blocks_for, by_name, coverages_by_item, has_row, item_label, topics_under,
 }
@@ -9,7 +10,7 @@ import ./figures { topic_label }
 import ./grid { Grid }
 import ./items { ItemKey, Kind }
 import ./offer { Offer }
-import ./slots { Coverage, Slot }
+import ./slots { Slot }
 import ./turnover { Turnover, is_added_or_dropped, meets_all_three }
 import ./verdicts { Judgment, Verdict }
 

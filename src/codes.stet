@@ -1,11 +1,26 @@
-// The broker's table, which gives each insurer's coverage codes the broker's own names.
+// What each insurer's coverage codes mean. The broker's table gives them the broker's own names,
+// and a code that it lacks gets a guess.
 import csv
 import unicode
 import ./elements { single_spaced }
 import ./items { Kind }
+import ./policy { Clause, Note, Policy }
+
+// A code that the table lacks is kept as a coverage of its own. It only matches the same code from
+// the same insurer.
+pub type Coverage = mapped(Text) | unmapped(insurer: Text, code: Text)
+
+pub Coverage is Shown {
+  fn text(self) -> Text {
+    match self {
+      :mapped(name) => name
+      :unmapped(insurer, code) => "Code {code} of {insurer} (not in the table)"
+    }
+  }
+}
 
 // A code may have several meanings, as a blanket on buildings and their contents does.
-pub data Meaning { coverage: Text, kind: Kind }
+pub data Meaning { coverage: Coverage, kind: Kind }
 
 pub type CodeTable { meanings: Map<(Text, Text), List<Meaning>> }
 
@@ -24,7 +39,7 @@ pub fn CodeTable.read(text: Str) -> CodeTable {
 
     // "Flood" and "flood" are one coverage, which is spelled as it first was.
     name = cell(reader, "coverage")
-    coverage = spellings.get_or_insert(unicode.name_key(name), name)
+    coverage = Coverage.mapped(spellings.get_or_insert(unicode.name_key(name), name))
     meanings.get_or_insert(key, []).push_unique(Meaning { coverage, kind })
   }
 
@@ -32,7 +47,7 @@ pub fn CodeTable.read(text: Str) -> CodeTable {
 }
 
 // The result is empty if the table has no row for the code.
-pub fn CodeTable.meanings_of(self, insurer: Str, code: Str) -> List<Meaning> {
+fn CodeTable.meanings_of(self, insurer: Str, code: Str) -> List<Meaning> {
   @meanings.get(code_key(insurer, code)) else []
 }
 
@@ -49,4 +64,95 @@ fn cell(reader: csv.Reader, column: Str) -> Text {
   }
 
   value
+}
+
+// The meanings of each code that one policy uses. It has a note for each that the table lacks.
+pub type Codes { meanings: Map<Text, List<Meaning>>, pub readonly notes: List<Note> }
+
+pub fn Codes.meanings_of(self, clause: Clause) -> [Meaning] { @meanings[canonical(clause.code)] }
+
+fn canonical(name: Str) -> Text { unicode.upper(unicode.name_key(name)) }
+
+// Returns each policy's codes. They're worked out together, since what a code that the table lacks
+// covers depends on the insurer's other exports.
+pub fn codes_of_each(policies: [Policy], code_table: CodeTable) -> List<Codes> {
+  usages = policies.map(policy => usages_in(policy))
+  carried = carried_kinds(usages)
+  List.filled_by(policies.size, at => Codes(policies[at], code_table, usages[at], carried))
+}
+
+fn Codes.new(
+  policy: Policy,
+  code_table: CodeTable,
+  usages: Usages,
+  carried: CarriedKinds,
+) -> Codes {
+  var codes = Codes { meanings: Map(), notes: [] }
+  for clause in policy.clauses {
+    code = canonical(clause.code)
+    rows = code_table.meanings_of(policy.insurer, clause.code)
+    if not rows.is_empty() {
+      codes.meanings[code] = rows
+      continue
+    }
+
+    coverage = as_unmapped(policy, clause)
+    if edit codes.meanings.get(code) is some(meanings) {
+      // This only adds anything if the table has the code under another spelling, as it may with
+      // a dotless i.
+      for kind in kinds_named_by(clause) { meanings.push_unique(Meaning { coverage, kind }) }
+    } else {
+      codes.meanings[code] = guessed_meanings(coverage, usages, carried)
+      message = "The table has no row for {policy.insurer}'s code {clause.code}."
+      codes.notes.push(Note { position: clause.source.position, message })
+    }
+  }
+
+  codes
+}
+
+fn as_unmapped(policy: Policy, clause: Clause) -> Coverage {
+  :unmapped(canonical(policy.insurer), canonical(clause.code))
+}
+
+// All that's known of a code that the table lacks is the kinds of item that the exports name for
+// it.
+fn guessed_meanings(coverage: Coverage, usages: Usages, carried: CarriedKinds) -> List<Meaning> {
+  var kinds = usages[coverage].kinds.union(carried.get(coverage) else Set())
+  if kinds.is_empty() { kinds.add(:policy) }
+  kinds.map(kind => Meaning { coverage, kind })
+}
+
+// How one export uses each code, by the coverage that it is if the table lacks it.
+type Usages = Map<Coverage, Usage>
+data Usage { is_policy_wide: Bool = false, kinds: Set<Kind> = Set() }
+
+fn usages_in(policy: Policy) -> Usages {
+  var usages = Usages()
+  for clause in policy.clauses {
+    edit usage = usages.get_or_insert(as_unmapped(policy, clause), Usage {})
+    if clause.items is none { usage.is_policy_wide = true }
+    usage.kinds.extend(kinds_named_by(clause))
+  }
+
+  usages
+}
+
+fn kinds_named_by(clause: Clause) -> List<Kind> {
+  clause.items.map(items => items.map(item => item.kind)) else []
+}
+
+// The kinds that go to all of an insurer's exports. Only one that states the code policy-wide tells
+// the others anything.
+type CarriedKinds = Map<Coverage, Set<Kind>>
+
+fn carried_kinds(by_export: [Usages]) -> CarriedKinds {
+  var carried = CarriedKinds()
+  for usages in by_export {
+    for coverage, usage in usages {
+      if usage.is_policy_wide { carried.get_or_insert(coverage, Set()).add_all(usage.kinds) }
+    }
+  }
+
+  carried
 }

@@ -2,15 +2,16 @@ const header = "Insurer, Code, Coverage, Applies_To\n"
 
 test "a code belongs to its insurer, whatever its case" {
   codes = CodeTable.read(header + "Acme, FL, Flood, building\nBest, FL, Fleet liability, Vehicle\n")
-  expect codes.meanings_of("ACME", "fl") == [Meaning { coverage: "Flood", kind: :building }]
+  expect codes.meanings_of("ACME", "fl")
+    == [Meaning { coverage: :mapped("Flood"), kind: :building }]
   expect codes.meanings_of("Best", "FL")
-    == [Meaning { coverage: "Fleet liability", kind: :vehicle }]
+    == [Meaning { coverage: :mapped("Fleet liability"), kind: :vehicle }]
   expect codes.meanings_of("Other", "FL").is_empty()
 }
 
 test "a code may mean several coverages, and a repeated row adds nothing" {
   rows = "Acme,BB,Building,building\nAcme,BB,Contents,building\nAcme,BB,building,building\n"
-  expect CodeTable.read(header + rows).meanings_of("Acme", "BB").map(meaning => meaning.coverage)
+  expect CodeTable.read(header + rows).meanings_of("Acme", "BB").map(it => "{it.coverage}")
     == ["Building", "Contents"]
 }
 

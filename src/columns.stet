@@ -1,5 +1,6 @@
 // What the sheet and the list of changes are both made from: a column for each export, and the rows
 // that those columns need.
+import ./codes { Coverage }
 import ./comparison { Finding, Topic, topics_of }
 import ./covers { Cover }
 import ./exports { Comparison, Export, compare_exports, marks_the_missing }
@@ -8,7 +9,7 @@ import ./items { ItemKey }
 import ./offer { Offer, Role }
 import ./periods { period_notes }
 import ./policy { Note }
-import ./slots { Coverage, Slot }
+import ./slots { Slot }
 import ./verdicts { Judgment }
 
 // The expiring policy's column has no findings. The first of `versions` is the policy as it's

@@ -1,12 +1,13 @@
 // Compares every coverage of the expiring policy with a quote's.
 part comparison_rules
 
+import ./codes { Coverage }
 import ./covers { Cover }
 import ./deductibles { amount_of, judge_deductibles }
 import ./funds { FundId, fund_of }
 import ./money { Money }
 import ./offer { Offer }
-import ./slots { Coverage, Slot }
+import ./slots { Slot }
 import ./terms { Basis, Limit, Terms, Wording }
 import ./verdicts { Judgment, Verdict, is_at_least, judge_limits }
 
@@ -57,7 +58,7 @@ pub fn compare(expiring: Offer, quote: Offer) -> Map<Slot, Finding> {
     if not expiring.schedule.covers.has(slot) {
       result.has(slot) == quote.schedule.covers.has(slot)
         and if result.get(slot) is some(finding) {
-          finding.verdict == if slot.coverage is :named(_) { :added } else { :incomparable }
+          finding.verdict == if slot.coverage is :mapped(_) { :added } else { :incomparable }
         }
     }
   }
@@ -66,7 +67,7 @@ pub fn compare(expiring: Offer, quote: Offer) -> Map<Slot, Finding> {
   for slot, _ in quote.schedule.covers {
     // A code that isn't in the table may be one of the missing coverages, so it's no gain yet.
     findings[slot] = Finding {
-      verdict: if slot.coverage is :named(_) { :added } else { :incomparable },
+      verdict: if slot.coverage is :mapped(_) { :added } else { :incomparable },
     }
   }
 

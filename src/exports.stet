@@ -1,10 +1,11 @@
 // Works out each version of an export's policy, and compares a quote's with the expiring policy's.
+import ./codes { Codes }
 import ./comparison { Finding, compare, is_missing }
 import ./itemless { Itemless, compare_itemless, is_apart, itemless_versions }
 import ./offer { Offer, Role }
 import ./policy { Policy }
 import ./schedule { Schedule }
-import ./slots { Codes, Slot }
+import ./slots { Slot }
 
 // `listed` is the policy with the items that it lists.
 pub data Export { file: Text, listed: Offer, itemless: List<Itemless> }

@@ -1,12 +1,13 @@
 // Compares policy-wide terms by themselves. Otherwise they'd only be compared on the items that
 // both policies list, and there may be none. It's done on an *itemless version* of each policy,
 // which is the policy as it would be if it listed no item of some kinds.
+import ./codes { Codes, Coverage }
 import ./comparison { Finding, compare }
 import ./items { ItemKey, Kind }
 import ./offer { Offer, Role }
 import ./policy { Clause, Policy }
 import ./schedule { Schedule }
-import ./slots { Codes, Coverage, Slot }
+import ./slots { Slot }
 
 // `offer` lists no item of these kinds. `slots` has its policy-wide coverages of those kinds, which
 // are then under the policy as a whole. Its other coverages may be incomplete.
@@ -43,8 +44,8 @@ fn policy_wide_kinds(policy: Policy, codes: Codes) -> Map<Coverage, Set<Kind>> {
   var kinds = Map<Coverage, Set<Kind>>()
   for clause in policy.clauses {
     if clause.items is not none or clause.action is not :add { continue }
-    for target in codes.targets_of(clause) {
-      kinds.get_or_insert(target.coverage, Set()).add(target.kind)
+    for meaning in codes.meanings_of(clause) {
+      kinds.get_or_insert(meaning.coverage, Set()).add(meaning.kind)
     }
   }
 
@@ -56,14 +57,14 @@ fn policy_wide_kinds(policy: Policy, codes: Codes) -> Map<Coverage, Set<Kind>> {
 fn without_items(policy: Policy, kinds: [Kind], coverages: Set<Coverage>, codes: Codes) -> Policy {
   var related = Set<Coverage>()
   for clause in policy.clauses {
-    targets = codes.targets_of(clause)
-    if targets.any(target => coverages.has(target.coverage)) {
-      for target in targets { related.add(target.coverage) }
+    meanings = codes.meanings_of(clause)
+    if meanings.any(meaning => coverages.has(meaning.coverage)) {
+      for meaning in meanings { related.add(meaning.coverage) }
     }
   }
 
   clauses = policy.clauses.filter_map(clause => {
-    if not codes.targets_of(clause).any(target => related.has(target.coverage)) { return none }
+    if not codes.meanings_of(clause).any(meaning => related.has(meaning.coverage)) { return none }
     items = clause.items.map(named => named.filter(item => not kinds.has(item.kind)))
     if items?.size == 0 { none } else { Clause { ..clause, items } }
   })

@@ -5,13 +5,12 @@ import cli
 import csv
 import io
 import system
-import ./codes { CodeTable }
+import ./codes { CodeTable, codes_of_each }
 import ./elements { ElementTree, Invalid, Node }
 import ./exports { Export }
 import ./offer { Role }
 import ./policy { Policy }
 import ./report { View, render }
-import ./slots { Codes, named_kinds }
 
 // Compares an expiring policy's XML with renewal quotes, and prints them side by side.
 data Options {
@@ -83,12 +82,14 @@ fn exports_of(
   take policies: List<Policy>,
   code_table: CodeTable,
 ) -> List<Export> {
-  named = named_kinds(policies)
+  meanings = codes_of_each(policies, code_table)
   var worked_out = List<Export>()
   for at, policy in take policies {
     role: Role = if at == 0 { :expiring } else { :quote }
-    meanings = Codes(policy, code_table, named)
-    export = Export("{files[at]}", policy, role, meanings) catch e { fail invalid_in(files[at], e) }
+    export = Export("{files[at]}", policy, role, meanings[at]) catch e {
+      fail invalid_in(files[at], e)
+    }
+
     worked_out.push(export)
   }
 

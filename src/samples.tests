@@ -1,5 +1,5 @@
 // Helpers that several modules' tests share.
-import ./codes { CodeTable }
+import ./codes { CodeTable, Codes, codes_of_each }
 import ./elements { ElementTree, Node, single_spaced }
 import ./exports { Export }
 import ./items { ItemKey }
@@ -7,7 +7,7 @@ import ./offer { Offer, Role }
 import ./policy { Policy }
 import ./report { View, render }
 import ./schedule { Schedule }
-import ./slots { Codes, Slot, named_kinds }
+import ./slots { Slot }
 
 // The body starts on line 2.
 pub fn export(body: Str, insurer: Str = "Acme") -> Text {
@@ -38,7 +38,7 @@ pub const fleet = `<Building id="a" address="A" value="1000"/><Building id="b" a
 
 // `rows` are added to the table.
 pub fn codes_of(policy: Policy, rows: Str = "") -> Codes {
-  Codes(policy, CodeTable.read(table_csv + rows), named_kinds([policy]))
+  codes_of_each([policy], CodeTable.read(table_csv + rows))[0]
 }
 
 // Returns the coverage on the policy's first day.
@@ -48,7 +48,7 @@ pub fn schedule_of(body: Str) -> Schedule {
 }
 
 pub fn flood_at(address: Str) -> Slot {
-  Slot { item: ItemKey.of_building(address, "1"), coverage: :named("Flood") }
+  Slot { item: ItemKey.of_building(address, "1"), coverage: :mapped("Flood") }
 }
 
 pub fn offer_of(body: Str, role: Role, insurer: Str = "Acme") -> Offer {

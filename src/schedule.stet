@@ -1,12 +1,13 @@
 // Works out the terms that really apply to each item, by applying a policy's clauses in order. On
 // the way, it raises the concerns that concerns.stet finds.
 import time { Date }
+import ./codes { Codes }
 import ./concerns {
   Concern, Namings, blank_clause, displaced_limit, idle_clause, is_hidden, undoing_clause,
 }
 import ./covers { Cover, Covers, is_overridden }
 import ./policy { Clause, Note, Policy }
-import ./slots { Codes, Slot }
+import ./slots { Slot, slots_of }
 import ./terms { Basis, Limit, Source, Terms, Wording, later_endorsement }
 import ./ties { find_ties }
 
@@ -25,7 +26,7 @@ pub fn Schedule.on(day: Date, policy: Policy, codes: Codes, on_tie: OnTie = :ref
   var schedule = Schedule { notes: policy.notes + codes.notes }
   coverages = policy.clauses.filter(clause => clause.source.origin is not :endorsement(_))
   for clause in coverages {
-    reached = codes.slots_of(clause, policy)
+    reached = slots_of(clause, policy, codes)
     for tie in find_ties(schedule.covers, clause, reached) {
       if on_tie is :refuse { fail tie.refusal() }
       schedule.covers[tie.slot].doubts.add(tie.earlier)
@@ -35,13 +36,13 @@ pub fn Schedule.on(day: Date, policy: Policy, codes: Codes, on_tie: OnTie = :ref
   }
 
   for clause in coverages {
-    reached = codes.slots_of(clause, policy)
+    reached = slots_of(clause, policy, codes)
     for basis, limit in clause.terms.limits { schedule.check_limit(basis, limit, reached) }
   }
 
   var namings = Namings()
   for clause in policy.clauses.filter(clause => clause.source.origin is :endorsement(_)) {
-    reached = codes.slots_of(clause, policy)
+    reached = slots_of(clause, policy, codes)
     if clause.effective > day {
       schedule.announce(clause, reached)
     } else {

@@ -3,7 +3,7 @@ import ./samples { codes_of, export, fleet, parsed }
 // Returns the slots of the first clause that applies.
 fn first_slots(body: Str) -> Set<Slot> {
   policy = parsed(export(body))
-  codes_of(policy).slots_of(policy.clauses[0], policy)
+  slots_of(policy.clauses[0], policy, codes_of(policy))
 }
 
 fn reached(body: Str) -> List<Text> {
@@ -24,7 +24,7 @@ test "a clause that names items reaches only those, in each of its code's meanin
 test "a code with a meaning for each kind gives an item only its own kind's" {
   policy = parsed(export(fleet + "<Coverage code='ALL' {each("", "items='a b v'")}/>"))
   rows = "\nAcme,ALL,Flood,building\nAcme,ALL,Collision,vehicle"
-  slots = codes_of(policy, rows).slots_of(policy.clauses[0], policy)
+  slots = slots_of(policy.clauses[0], policy, codes_of(policy, rows))
   expect slots.map(slot => "{slot.item.identity} {slot.coverage}")
     == ["a#1 Flood", "b#1 Flood", "v Collision"]
 }
@@ -47,6 +47,13 @@ test "a code that the table lacks is kept, and noted once" {
   expect reached(body) == ["a#1 {name}", "b#1 {name}"]
   expect codes_of(parsed(export(body))).notes.map(note => note.message)
     == ["The table has no row for Acme's code eq."]
+}
+
+test "a code that the table has, and then lacks with a dotless i, has both meanings" {
+  policy = parsed(export(fleet + "<Coverage code='ICE'/><Coverage code='\u{131}ce' items='v'/>"))
+  slots = slots_of(policy.clauses[0], policy, codes_of(policy, "\nAcme,ICE,Ice,building"))
+  expect slots.map(slot => "{slot.item.identity} {slot.coverage}")
+    == ["a#1 Ice", "b#1 Ice", "v Code ICE of ACME (not in the table)"]
 }
 
 test "slots are described by their items and coverages" {

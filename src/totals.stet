@@ -1,11 +1,12 @@
 // Adds up the buildings' limits per occurrence, for each coverage of one policy.
+import ./codes { Coverage }
 import ./figures { source_text }
 import ./funds { FundId, fund_of }
 import ./grid { Cell }
 import ./items { ItemKey }
 import ./money { cents_text }
 import ./offer { Offer }
-import ./slots { Coverage, Slot }
+import ./slots { Slot }
 import ./terms { Limit }
 
 // It's funds that are added up, so a limit counts once however many of the buildings share it.

@@ -49,7 +49,7 @@ test "the largest limits add up exactly" {
 
 fn quote_cell(coverage: Str, expiring: Str, quote: Str) -> Cell {
   total_cell(
-    :named(coverage),
+    :mapped(coverage),
     totals_of(offer_of(fleet + quote, :quote)),
     totals_of(offer_of(fleet + expiring, :expiring)),
   )

@@ -9,7 +9,7 @@ fn buildings(ids: Str) -> Text {
 fn is_explained(before: Str, after: Str, topic: Topic, coverage: Str = "Flood") -> Bool {
   expiring = offer_of(before, :expiring)
   quote = offer_of(after, :quote)
-  slot = Slot { ..flood_at("a"), coverage: :named(coverage) }
+  slot = Slot { ..flood_at("a"), coverage: :mapped(coverage) }
   expect compare(expiring, quote)[slot].judgments[topic] != :equal
   var turnover = Turnover(expiring, quote)
   turnover.explains(slot, topic)
