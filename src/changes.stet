@@ -11,7 +11,7 @@ import ./grid { Grid }
 import ./items { ItemKey, Kind }
 import ./offer { Offer }
 import ./slots { Slot }
-import ./turnover { Turnover, is_added_or_dropped, meets_all_three }
+import ./turnover { Turnover, is_added_or_dropped, is_due_to_turnover }
 import ./verdicts { Judgment, Verdict }
 
 pub fn add_changes(edit grid: Grid, columns: [Column]) {
@@ -207,7 +207,7 @@ spec fn belongs(row: Row, is_explained: Bool, expiring: Column, quote: Column) -
   if before.policy.items.has(slot.item) != after.policy.items.has(slot.item) { return false }
   some(topic) = row.topic else return not is_explained
   (was, now) = (expiring.block(slot), quote.block(slot))
-  is_explained == meets_all_three(slot, topic, was.figures.offer, now.figures.offer)
+  is_explained == is_due_to_turnover(slot, topic, was.figures.offer, now.figures.offer)
 }
 
 fn entry_lines(columns: [Column], quote: Column, entries: Entries) -> List<Text> {

@@ -13,8 +13,16 @@ pub fn ItemKey.of_policy() -> ItemKey { ItemKey { kind: :policy, identity: "" } 
 // `number` tells apart the buildings at one address.
 pub fn ItemKey.of_building(address: Str, number: Str) -> ItemKey {
   words = plain_words(number).map(word => without_leading_zeros(word))
-  building = if words.is_empty() { "1" } else { words.join(" ") }
-  ItemKey { kind: :building, identity: "{plain_address(address)}#{building}" }
+  ItemKey { kind: :building, identity: "{plain_address(address)}#{or_first(words.join(" "))}" }
+}
+
+pub fn building_label(address: Str, number: Str) -> Text {
+  "Building {or_first(number)} at {address}"
+}
+
+// A building with a blank number is the first at its address.
+fn or_first(number: Str) -> Str {
+  if number.is_empty() { "1" } else { number }
 }
 
 pub fn ItemKey.of_vehicle(vin: Str) -> ItemKey {

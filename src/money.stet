@@ -31,9 +31,9 @@ fn is_digits(text: Str) -> Bool {
   not text.is_empty() and text.bytes.all(byte => byte.is_digit())
 }
 
-pub fn money_text(amount: Money) -> Text { amount.text().with_commas().trim_suffix(".00") }
+pub fn money_text(amount: Money) -> Text { cents_text(amount.units) }
 
-// The same, for a sum that may be more than a Money can hold.
+// This also takes a sum that's more than a Money can hold.
 pub fn cents_text(cents: i128) -> Text {
   require cents >= 0
 

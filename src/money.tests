@@ -11,8 +11,8 @@ test "an amount that could be misread is refused" {
   expect read_percent(each("100.01", "-2", "2%", "0.00001")) is none
 }
 
-test "a sum is worded as an amount is" (amount: Money) {
-  expect cents_text(amount.units) == money_text(amount)
+test "an amount is worded as the library words it, with commas and no zero cents" (amount: Money) {
+  expect money_text(amount) == amount.text().with_commas().trim_suffix(".00")
 }
 
 test "a sum may be more than any amount" {

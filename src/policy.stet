@@ -1,7 +1,7 @@
 // An insurer's export, as it's written: its items, and the clauses that give or amend coverage.
 import time { Date }
 import ./elements { Node, Position }
-import ./items { ItemKey }
+import ./items { ItemKey, building_label }
 import ./layout
 import ./money { Money }
 import ./terms { Origin, Source, Terms, money_attribute }
@@ -143,13 +143,8 @@ fn Policy.read_item(edit self, node: Node, edit ids: ItemIds) {
 
 fn identify_building(node: Node) -> (ItemKey, Text) {
   address = node.required("address")
-  number = if node.attribute("number") is some(given) and not given.is_empty() {
-    given
-  } else {
-    "1"
-  }
-
-  (ItemKey.of_building(address, number), "Building {number} at {address}")
+  number = node.attribute("number") else ""
+  (ItemKey.of_building(address, number), building_label(address, number))
 }
 
 fn identify_vehicle(node: Node) -> (ItemKey, Text) {

@@ -43,7 +43,7 @@ pub fn is_added_or_dropped(item: ItemKey, expiring: Offer, quote: Offer) -> Bool
 // This is for a term that differs, in a coverage that both policies have.
 pub fn Turnover.explains(edit self, slot: Slot, topic: Topic) -> Bool {
   claim identical(@expiring, old @expiring) and identical(@quote, old @quote)
-  claim result == meets_all_three(slot, topic, @expiring, @quote)
+  claim result == is_due_to_turnover(slot, topic, @expiring, @quote)
 
   // The harm that mustn't happen: a changed amount or wording passes for a change of items.
   claim if result { reads_the_same(slot, topic, @expiring, @quote) }

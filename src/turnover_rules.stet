@@ -3,7 +3,7 @@ part of turnover
 
 // Its amount or text is unchanged, several items share it in each policy, and its sharers differ
 // only by items that are added or dropped.
-pub spec fn meets_all_three(slot: Slot, topic: Topic, expiring: Offer, quote: Offer) -> Bool {
+pub spec fn is_due_to_turnover(slot: Slot, topic: Topic, expiring: Offer, quote: Offer) -> Bool {
   some(before) = expiring.schedule.covers.get(slot) else return false
   some(after) = quote.schedule.covers.get(slot) else return false
   match topic {
