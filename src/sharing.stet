@@ -19,10 +19,6 @@ pub spec fn draws_on(covers: Covers, fund: FundId, slot: Slot) -> Bool {
 
 pub fn find_sharers(covers: Covers) -> Sharers {
   // A limit's sharers are all those that draw on it, and no others.
-  claim every slot, cover in covers {
-    every _, limit in cover.terms.limits { is_among(result, fund_of(slot, limit), slot) }
-  }
-
   claim every fund: FundId, slot: Slot {
     is_among(result, fund, slot) == draws_on(covers, fund, slot)
   }
@@ -51,7 +47,6 @@ pub fn find_sharers(covers: Covers) -> Sharers {
 }
 
 fn add_draws(edit sharers: Sharers, slot: Slot, limits: Map<Basis, Limit>) {
-  claim every _, limit in limits { is_among(sharers, fund_of(slot, limit), slot) }
   claim every fund: FundId, other: Slot {
     is_among(sharers, fund, other)
       == (is_among(old sharers, fund, other)
