@@ -96,13 +96,13 @@ fn Codes.new(
       continue
     }
 
-    coverage = as_unmapped(policy, clause)
+    usage = usages[code]
     if edit codes.meanings.get(code) is some(meanings) {
       // This only adds anything if the table has the code under another spelling, as it may with
       // a dotless i.
-      for kind in kinds_named_by(clause) { meanings.push_unique(Meaning { coverage, kind }) }
+      for kind in kinds_named_by(clause) { meanings.push_unique(usage.meaning_for(kind)) }
     } else {
-      codes.meanings[code] = guessed_meanings(coverage, usages, carried)
+      codes.meanings[code] = guessed_meanings(usage, carried)
       message = "The table has no row for {policy.insurer}'s code {clause.code}."
       codes.notes.push(Note { position: clause.source.position, message })
     }
@@ -111,26 +111,28 @@ fn Codes.new(
   codes
 }
 
-fn as_unmapped(policy: Policy, clause: Clause) -> Coverage {
-  :unmapped(canonical(policy.insurer), canonical(clause.code))
-}
-
 // All that's known of a code that the table lacks is the kinds of item that the exports name for
 // it.
-fn guessed_meanings(coverage: Coverage, usages: Usages, carried: CarriedKinds) -> List<Meaning> {
-  var kinds = usages[coverage].kinds.union(carried.get(coverage) else Set())
+fn guessed_meanings(usage: Usage, carried: CarriedKinds) -> List<Meaning> {
+  var kinds = usage.kinds.union(carried.get(usage.coverage) else Set())
   if kinds.is_empty() { kinds.add(:policy) }
-  kinds.map(kind => Meaning { coverage, kind })
+  kinds.map(kind => usage.meaning_for(kind))
 }
 
-// How one export uses each code, by the coverage that it is if the table lacks it.
-type Usages = Map<Coverage, Usage>
-data Usage { is_policy_wide: Bool = false, kinds: Set<Kind> = Set() }
+// How one export uses a code. `coverage` is what the code stands for if the table lacks it.
+data Usage { coverage: Coverage, is_policy_wide: Bool = false, kinds: Set<Kind> = Set() }
+type Usages = Map<Text, Usage>
+
+fn Usage.meaning_for(self, kind: Kind) -> Meaning { Meaning { coverage: @coverage, kind } }
 
 fn usages_in(policy: Policy) -> Usages {
   var usages = Usages()
   for clause in policy.clauses {
-    edit usage = usages.get_or_insert(as_unmapped(policy, clause), Usage {})
+    code = canonical(clause.code)
+    edit usage = usages.get_or_insert_by(code, () => Usage {
+      coverage: :unmapped(canonical(policy.insurer), code),
+    })
+
     if clause.items is none { usage.is_policy_wide = true }
     usage.kinds.extend(kinds_named_by(clause))
   }
@@ -149,8 +151,10 @@ type CarriedKinds = Map<Coverage, Set<Kind>>
 fn carried_kinds(by_export: [Usages]) -> CarriedKinds {
   var carried = CarriedKinds()
   for usages in by_export {
-    for coverage, usage in usages {
-      if usage.is_policy_wide { carried.get_or_insert(coverage, Set()).add_all(usage.kinds) }
+    for _, usage in usages {
+      if usage.is_policy_wide {
+        carried.get_or_insert(usage.coverage, Set()).add_all(usage.kinds)
+      }
     }
   }
 
