@@ -141,8 +141,8 @@ type Turnovers = Map<(Int, Int), Turnover>
 
 spec fn are_of(turnovers: Turnovers, expiring: Column, quote: Column) -> Bool {
   every versions, turnover in turnovers {
-    identical(turnover.expiring, expiring.version(versions.0))
-      and identical(turnover.quote, quote.version(versions.1))
+    expiring.has_version(versions.0, turnover.expiring)
+      and quote.has_version(versions.1, turnover.quote)
   }
 }
 

@@ -22,6 +22,7 @@ pub type Column {
   versions: List<Figures>,
   itemless_rows: Map<Slot, Int>,
 }
+  claim not @versions.is_empty() and every _, at in @itemless_rows { 0 < at < @versions.size }
 
 // What one column has in the rows of one coverage. `figures` is the version of its policy that
 // those rows show, and `version` is its place in the column.
@@ -70,15 +71,24 @@ fn Column.new(
 ) -> Column {
   claim result.file == old export.file and identical(result.listed(), old export.listed)
   claim identical(result.findings, old findings)
+  claim every slot: Slot { result.itemless_rows.has(slot) == itemless_rows.has(slot) }
 
   export.itemless.retain(version => version.slots.has_any(itemless_rows))
-  places = Map.of(itemless_rows.keys(), slot => {
+  var places = Map<Slot, Int>()
+  for slot in itemless_rows {
+    invariant every _, place in places { 0 < place <= export.itemless.size }
+
     at = export.itemless.find_where(it => it.slots.has(slot)) else panic("a version has the row")
-    (copy slot, at + 1)
-  })
+    places[slot] = at + 1
+  }
 
   var versions: List<Figures> = [Figures(take export.listed)]
-  for version in take export.itemless { versions.push(Figures(version.offer)) }
+  for at, version in take export.itemless {
+    invariant versions.size == at + 1
+
+    versions.push(Figures(version.offer))
+  }
+
   notes.sort_by(note => note.position.order())
   Column { title, file: export.file, notes, findings, versions, itemless_rows: places }
 }
@@ -93,9 +103,19 @@ spec fn is_column_for(column: Column, quote: Export, expiring: Export) -> Bool {
 // This is for what's said of a whole policy. A coverage's rows get all they show from a `block`.
 pub fn Column.listed(self) -> read Offer { @versions[0].offer }
 
-pub spec fn Column.version(self, at: Int) -> read Offer { @versions[at].offer }
+pub spec fn Column.has_version(self, at: Int, offer: Offer) -> Bool {
+  @versions.get(at) is some(figures) and identical(figures.offer, offer)
+}
 
 pub fn Column.block(self, slot: Slot) -> Block {
+  claim if @findings is some(findings) {
+    identical(result.finding, findings.get(slot))
+  } else {
+    result.finding is none
+  }
+
+  claim if not @itemless_rows.has(slot) { identical(result.figures.offer, @listed()) }
+
   version = @itemless_rows.get(slot) else 0
   figures = @versions[version]
   findings = @findings else return Block { slot, role: :expiring, version, figures, finding: none }
