@@ -8,7 +8,14 @@ import ./samples { export, fleet, table_csv }
 import ./totals_model
 import ./verdicts { Judgment, Verdict }
 
-fn with_files(scene: fn()) {
+// Each file is a name and its text.
+pub fn with_files(files: [(Str, Text)], scene: fn()) {
+  var contents = List<(Str, [u8])>()
+  for (name, text) in files { contents.push((name, text.bytes)) }
+  scenarios.run(main, autostart: false, files: contents, scene)
+}
+
+fn with_samples(scene: fn()) {
   good = export("")
   wrong = export("<Vehicle vin='V'>\n<Coverage code='BLDG'/></Vehicle>")
   tied = export(
@@ -17,7 +24,7 @@ fn with_files(scene: fn()) {
   )
   misnamed = export("{fleet}\n<Coverage code='BLDG' items='v'><Limit amount='5'/></Coverage>")
   euros = good.replace("USD", "eur")
-  files: List<(Str, [u8])> = [
+  files: List<(Str, Text)> = [
     ("codes", table_csv),
     ("short", "insurer,code,coverage,applies_to\nAcme,X\n"),
     ("blank", "insurer,code,coverage,applies_to\nAcme,X,,policy\n"),
@@ -29,11 +36,11 @@ fn with_files(scene: fn()) {
     ("misnamed", misnamed),
     ("tied", tied),
   ]
-  scenarios.run(main, autostart: false, files: files, scene)
+  with_files(files, scene)
 }
 
 test "a sheet has a column for each quote" with scenarios {
-  with_files(() => {
+  with_samples(() => {
     run = run_command("--codes codes good good good")
     expect run.exit_code == 0 and run.stderr == "" and run.stdout.contains("Quote 2")
   })
@@ -63,7 +70,7 @@ test "bad input is named, and no sheet is printed" with scenarios {
     ("blank good good", "blank, line 2: the coverage is blank"),
   )
   option = each("", "--changes ") + each("", "--totals ")
-  with_files(() => {
+  with_samples(() => {
     expect run_command("{option}--codes {arguments}")
       == CommandResult { exit_code: 2, stderr: "renewal-compare: {message}\n" }
   })
@@ -71,7 +78,7 @@ test "bad input is named, and no sheet is printed" with scenarios {
 
 test "a sheet that can't be written is a failure" with scenarios {
   option = each("", "--changes ") + each("", "--totals ")
-  with_files(() => {
+  with_samples(() => {
     process = start_command("{option}--codes codes good good")
     process.close_output()
     expect process.wait_for_exit(1m) == 3
@@ -82,14 +89,8 @@ test "a sheet that can't be written is a failure" with scenarios {
 // clauses.
 fn tallies(exports: [(Str, Text)]) -> List<Text> {
   texts = exports.map(((insurer, clauses)) => export(fleet + clauses, insurer))
-  files: List<(Str, [u8])> = [
-    ("codes", table_csv),
-    ("0", texts[0]),
-    ("1", texts[1]),
-    ("2", texts[2]),
-  ]
   var cells = List<Text>()
-  scenarios.run(main, autostart: false, files: files, () => {
+  with_files([("codes", table_csv), ("0", texts[0]), ("1", texts[1]), ("2", texts[2])], () => {
     cells = Printout.read(run_command("--codes codes 0 1 2").stdout, 3).cells("", "", "Coverages")
   })
 
@@ -113,15 +114,15 @@ test "an export names no kind for others unless it's that insurer's and has the 
     == ["1 in force", "1 MISSING 1 INCOMPARABLE", "1 MISSING 1 INCOMPARABLE"]
 }
 
-const example: [u8] = embed "../examples/expiring.xml"
-const example_codes: [u8] = embed "../examples/codes.csv"
+const example: Str = embed "../examples/expiring.xml"
+const example_codes: Str = embed "../examples/codes.csv"
 
 // Most damage to a line's bytes isn't XML at all, so whole lines are dropped and copied instead.
 data Damage { line: u8, copied_from: u8? }
 
 test "a damaged export is compared or refused, and never crashes" (damages: [Damage; 2])
     with scenarios {
-  original = (try example.utf8()).lines()
+  original = example.lines()
   var lines = copy original
   for damage in damages {
     lines[Int(damage.line) % lines.size] = if damage.copied_from is some(other) {
@@ -132,8 +133,7 @@ test "a damaged export is compared or refused, and never crashes" (damages: [Dam
   }
 
   damaged = lines.join("\n")
-  files: List<(Str, [u8])> = [("codes", example_codes), ("whole", example), ("damaged", damaged)]
-  scenarios.run(main, autostart: false, files: files, () => {
+  with_files([("codes", example_codes), ("whole", example), ("damaged", damaged)], () => {
     run = run_command("--codes codes damaged whole damaged")
     if run.stdout.is_empty() {
       expect run.exit_code == 2 and run.stderr.starts_with("renewal-compare: damaged")
@@ -145,14 +145,13 @@ test "a damaged export is compared or refused, and never crashes" (damages: [Dam
 
 // The drafts are an expiring policy and two quotes.
 fn with_drafts(drafts: [Draft], scene: fn()) {
-  csv = codes_csv()
-  files: List<(Str, [u8])> = [
-    ("codes", csv),
+  files: List<(Str, Text)> = [
+    ("codes", codes_csv()),
     ("old", drafts[0].xml),
     ("first", drafts[1].xml),
     ("second", drafts[2].xml),
   ]
-  scenarios.run(main, autostart: false, files: files, scene)
+  with_files(files, scene)
 }
 
 // Runs the command on the drafts, and reads back what it printed.
@@ -487,8 +486,7 @@ test "whatever is added to any element is printed or refused" with scenarios {
   ending = each(` zebra="1">`, ">zebra", "><zebra/>")
   lines[at] = lines[at].trim_suffix(">") + ending
   added = lines.join("\n")
-  files: List<(Str, [u8])> = [("codes", table_csv), ("plain", every_element), ("added", added)]
-  scenarios.run(main, autostart: false, files: files, () => {
+  with_files([("codes", table_csv), ("plain", every_element), ("added", added)], () => {
     run = run_command("--codes codes plain added")
     if run.stdout.is_empty() {
       expect run.exit_code == 2 and run.stderr.starts_with("renewal-compare: added, line {at + 1}:")
