@@ -1,7 +1,7 @@
 import server/scenarios { run_command }
 import ./main { with_files }
 import ./printout { Printout }
-import ./samples { export, fleet, table_csv }
+import ./samples { fleet, policy_xml, table_csv }
 
 const header = "Insurer, Code, Coverage, Applies_To\n"
 
@@ -42,7 +42,7 @@ test "a bad row is refused with its line" {
 // Returns the summary's counts for exports of the same three items. Each is an insurer and its
 // clauses.
 fn tallies(exports: [(Str, Text)]) -> List<Text> {
-  texts = exports.map(((insurer, clauses)) => export(fleet + clauses, insurer))
+  texts = exports.map(((insurer, clauses)) => policy_xml(fleet + clauses, insurer))
   var cells = List<Text>()
   with_files([("codes", table_csv), ("0", texts[0]), ("1", texts[1]), ("2", texts[2])], () => {
     cells = Printout.read(run_command("--codes codes 0 1 2").stdout, 3).cells("", "", "Coverages")

@@ -1,20 +1,21 @@
-import ./samples { fleet, flood_at, offer_of }
+import ./samples { endorsement, fleet, flood_at, offer_of }
 
 fn findings(expiring: Str, quote: Str, insurer: Str = "Acme") -> Map<Slot, Finding> {
   compare(offer_of(expiring, :expiring), offer_of(quote, :quote, insurer))
 }
 
-fn flood(terms: Str) -> Text { "{fleet}<Coverage code='FLOOD'>{terms}</Coverage>" }
+fn fleet_with_flood(terms: Str) -> Text { "{fleet}<Coverage code='FLOOD'>{terms}</Coverage>" }
 
 const limit = `<Limit amount="100"/>`
 
 fn verdict(expiring_terms: Str, quote_terms: Str) -> Verdict {
-  findings(flood(expiring_terms), flood(quote_terms))[flood_at("A")].verdict
+  findings(fleet_with_flood(expiring_terms), fleet_with_flood(quote_terms))[flood_at("A")].verdict
 }
 
 test "two insurers' codes meet through the table" {
   quote = "{fleet}<Coverage code='F1'>{limit}</Coverage>"
-  expect findings(flood(limit), quote, "Best").values().map(it => it.verdict) == [:same, :same]
+  expect findings(fleet_with_flood(limit), quote, "Best").values().map(it => it.verdict)
+    == [:same, :same]
 }
 
 test "a coverage is missing however the quote came to lack it" {
@@ -24,17 +25,17 @@ test "a coverage is missing however the quote came to lack it" {
     "<Building address='A' number='2'/><Coverage code='FLOOD'>{limit}</Coverage>",
     "{fleet}<Coverage code='FLOOD' items='b'>{limit}</Coverage>",
     "{fleet}<Coverage code='FLD' items='a'>{limit}</Coverage>",
-    flood(limit) + `<Endorsement form="E"><Remove code="FLOOD" items="a"/></Endorsement>`,
-    fleet + `<Endorsement form="E" effective="2027-03-01"><Add code="FLOOD"/></Endorsement>`,
+    fleet_with_flood(limit) + endorsement(`<Remove code="FLOOD" items="a"/>`),
+    fleet + endorsement(`<Add code="FLOOD"/>`, "2027-03-01"),
   )
-  expect findings(flood(limit), quote)[flood_at("A")].verdict == :missing
+  expect findings(fleet_with_flood(limit), quote)[flood_at("A")].verdict == :missing
 }
 
 test "a code that isn't in the table can be missing, and is never a gain" {
   quake = "<Coverage code='EQ'>{limit}</Coverage>"
   expect findings(quake, quake, "Best").values().map(it => it.verdict) == [:incomparable, :missing]
   expect findings(quake, quake).values().map(it => it.verdict) == [:same]
-  expect findings(fleet, flood(limit))[flood_at("A")].verdict == :added
+  expect findings(fleet, fleet_with_flood(limit))[flood_at("A")].verdict == :added
 }
 
 test "an item's unknown code doesn't match another insurer's" {
@@ -55,11 +56,10 @@ test "a limit of the policy as a whole is narrower once it's no longer for each"
 }
 
 test "a late endorsement counts in the expiring policy, and is a doubt in a quote" {
-  raised = flood(limit)
-    + `<Endorsement form="E" effective="2028-01-31">`
-    + `<Change code="FLOOD"><Limit amount="200"/></Change></Endorsement>`
-  expect findings(raised, flood(limit))[flood_at("A")].verdict == :narrower
-  expect findings(flood(limit), raised)[flood_at("A")].verdict == :incomparable
+  raised = fleet_with_flood(limit)
+    + endorsement(`<Change code="FLOOD"><Limit amount="200"/></Change>`, "2028-01-31")
+  expect findings(raised, fleet_with_flood(limit))[flood_at("A")].verdict == :narrower
+  expect findings(fleet_with_flood(limit), raised)[flood_at("A")].verdict == :incomparable
 }
 
 test "a higher limit doesn't make up for a higher deductible" {
@@ -104,7 +104,7 @@ test "a sublimit that has a new sharer isn't the same, even if their count is" {
   items = fleet + "<Building id='c' address='C'/>"
   terms = "<Limit amount='100' applies='each'/><Sublimit>50</Sublimit>"
   a_and_b = "{items}<Coverage code='FLOOD' items='a b'>{terms}</Coverage>"
-  sold = "<Endorsement form='E'><Remove code='FLOOD' items='b'/></Endorsement>"
+  sold = endorsement("<Remove code='FLOOD' items='b'/>")
   (expiring, quote) = each((a_and_b + sold, a_and_b), (a_and_b, a_and_b.replace("a b", "a c")))
   expect findings(expiring, quote)[flood_at("A")].verdict == :incomparable
 }
@@ -117,7 +117,7 @@ test "replacement cost is broader than actual cash value" {
 }
 
 test "a percentage uses only its own export's value" {
-  policy = flood(limit + `<Deductible percent="2" of="value"/>`)
+  policy = fleet_with_flood(limit + `<Deductible percent="2" of="value"/>`)
   expect findings(policy, policy)[flood_at("A")].verdict == :same
   expect findings(policy, policy)[flood_at("B")].verdict == :incomparable
   unvalued = policy.replace(` value="1000"`, "")
@@ -125,8 +125,8 @@ test "a percentage uses only its own export's value" {
 }
 
 test "a percentage of a value of 0 isn't compared, in either policy" {
-  flat = flood(limit + `<Deductible amount="10"/>`)
-  percent = flood(limit + `<Deductible percent="5" of="value"/>`)
+  flat = fleet_with_flood(limit + `<Deductible amount="10"/>`)
+  percent = fleet_with_flood(limit + `<Deductible percent="5" of="value"/>`)
   placeholder = percent.replace("1000", each("0", "0.00"))
   expect findings(flat, placeholder)[flood_at("A")].judgments[:deductible] == :unknown_base
   expect findings(placeholder, flat)[flood_at("A")].judgments[:deductible] == :unknown_base

@@ -1,4 +1,4 @@
-import ./samples { fleet, flood_at, offer_of }
+import ./samples { endorsement, fleet, flood_at, offer_of }
 
 // The items are on line 2, and the terms start on line 4.
 fn shown(terms: Str, topic: Topic, address: Str = "A") -> Text? {
@@ -35,8 +35,8 @@ test "each unknown term has its own source" {
 
 test "an unknown term with a number says which of the items that it names still have it" {
   sublimit = "<Sublimit>50</Sublimit>"
-  change = "<Endorsement form='E'><Change code='FLOOD'>{sublimit}</Change></Endorsement>"
-  removal = "<Endorsement form='E'><Remove code='FLOOD' items='b'/></Endorsement>"
+  change = endorsement("<Change code='FLOOD'>{sublimit}</Change>")
+  removal = endorsement("<Remove code='FLOOD' items='b'/>")
   (clauses, text) = each(
     ("<Coverage code='FLOOD'>{sublimit}</Coverage>", "50 (stated once for 3 buildings)"),
     ("<Coverage code='FLOOD' items='a'/>{change}", "50"),

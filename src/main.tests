@@ -1,7 +1,7 @@
 // These tests run the real main on a simulated machine, and try the ways that it can fail.
 // against_models.tests checks what it prints when it doesn't.
 import server/scenarios { CommandResult, run_command, start_command }
-import ./samples { export, fleet, table_csv }
+import ./samples { fleet, policy_xml, table_csv }
 
 // Each file is a name and its text.
 pub fn with_files(files: [(Str, Text)], scene: fn()) {
@@ -11,13 +11,13 @@ pub fn with_files(files: [(Str, Text)], scene: fn()) {
 }
 
 fn with_samples(scene: fn()) {
-  good = export("")
-  wrong = export("<Vehicle vin='V'>\n<Coverage code='BLDG'/></Vehicle>")
-  tied = export(
+  good = policy_xml("")
+  wrong = policy_xml("<Vehicle vin='V'>\n<Coverage code='BLDG'/></Vehicle>")
+  tied = policy_xml(
     "<Building address='A'/>\n<Coverage code='BLDG'><Limit amount='5'/></Coverage>"
       + "\n<Coverage code='BLANKET'>\n<Limit amount='7'/></Coverage>"
   )
-  misnamed = export("{fleet}\n<Coverage code='BLDG' items='v'><Limit amount='5'/></Coverage>")
+  misnamed = policy_xml("{fleet}\n<Coverage code='BLDG' items='v'><Limit amount='5'/></Coverage>")
   euros = good.replace("USD", "eur")
   files: List<(Str, Text)> = [
     ("codes", table_csv),

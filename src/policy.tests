@@ -1,5 +1,5 @@
 import ./elements { Invalid }
-import ./samples { export, fleet, parsed }
+import ./samples { endorsement, fleet, parsed, policy_xml }
 
 fn complaint(xml: Str) -> Text {
   _ = parsed(xml) catch Invalid(invalid) { return "{invalid.position}: {invalid.message}" }
@@ -8,7 +8,7 @@ fn complaint(xml: Str) -> Text {
 
 test "items are read with their labels and values" {
   policy = parsed(
-    export(`<Building address="1 Elm St" value="900"/><Vehicle vin="V1" description="Van"/>`)
+    policy_xml(`<Building address="1 Elm St" value="900"/><Vehicle vin="V1" description="Van"/>`)
   )
   expect policy.insurer == "Acme" and policy.premium is none and policy.notes.is_empty()
   expect policy.items.values().map(item => "{item.label} {item.value else 0}")
@@ -24,13 +24,14 @@ test "clauses go from the general to the particular, and then endorsements by da
     <Building id="b" address="1 Elm St"><Coverage code="3"/></Building>
     <Coverage code="1"/>
     """
-  expect parsed(export(body)).clauses.map(clause => clause.code).join("") == "1234567"
+  expect parsed(policy_xml(body)).clauses.map(clause => clause.code).join("") == "1234567"
 }
 
 test "what isn't understood is noted" {
-  body = `<Building address="x" roof="tin"><Alarm/></Building><Agent/><Endorsement form="F"/>`
-    + `<Endorsement form="G"><Text>No roofs</Text></Endorsement>`
-  expect parsed(export(body)).notes.map(note => note.message) == [
+  body = `<Building address="x" roof="tin"><Alarm/></Building><Agent/>`
+    + endorsement("", form: "F")
+    + endorsement("<Text>No roofs</Text>")
+  expect parsed(policy_xml(body)).notes.map(note => note.message) == [
     "The attribute roof of <Building> wasn't read.",
     "<Alarm> wasn't read.",
     "<Agent> wasn't read.",
@@ -41,7 +42,7 @@ test "what isn't understood is noted" {
 
 test "an attribute of the other kind of item is noted" {
   body = `<Building address="x" vin="1"/><Vehicle vin="1" address="x" number="2"/>`
-  expect parsed(export(body)).notes.map(note => note.message) == [
+  expect parsed(policy_xml(body)).notes.map(note => note.message) == [
     "The attribute vin of <Building> wasn't read.",
     "The attribute address of <Vehicle> wasn't read.",
     "The attribute number of <Vehicle> wasn't read.",
@@ -59,18 +60,16 @@ test "an export that could be misread is refused" {
     (`<Coverage code="A" item="b"/>`, "<Coverage> can't have the attribute item"),
     (`<Coverage code="A">Excluded</Coverage>`, "<Coverage> can't hold text"),
     (`<Coverage code="A"><X/>Excluded</Coverage>`, "<Coverage> can't hold text"),
-    (`<Forms><Endorsement form="F"/></Forms>`, "<Endorsement> doesn't belong here"),
+    ("<Forms>{endorsement("")}</Forms>", "<Endorsement> doesn't belong here"),
     (`<Deductible amount="1"/>`, "<Deductible> doesn't belong here"),
-    (`<Endorsement form="F" effective="2028-02-01"/>`, "takes effect after the policy has ended"),
-    (`<Endorsement form="F" effective="2027-02-30"/>`, "isn't a date like 2027-02-01"),
+    (endorsement("", "2028-02-01"), "takes effect after the policy has ended"),
+    (endorsement("", "2027-02-30"), "isn't a date like 2027-02-01"),
     (`<Endorsement form="F" expires="2027-03-01"/>`, "can't have the attribute expires"),
-    (
-      `<Endorsement form="F"><Remove code="A"><X/></Remove></Endorsement>`,
-      "can't hold other elements",
-    ),
+    (endorsement(`<Remove code="A"><X/></Remove>`), "can't hold other elements"),
+    (endorsement("No roofs"), "<Endorsement> can't hold text"),
   )
-  expect complaint(export(body)).starts_with("line 2")
-    and complaint(export(body)).ends_with(message)
+  expect complaint(policy_xml(body)).starts_with("line 2")
+    and complaint(policy_xml(body)).ends_with(message)
 }
 
 test "a shared limit that's stated for one building is refused" {
@@ -78,19 +77,19 @@ test "a shared limit that's stated for one building is refused" {
   body = each(
     "<Building address='A'><Coverage code='X'>{limit}</Coverage></Building>",
     "{fleet}<Coverage code='X' items='a'>{limit}</Coverage>",
-    "{fleet}<Endorsement form='E'><Add code='X' items='a'>{limit}</Add></Endorsement>",
+    fleet + endorsement("<Add code='X' items='a'>{limit}</Add>"),
   )
-  expect complaint(export(body)).ends_with("stated once for all the items that share it")
+  expect complaint(policy_xml(body)).ends_with("stated once for all the items that share it")
 }
 
 expect complaint("<ACORD/>") == "line 1: <ACORD> is at the top, where <Policy> should be"
 
-expect complaint(export("").replace("2028", "2027"))
+expect complaint(policy_xml("").replace("2028", "2027"))
   == "line 1: <Policy> must expire after it takes effect"
 
 test "a building's blank number is 1, and is shown so" {
   building = "<Building address='A' number='{each("", " ")}'/>"
-  expect parsed(export(building)).items.map((key, item) => (copy key, copy item.label))
+  expect parsed(policy_xml(building)).items.map((key, item) => (copy key, copy item.label))
     == [(ItemKey.of_building("A", "1"), "Building 1 at A")]
-  expect parsed(export("{building}<Building address='A'/>")) fails Invalid { .. }
+  expect parsed(policy_xml("{building}<Building address='A'/>")) fails Invalid { .. }
 }

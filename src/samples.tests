@@ -10,9 +10,15 @@ import ./schedule { Schedule }
 import ./slots { Slot }
 
 // The body starts on line 2.
-pub fn export(body: Str, insurer: Str = "Acme") -> Text {
+pub fn policy_xml(body: Str, insurer: Str = "Acme") -> Text {
   period = `effective="2027-02-01" expires="2028-02-01"`
   "<Policy insurer='{insurer}' {period} currency='USD'>\n{body}\n</Policy>"
+}
+
+// With no date, it takes effect when the policy starts.
+pub fn endorsement(clauses: Str, date: Str? = none, form: Str = "E") -> Text {
+  effective = date.map(day => " effective='{day}'") else ""
+  "<Endorsement form='{form}'{effective}>{clauses}</Endorsement>"
 }
 
 pub fn parsed(xml: Str) -> Policy {
@@ -43,7 +49,7 @@ pub fn codes_of(policy: Policy, rows: Str = "") -> Codes {
 
 // Returns the coverage on the policy's first day.
 pub fn schedule_of(body: Str) -> Schedule {
-  policy = parsed(export(body))
+  policy = parsed(policy_xml(body))
   Schedule.on(policy.effective, policy, codes_of(policy))
 }
 
@@ -52,12 +58,12 @@ pub fn flood_at(address: Str) -> Slot {
 }
 
 pub fn offer_of(body: Str, role: Role, insurer: Str = "Acme") -> Offer {
-  policy = parsed(export(body, insurer))
+  policy = parsed(policy_xml(body, insurer))
   Offer(policy, Schedule.on(role.day_in(policy), policy, codes_of(policy)))
 }
 
 fn export_of(body: Str, role: Role, rows: Str = "") -> Export {
-  policy = parsed(export(body))
+  policy = parsed(policy_xml(body))
   Export(if role is :expiring { "old" } else { "new" }, policy, role, codes_of(policy, rows))
 }
 

@@ -1,15 +1,11 @@
 import ./elements { Invalid }
 import ./money { Money }
-import ./samples { codes_of, export, fleet, flood_at, parsed, schedule_of }
+import ./samples { codes_of, endorsement, fleet, flood_at, parsed, policy_xml, schedule_of }
 
-const flood = `<Coverage code="FLOOD"><Limit amount="100"/><Deductible amount="5"/></Coverage>`
-
-fn endorsement(clauses: Str, date: Str = "2027-02-01") -> Text {
-  "<Endorsement form='E' effective='{date}'>{clauses}</Endorsement>"
-}
+const base_flood = `<Coverage code="FLOOD"><Limit amount="100"/><Deductible amount="5"/></Coverage>`
 
 // Returns a building's flood limit and deductible, or none if it isn't covered.
-fn Schedule.flood(self, address: Str) -> (Money?, Money?)? {
+fn Schedule.flood_figures(self, address: Str) -> (Money?, Money?)? {
   terms = (try @covers.get(flood_at(address))).terms
   limit: Money? = if terms.limits.get(:occurrence)?.cap is some(:up_to(amount)) {
     amount
@@ -27,16 +23,16 @@ fn Schedule.stated(self) -> List<(Slot, Terms, Source)> {
 
 test "an item's own term overrides the policy's, and the others are carried down" {
   own = `<Building address="C"><Coverage code="FLOOD"><Limit amount="7"/></Coverage></Building>`
-  schedule = schedule_of(own + fleet + flood)
-  expect schedule.flood("A") == (100, 5) and schedule.flood("C") == (7, 5)
+  schedule = schedule_of(own + fleet + base_flood)
+  expect schedule.flood_figures("A") == (100, 5) and schedule.flood_figures("C") == (7, 5)
   expect schedule.covers[flood_at("C")].terms.limits[:occurrence].source.origin == :own
   expect schedule.covers[flood_at("C")].terms.deductible?.source.origin == :policy_wide
 }
 
 test "a coverage that's removed and added again starts afresh" {
   clauses = `<Remove code="FLOOD"/><Add code="FLOOD" items="a"><Limit amount="9"/></Add>`
-  schedule = schedule_of(fleet + flood + endorsement(clauses))
-  expect schedule.flood("A") == (9, none) and schedule.flood("B") is none
+  schedule = schedule_of(fleet + base_flood + endorsement(clauses))
+  expect schedule.flood_figures("A") == (9, none) and schedule.flood_figures("B") is none
   expect schedule.removals[flood_at("B")].origin == :endorsement("E") and schedule.notes.is_empty()
 }
 
@@ -50,7 +46,8 @@ test "two clauses that disagree with no order between them are refused" {
 test "of two endorsements dated before the policy starts, the later one wins" {
   newer = endorsement(`<Change code="FLOOD"><Limit amount="10"/></Change>`, "2026-12-01")
   older = endorsement(`<Change code="FLOOD"><Limit amount="500"/></Change>`, "2026-03-01")
-  expect schedule_of(fleet + flood + each(older + newer, newer + older)).flood("A") == (10, 5)
+  schedule = schedule_of(fleet + base_flood + each(older + newer, newer + older))
+  expect schedule.flood_figures("A") == (10, 5)
 }
 
 test "an endorsement with nothing to act on gives no coverage, and is noted" {
@@ -66,8 +63,8 @@ test "an endorsement with nothing to act on gives no coverage, and is noted" {
 test "an endorsement that states no terms for a coverage in force is noted" {
   (tag, verb) = each(("Change", "changes"), ("Add", "adds"))
   items = each("", "items='a'")
-  schedule = schedule_of(fleet + flood + "\n" + endorsement("\n<{tag} code='FLOOD' {items}/>"))
-  expect schedule.stated() == schedule_of(fleet + flood).stated()
+  schedule = schedule_of(fleet + base_flood + "\n" + endorsement("\n<{tag} code='FLOOD' {items}/>"))
+  expect schedule.stated() == schedule_of(fleet + base_flood).stated()
   expect schedule.notes.map(note => "{note.position}: {note.message}")
     == ["line 4: An endorsement {verb} FLOOD, and doesn't say what that changes."]
 }
@@ -75,13 +72,13 @@ test "an endorsement that states no terms for a coverage in force is noted" {
 test "an endorsement that gives a coverage or states any term isn't noted" {
   term = each(`<Limit amount="1"/>`, `<Deductible amount="1"/>`, `<Valuation>x</Valuation>`, "<X/>")
   clauses = "<Change code='FLOOD'>{term}</Change><Add code='BLDG' items='a'/><Add code='BLDG'/>"
-  expect schedule_of(fleet + flood + endorsement(clauses)).notes.is_empty()
+  expect schedule_of(fleet + base_flood + endorsement(clauses)).notes.is_empty()
 }
 
 test "an endorsement that comes later is announced and not applied" {
   schedule =
-    schedule_of(fleet + flood + endorsement(`<Remove code="FLOOD" items="a"/>`, "2027-02-02"))
-  expect schedule.flood("A") == (100, 5) and schedule.notes.size == 1
+    schedule_of(fleet + base_flood + endorsement(`<Remove code="FLOOD" items="a"/>`, "2027-02-02"))
+  expect schedule.flood_figures("A") == (100, 5) and schedule.notes.size == 1
   expect schedule.covers[flood_at("A")].terms.wordings.map(wording => wording.text)
     == ["removes FLOOD on 2027-02-02"]
   expect schedule.covers[flood_at("B")].terms.wordings.is_empty()
@@ -98,7 +95,7 @@ const change_all = `<Change code="FLOOD"><Deductible amount="2"/></Change>`
 // The first clause is on line 3, and each has a line and an endorsement of its own.
 fn one_by_one(clauses: [Str]) -> Schedule {
   endorsements = clauses.map(clause => endorsement("\n{clause}"))
-  schedule_of(fleet + flood + endorsements.join(""))
+  schedule_of(fleet + base_flood + endorsements.join(""))
 }
 
 test "a policy-wide clause gets one note, for the first clause that it may undo" {
@@ -115,7 +112,7 @@ test "a clause undoes none that's after it, in its endorsement, or of another da
     endorsement(change_a, "2027-01-31") + endorsement(change_all),
     endorsement(`<Add code="BLDG" items="a"/>`) + endorsement(change_all),
   )
-  schedule = schedule_of(fleet + flood + endorsements)
+  schedule = schedule_of(fleet + base_flood + endorsements)
   expect schedule.notes.is_empty() and schedule.doubts("A").is_empty()
 }
 
@@ -136,7 +133,7 @@ test "a shared limit raises no doubt if it's left for some coverage before the e
   schedule = schedule_of(
     fleet + each(
       blanket + `<Coverage code="BLDG" items="a b"><Limit amount="1" applies="each"/></Coverage>`,
-      flood + own + endorsement(change_a),
+      base_flood + own + endorsement(change_a),
     )
   )
   expect schedule.notes.size == 1 and schedule.covers.all((_, cover) => cover.doubts.is_empty())
@@ -213,6 +210,11 @@ fn Amendment.xml(self) -> Text {
   endorsement(clause, @month.date)
 }
 
+fn in_april(amendments: [Amendment]) -> Schedule {
+  policy = parsed(policy_xml(amendments.map(it => it.xml()).join("") + fleet + base_flood))
+  Schedule.on(Date.of(2027, 4, 1) else panic("it's a date"), policy, codes_of(policy))
+}
+
 // Follows one building through the months up to April.
 fn modeled(building: Reach, amendments: [Amendment]) -> (Money?, Money?)? {
   var is_covered = true, limit: Money? = 100, deductible: Money? = 5
@@ -235,10 +237,9 @@ fn modeled(building: Reach, amendments: [Amendment]) -> (Money?, Money?)? {
 }
 
 test "endorsements in any order match a plain model" (amendments: List<Amendment>) {
-  policy = parsed(export(amendments.map(amendment => amendment.xml()).join("") + fleet + flood))
-  schedule = Schedule.on(try Date.of(2027, 4, 1), policy, codes_of(policy))
-  expect schedule.flood("A") == modeled(:a, amendments)
-  expect schedule.flood("B") == modeled(:b, amendments)
+  schedule = in_april(amendments)
+  expect schedule.flood_figures("A") == modeled(:a, amendments)
+  expect schedule.flood_figures("B") == modeled(:b, amendments)
 }
 
 test "figures that hang on the order of an item's endorsement and a policy-wide one are in doubt" (
@@ -248,10 +249,8 @@ test "figures that hang on the order of an item's endorsement and a policy-wide 
 ) {
   named = Amendment { ..one, reach: :a, month: :april }
   policy_wide = Amendment { ..other, reach: :both, month: :april }
-  amendments = earlier + [named, policy_wide]
-  policy = parsed(export(amendments.map(amendment => amendment.xml()).join("") + fleet + flood))
-  schedule = Schedule.on(try Date.of(2027, 4, 1), policy, codes_of(policy))
-  figures = schedule.flood("A")
+  schedule = in_april(earlier + [named, policy_wide])
+  figures = schedule.flood_figures("A")
   if figures is not none and figures != modeled(:a, earlier + [policy_wide, named]) {
     expect not schedule.doubts("A").is_empty()
   }

@@ -1,4 +1,4 @@
-import ./samples { fleet, schedule_of }
+import ./samples { endorsement, fleet, schedule_of }
 import ./slots { describe }
 
 fn funds(body: Str) -> List<Text> {
@@ -26,12 +26,11 @@ test "a shared aggregate stays shared beside a limit for each" {
 
 test "an endorsement can take a building out of a shared limit" {
   change = `<Change code="FLOOD" items="a"><Limit amount="9"/></Change>`
-  expect funds("{blanket}<Endorsement form='E'>{change}</Endorsement>")
-    == ["1 building", "1 building"]
+  expect funds(blanket + endorsement(change)) == ["1 building", "1 building"]
 }
 
 test "an endorsement can make separate limits shared" {
   separate = `<Coverage code="FLOOD"><Limit amount="9" applies="each"/></Coverage>`
   change = `<Change code="FLOOD" items="a b"><Limit amount="9"/></Change>`
-  expect funds("{separate}<Endorsement form='E'>{change}</Endorsement>") == ["2 buildings"]
+  expect funds(separate + endorsement(change)) == ["2 buildings"]
 }

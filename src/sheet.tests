@@ -1,9 +1,9 @@
-import ./samples { fleet, sheet_lines }
+import ./samples { endorsement, fleet, sheet_lines }
 
-const flood = `<Coverage code="FLOOD"><Limit amount="100"/></Coverage>`
+const shared_flood = `<Coverage code="FLOOD"><Limit amount="100"/></Coverage>`
 
 test "a quote with nothing in it shows every coverage as missing" {
-  sheet = sheet_lines(fleet + flood + `<Coverage code="GL"/>`, [""])
+  sheet = sheet_lines(fleet + shared_flood + `<Coverage code="GL"/>`, [""])
   expect sheet.has("Coverages 3 in force 3 MISSING")
   expect sheet.count(line => line == "Flood covered MISSING") == 2
   expect sheet.has("Liability covered MISSING") and sheet.has("Value 1,000 building NOT LISTED")
@@ -11,14 +11,14 @@ test "a quote with nothing in it shows every coverage as missing" {
 }
 
 test "a removal names its endorsement" {
-  removal = `<Endorsement form="X 1"><Remove code="FLOOD" items="b"/></Endorsement>`
-  sheet = sheet_lines(fleet + flood, ["{fleet}{flood}\n{removal}"])
+  removal = endorsement(`<Remove code="FLOOD" items="b"/>`, form: "X 1")
+  sheet = sheet_lines(fleet + shared_flood, ["{fleet}{shared_flood}\n{removal}"])
   at = try sheet.find("Flood covered MISSING (removed)")
   expect sheet[at + 1].contains("[line 3, column 25, endorsement")
 }
 
 test "a coverage that one quote adds is missing from another" {
-  expect sheet_lines(fleet, [fleet + flood, fleet])
+  expect sheet_lines(fleet, [fleet + shared_flood, fleet])
     .has("Flood not covered added missing, as it is now")
 }
 
@@ -40,7 +40,9 @@ test "those who share a limit are listed, and so are the notes" {
 }
 
 test "a shared limit doesn't vanish when its buildings state their own" {
-  own = ["A", "B"].map(address => "<Building address='{address}'>{flood}</Building>").join("")
+  own = ["A", "B"]
+    .map(address => "<Building address='{address}'>{shared_flood}</Building>")
+    .join("")
   sheet = sheet_lines(own, ["{own}\n<Coverage code='FLOOD'>\n<Limit amount='60'/></Coverage>"])
   expect sheet.last_items(1) == [
     "Quote 1, line 4: This shared limit isn't shown for 2 buildings, where another is stated. "
@@ -52,8 +54,6 @@ test "a shared limit doesn't vanish when its buildings state their own" {
 const only_a = fleet + `<Coverage code="FLOOD" items="a"><Limit amount="100"/></Coverage>`
 const deductible = `<Coverage code="FLOOD"><Deductible amount="5"/></Coverage>`
 const both = only_a + deductible + `<Coverage code="FLOOD" items="b"><Limit amount="9"/></Coverage>`
-
-fn endorsed(clauses: Str) -> Text { "\n<Endorsement form='E'>\n{clauses}</Endorsement>" }
 
 test "a building that's left with policy-wide terms and no limit is missing" {
   sheet = sheet_lines(both, ["{only_a}\n{deductible}"])
@@ -67,11 +67,11 @@ test "a building with no limit is missing unless a clause that's in force names 
   change = `<Change code="FLOOD" items="b"><Deductible amount="5"/></Change>`
   (clauses, verdict) = each(
     (`<Coverage code="FLOOD" items="b"/>`, "INCOMPARABLE"),
-    (endorsed(change), "INCOMPARABLE"),
-    (endorsed(change.replace(` items="b"`, "")), "MISSING (no limit)"),
-    (endorsed(change).replace("'E'", "'E' effective='2027-03-01'"), "MISSING (no limit)"),
+    (endorsement(change), "INCOMPARABLE"),
+    (endorsement(change.replace(` items="b"`, "")), "MISSING (no limit)"),
+    (endorsement(change, "2027-03-01"), "MISSING (no limit)"),
     (
-      endorsed(change + `<Remove code="FLOOD" items="b"/><Add code="FLOOD"/>`),
+      endorsement(change + `<Remove code="FLOOD" items="b"/><Add code="FLOOD"/>`),
       "MISSING (no limit)",
     ),
   )
@@ -93,17 +93,17 @@ fn flood_verdicts(expiring: Str, quote: Str) -> List<Text> {
 test "a coverage that either export leaves open isn't called the same" {
   own = `<Coverage code="FLOOD" items="a b"><Limit amount="100" applies="each"/></Coverage>`
   open = fleet + each(
-    for_each + endorsed(cut_b) + endorsed(reset),
-    for_each + endorsed(`<Change code="FLOOD" items="b"/>`),
-    for_each + endorsed(`<Add code="FLOOD" items="b"/>`),
-    own + flood,
+    for_each + endorsement(cut_b) + endorsement(reset),
+    for_each + endorsement(`<Change code="FLOOD" items="b"/>`),
+    for_each + endorsement(`<Add code="FLOOD" items="b"/>`),
+    own + shared_flood,
   )
   expect flood_verdicts(fleet + for_each, open)[1] == "INCOMPARABLE"
   expect flood_verdicts(open, fleet + for_each)[1] == "INCOMPARABLE"
 }
 
 test "a doubt is shown, and not judged, unless both policies have the coverage" {
-  open = fleet + for_each + endorsed(blank)
+  open = fleet + for_each + endorsement(blank)
   expect sheet_lines(fleet, [open]).has("In doubt - yes")
     and sheet_lines(open, [fleet]).has("In doubt yes -")
   expect not (sheet_lines(fleet, [open]) + sheet_lines(open, [fleet])).any(
@@ -112,7 +112,7 @@ test "a doubt is shown, and not judged, unless both policies have the coverage" 
 }
 
 test "a building with no limit is missing, and not in doubt" {
-  sheet = sheet_lines(both, [only_a + deductible + endorsed(blank)])
+  sheet = sheet_lines(both, [only_a + deductible + endorsement(blank)])
   expect sheet.has("Flood covered MISSING (no limit)")
   expect sheet.filter(line => line.starts_with("In doubt")) == ["In doubt no yes"]
 }
@@ -128,7 +128,7 @@ fn whole_rows(sheet: [Text]) -> List<Text> {
 }
 
 test "a first van leaves an unchanged clause the same, and one that's gone missing" {
-  removed = van + collision + endorsed("<Remove code='COLL'/>")
+  removed = van + collision + endorsement("<Remove code='COLL'/>")
   expect whole_rows(sheet_lines(collision, [van + collision, van, removed]))
     == ["Collision covered same MISSING MISSING", "Limit per occurrence 900 900 - -"]
 }
@@ -142,7 +142,7 @@ test "a quote has a dash in a row that only compares another's policy-wide terms
 test "policy-wide terms are compared after policy-wide endorsements, and without any item's own" {
   cut = "<Change code='COLL'><Limit amount='90'/></Change>"
   quotes =
-    [cut, cut.replace("code=", "items='v' code=")].map(it => truck + collision + endorsed(it))
+    [cut, cut.replace("code=", "items='v' code=")].map(it => truck + collision + endorsement(it))
   expect whole_rows(sheet_lines(van + collision, [quotes[0], quotes[1]])) == [
     "Collision covered NARROWER same",
     "Limit per occurrence 900 90 900",

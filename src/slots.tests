@@ -1,8 +1,8 @@
-import ./samples { codes_of, export, fleet, parsed }
+import ./samples { codes_of, fleet, parsed, policy_xml }
 
 // Returns the slots of the first clause that applies.
 fn first_slots(body: Str) -> Set<Slot> {
-  policy = parsed(export(body))
+  policy = parsed(policy_xml(body))
   slots_of(policy.clauses[0], policy, codes_of(policy))
 }
 
@@ -22,7 +22,7 @@ test "a clause that names items reaches only those, in each of its code's meanin
 }
 
 test "a code with a meaning for each kind gives an item only its own kind's" {
-  policy = parsed(export(fleet + "<Coverage code='ALL' {each("", "items='a b v'")}/>"))
+  policy = parsed(policy_xml(fleet + "<Coverage code='ALL' {each("", "items='a b v'")}/>"))
   rows = "\nAcme,ALL,Flood,building\nAcme,ALL,Collision,vehicle"
   slots = slots_of(policy.clauses[0], policy, codes_of(policy, rows))
   expect slots.map(slot => "{slot.item.identity} {slot.coverage}")
@@ -45,12 +45,13 @@ test "a code that the table lacks is kept, and noted once" {
   expect reached(fleet + `<Coverage code="eq"/>`) == [" {name}"]
   body = fleet + `<Coverage code="eq"/><Coverage code="EQ" items="b"/>`
   expect reached(body) == ["a#1 {name}", "b#1 {name}"]
-  expect codes_of(parsed(export(body))).notes.map(note => note.message)
+  expect codes_of(parsed(policy_xml(body))).notes.map(note => note.message)
     == ["The table has no row for Acme's code eq."]
 }
 
 test "a code that the table has, and then lacks with a dotless i, has both meanings" {
-  policy = parsed(export(fleet + "<Coverage code='ICE'/><Coverage code='\u{131}ce' items='v'/>"))
+  policy =
+    parsed(policy_xml(fleet + "<Coverage code='ICE'/><Coverage code='\u{131}ce' items='v'/>"))
   slots = slots_of(policy.clauses[0], policy, codes_of(policy, "\nAcme,ICE,Ice,building"))
   expect slots.map(slot => "{slot.item.identity} {slot.coverage}")
     == ["a#1 Ice", "b#1 Ice", "v Code ICE of ACME (not in the table)"]

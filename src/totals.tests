@@ -1,4 +1,4 @@
-import ./samples { fleet, offer_of }
+import ./samples { endorsement, fleet, offer_of }
 
 fn clause(code: Str, limit: Str, items: Str = "") -> Text {
   named = if items.is_empty() { "" } else { " items='{items}'" }
@@ -28,8 +28,7 @@ test "a blanket is in the total of each of its coverages" {
 test "a shared limit counts only while a building is left to draw on it" {
   (items, cents) = each(("a", 1100), ("a b", 200))
   change = "<Change code='FLOOD' items='{items}'><Limit amount='1' applies='each'/></Change>"
-  expect summed(clause("FLOOD", "amount='10'") + "<Endorsement form='E'>{change}</Endorsement>")
-    == [("Flood", cents, 2)]
+  expect summed(clause("FLOOD", "amount='10'") + endorsement(change)) == [("Flood", cents, 2)]
 }
 
 test "one unlimited limit makes the total unlimited" {
@@ -87,7 +86,7 @@ test "a total is in doubt only for a coverage that's in it" {
   (items, ending) = each(("a", "in doubt"), ("b", "1 more"))
   quote = clause("FLOOD", "amount='2'", "a")
     + "<Coverage code='FLOOD' items='b'/>"
-    + "<Endorsement form='E'><Change code='FLOOD' items='{items}'/></Endorsement>"
+    + endorsement("<Change code='FLOOD' items='{items}'/>")
   expect quote_cell("Flood", clause("FLOOD", "amount='1'"), quote)[2..] == [ending]
 }
 
