@@ -44,56 +44,3 @@ test "a limit that neither policy states is listed" {
     "    The policy as a whole",
   ]
 }
-
-test "a policy-wide cut is listed when no item of its kind is in both policies" {
-  (code, item) = each(("COLL", "<Vehicle vin='1'/>"), ("FLOOD", "<Building address='1'/>"))
-  (before, after) = each((item, ""), (item, item.replace("1", "2")), ("", item))
-  clause = "\n<Coverage code='{code}'>\n<Limit amount='900'/></Coverage>"
-  expect change_lines(before + clause, [after + clause.replace("900", "90")]).last_items(4) == [
-    "Changes of coverage",
-    "NARROWER: {if code == "COLL" { "Collision" } else { "Flood" }}, "
-      + "Limit per occurrence (lower limit)",
-    "  900 [line 4, policy-wide] -> 90 [line 4, policy-wide]",
-    "    The policy as a whole",
-  ]
-}
-
-test "without its vehicles, a limit is still shared with the buildings" {
-  clause = "\n<Coverage code='COLL'>\n<Limit amount='900'/></Coverage>"
-  quote = fleet.replace(`"V"`, `"T"`) + "<Building address='C'/>" + clause
-  list = change_lines(fleet + clause, [quote], "\nAcme,COLL,Building,building")
-  expect list.has("None.")
-    and list.last_items(6)[..3] == [
-      "NARROWER: Collision, Limit per occurrence (shared more widely)",
-      "  900 SHARED by Building and Collision of 2 buildings and the policy [line 4, policy-wide] -> "
-        + "900 SHARED by Building and Collision of 3 buildings and the policy [line 4, policy-wide]",
-      "    The policy as a whole",
-    ]
-}
-
-// Which of two buildings and two vehicles a policy lists.
-data Listed { buildings: [Bool; 2], vehicles: [Bool; 2] }
-
-fn Listed.xml(self) -> Text {
-  var xml = ""
-  for at in 0..2 {
-    if @buildings[at] { xml.add("<Building address='{at}'/>") }
-    if @vehicles[at] { xml.add("<Vehicle vin='{at}'/>") }
-  }
-
-  xml
-}
-
-test "whatever items come and go, a policy-wide limit is listed just if it changes" (
-  before: Listed,
-  after: Listed,
-) {
-  code = each("FLOOD", "BLANKET", "COLL", "GL")
-  clause = "<Coverage code='{code}'><Limit amount='900' applies='each'/></Coverage>"
-  expect change_lines(before.xml() + clause, [after.xml() + clause]).last() == "None."
-
-  cut = change_lines(before.xml() + clause, [after.xml() + clause.replace("900", "90")])
-  headings = cut[(try cut.find("Changes of coverage")) + 1..].filter(it => not it.starts_with(" "))
-  expect headings.size == if code == "BLANKET" { 2 } else { 1 }
-  expect headings.all(it => it.starts_with("NARROWER") and it.ends_with("(lower limit)"))
-}

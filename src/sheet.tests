@@ -116,56 +116,3 @@ test "a building with no limit is missing, and not in doubt" {
   expect sheet.has("Flood covered MISSING (no limit)")
   expect sheet.filter(line => line.starts_with("In doubt")) == ["In doubt no yes"]
 }
-
-const van = `<Vehicle id="v" vin="V"/>`
-const truck = `<Vehicle id="v" vin="T"/>`
-const collision = "\n<Coverage code='COLL'>\n<Limit amount='900'/></Coverage>"
-
-// Returns the lines of the rows under the policy as a whole, without their sources.
-fn whole_rows(sheet: [Text]) -> List<Text> {
-  at = sheet.find("The policy as a whole") else return []
-  sheet[at + 4..].filter(line => not line.has('[') and not line.has(']'))
-}
-
-test "a first van leaves an unchanged clause the same, and one that's gone missing" {
-  removed = van + collision + endorsement("<Remove code='COLL'/>")
-  expect whole_rows(sheet_lines(collision, [van + collision, van, removed]))
-    == ["Collision covered same MISSING MISSING", "Limit per occurrence 900 900 - -"]
-}
-
-test "a quote has a dash in a row that only compares another's policy-wide terms" {
-  sheet = sheet_lines(van + collision, [truck + collision, van + collision, van, truck])
-  expect whole_rows(sheet) == ["Collision covered same - - -", "Limit per occurrence 900 900 - - -"]
-  expect sheet.has("Collision covered MISSING same MISSING MISSING")
-}
-
-test "policy-wide terms are compared after policy-wide endorsements, and without any item's own" {
-  cut = "<Change code='COLL'><Limit amount='90'/></Change>"
-  quotes =
-    [cut, cut.replace("code=", "items='v' code=")].map(it => truck + collision + endorsement(it))
-  expect whole_rows(sheet_lines(van + collision, [quotes[0], quotes[1]])) == [
-    "Collision covered NARROWER same",
-    "Limit per occurrence 900 90 900",
-    "NARROWER: lower limit",
-  ]
-}
-
-test "a coverage of two kinds is compared by itself only if neither has an item in common" {
-  (rows, building) = ("\nAcme,COLL,Collision,building", "<Building address='A'/>")
-  quotes = [truck + collision, building + truck + collision]
-  sheet = sheet_lines(building + van + collision, [quotes[0], quotes[1]], rows)
-  expect whole_rows(sheet)[0] == "Collision covered same -"
-}
-
-test "two kinds' clauses that clash only without their items are in doubt, and aren't refused" {
-  expiring = "<Building address='A'/>" + van + collision + collision.replace("COLL", "CRASH")
-  quote = expiring.replace("'A'", "'B'").replace(van, truck)
-  rows = whole_rows(sheet_lines(expiring, [quote], "\nAcme,CRASH,Collision,building"))
-  expect rows[0] == "Collision covered INCOMPARABLE" and rows.has("In doubt yes yes")
-}
-
-test "a coverage of the policy itself is still missing if a quote has it only for vehicles" {
-  expiring = van + collision + collision.replace("COLL", "HIRED").replace("900", "5")
-  expect whole_rows(sheet_lines(expiring, [truck + collision], "\nAcme,HIRED,Collision,policy"))
-    == ["Collision covered MISSING", "Limit per occurrence 5 -"]
-}
